@@ -1,0 +1,39 @@
+// The four things that a critic measures on a plate.
+
+// `patience` is how far a reading can stray from a critic's liking before it earns nothing.
+pub table Aspect | label: Str      | patience: Int {
+  balance        | "Balance"       | 50
+  space          | "Empty space"   | 12
+  spots          | "Stray spots"   | 20
+  sweep          | "Longest sweep" | 150
+}
+
+// What was measured on one plate, in whole numbers.
+pub data Readings {
+  // How far the sauce's center of weight is from the middle of the plate, in millimeters.
+  balance: Size,
+  // The percentage of the plate that has neither food nor sauce on it.
+  space: Size,
+  // How many small drops lie by themselves.
+  spots: Size,
+  // The length of the longest unbroken strand, in millimeters.
+  sweep: Size,
+}
+
+pub fn Readings.get(self, aspect: Aspect) -> Size {
+  match aspect {
+    :balance => @balance
+    :space => @space
+    :spots => @spots
+    :sweep => @sweep
+  }
+}
+
+// Writes a reading with its unit.
+pub fn Aspect.amount(self, reading: Int) -> Text {
+  match self {
+    :balance | :sweep => "{reading} mm"
+    :space => "{reading}%"
+    :spots => reading.with_noun("spot", "spots")
+  }
+}

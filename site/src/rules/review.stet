@@ -1,0 +1,76 @@
+// How a critic turns a plate's readings into marks, and marks into a score.
+import ./aspect { Aspect, Readings }
+import ./taste { Liking, Taste, Worth, full_score }
+
+pub type Verdict = too_low | just_right | too_high
+
+pub data Mark { key aspect: Aspect, reading: Size, verdict: Verdict, points: Size, worth: Worth }
+  where points <= worth
+
+// The size of a fault is the number of marks that it cost.
+pub fn Mark.lost(self) -> Int { @worth - @points }
+
+pub fn Mark.is_complaint(self) -> Bool { @verdict != :just_right }
+
+// The marks are in the order that the critic mentions them. Only `judge` can make a Review.
+pub type Review { pub readonly marks: List<Mark>, pub readonly score: Int }
+  claim @marks.size == 4
+  claim @score == @marks.sum(mark => mark.points)
+  claim 0 <= @score <= full_score
+  // The largest fault comes first, and so on down.
+  claim every later in 0..@marks.size {
+    every earlier in 0..later { @marks[earlier].lost() >= @marks[later].lost() }
+  }
+  // Nothing is complained of for free, and no mark is docked in silence.
+  claim every mark in @marks { mark.is_complaint() == (mark.lost() > 0) }
+
+pub fn judge(taste: Taste, readings: Readings) -> Review {
+  claim every aspect: Aspect { result.marks.count(mark => mark.aspect == aspect) == 1 }
+  claim every mark in result.marks { is_fair(mark, taste, readings) }
+  claim (result.score == full_score) == pleases(taste, readings)
+
+  var marks: List<Mark> = [
+    mark_for(:balance, taste.balance, readings.balance),
+    mark_for(:space, taste.space, readings.space),
+    mark_for(:spots, taste.spots, readings.spots),
+    mark_for(:sweep, taste.sweep, readings.sweep),
+  ]
+  marks.sort_by(mark => -mark.lost())
+  Review { marks, score: marks.sum(mark => mark.points) }
+}
+
+// A fair mark quotes what was measured, and is right about which way that's wrong.
+pub spec fn is_fair(mark: Mark, taste: Taste, readings: Readings) -> Bool {
+  liking = taste.get(mark.aspect)
+  mark.reading == readings.get(mark.aspect)
+    and mark.worth == liking.worth
+    and (mark.verdict == :too_low) == (mark.reading < liking.low)
+    and (mark.verdict == :too_high) == (mark.reading > liking.high)
+}
+
+pub spec fn pleases(taste: Taste, readings: Readings) -> Bool {
+  every aspect: Aspect {
+    taste.get(aspect).low <= readings.get(aspect) <= taste.get(aspect).high
+  }
+}
+
+fn mark_for(aspect: Aspect, liking: Liking, reading: Size) -> Mark {
+  (verdict, miss) = if reading < liking.low {
+    (Verdict.too_low, liking.low - reading)
+  } else if reading > liking.high {
+    (Verdict.too_high, reading - liking.high)
+  } else {
+    (Verdict.just_right, 0)
+  }
+
+  // Rounding up makes even the smallest miss cost a mark.
+  lost = (liking.worth * min(miss, aspect.patience)).ceil_div(aspect.patience)
+  Mark { aspect, reading, verdict, points: liking.worth - lost, worth: liking.worth }
+}
+
+// A chef who does as the critic says, without overshooting, is never marked down for it.
+pub proof fn advice_never_hurts(aspect: Aspect, liking: Liking, first: Size, second: Size) {
+  claim if first <= second <= liking.high or liking.low <= second <= first {
+    mark_for(aspect, liking, second).points >= mark_for(aspect, liking, first).points
+  }
+}

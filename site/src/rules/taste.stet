@@ -1,0 +1,21 @@
+// What a critic wants from a plate.
+import ./aspect { Aspect }
+
+pub const full_score = 100
+
+pub type Worth = Int where 1 <= it <= full_score
+
+// Any reading from `low` to `high` earns all the marks that its aspect is worth.
+pub data Liking { low: Size, high: Size, worth: Worth } where low <= high
+
+pub data Taste { balance: Liking, space: Liking, spots: Liking, sweep: Liking }
+  where balance.worth + space.worth + spots.worth + sweep.worth == full_score
+
+pub fn Taste.get(self, aspect: Aspect) -> Liking {
+  match aspect {
+    :balance => @balance
+    :space => @space
+    :spots => @spots
+    :sweep => @sweep
+  }
+}
