@@ -5,6 +5,8 @@ import ./dish { Dish }
 import ./point { Point }
 import ./sauce { Sauce }
 
+pub const spoonfuls_per_plate = 6
+
 pub type Radius = F64 where 0.0 < it <= 100.0
 
 // A disc of sauce.

@@ -19,3 +19,14 @@ pub fn Taste.get(self, aspect: Aspect) -> Liking {
     :sweep => @sweep
   }
 }
+
+// What the critic cares about most.
+pub fn Taste.obsession(self) -> Aspect {
+  claim every aspect: Aspect { @get(result).worth >= @get(aspect).worth }
+
+  var most = Aspect.balance
+  if @space.worth > @get(most).worth { most = :space }
+  if @spots.worth > @get(most).worth { most = :spots }
+  if @sweep.worth > @get(most).worth { most = :sweep }
+  most
+}
