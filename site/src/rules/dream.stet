@@ -16,7 +16,7 @@ pub fn dream_of(dish: Dish, edit rng: Rng) -> Plating {
   // The spoonfuls are spaced round the whole plate, or else they crowd to one side of it.
   spacing = tau / F64(count) * (if rng.chance(0.4) { 1.0 } else { 0.2 + 0.5 * rng.float() })
   first_angle = tau * rng.float()
-  length = 30.0 + 250.0 * rng.float()
+  length = 70.0 + 250.0 * rng.float()
   snap = rng.float().powi(3)
 
   var plating = Plating { dish }
@@ -30,8 +30,8 @@ pub fn dream_of(dish: Dish, edit rng: Rng) -> Plating {
 
 // Guides for a curve that goes round the food, with its middle at the given angle.
 fn arc(angle: F64, typical_length: F64, edit rng: Rng) -> [Point; 4] {
-  radius = 76.0 + 36.0 * rng.float()
-  turn = typical_length * (0.5 + 0.5 * rng.float()) / radius
+  radius = 66.0 + 42.0 * rng.float()
+  turn = typical_length * (0.6 + 0.4 * rng.float()) / radius
   [
     polar(angle - turn / 2.0, radius),
     polar(angle - turn / 6.0, radius),

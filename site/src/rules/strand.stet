@@ -17,7 +17,7 @@ pub const bead_count = 72
 const gravity = 1500.0
 
 // The share of the gap to its neighbor that a bead closes in a step.
-const cling = 0.11
+const cling = 0.2
 
 // A bead is joined to the next one until they're more than `strength` apart. Then `kick` is added
 // to the speed of the one that's set free.
@@ -62,7 +62,7 @@ fn target(flick: Flick, along: F64) -> Point {
 }
 
 // A strand is shaped like a comet. This averages 1 over its length.
-fn thickness(along: F64) -> F64 { 0.16 + 2.1 * (1.0 - along).pow(1.5) }
+fn thickness(along: F64) -> F64 { 0.12 + 2.2 * (1.0 - along).pow(1.5) }
 
 fn neck_strength(sauce: Sauce, flick: Flick, along: F64, edit rng: Rng) -> F64 {
   taper = 1.7 - along * along - 0.5 * along
