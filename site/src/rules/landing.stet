@@ -19,17 +19,23 @@ pub fn fling(sauce: Sauce, flick: Flick, morsels: [Morsel], edit rng: Rng) -> Sp
 
 // The part of a strand that has landed so far.
 pub fn splash_of(strand: Strand) -> Splash {
-  landed = strand.beads.filter(bead => strand.is_down(bead))
-  dabs = landed.map(bead => Dab { at: bead.at, radius: pooled_radius(bead, landed) })
+  Splash {
+    sauce: strand.sauce,
+    strokes: strokes_of(strand.beads.filter(bead => strand.is_down(bead))),
+  }
+}
+
+pub fn strokes_of(beads: [Bead]) -> List<Stroke> {
+  dabs = beads.map(bead => Dab { at: bead.at, radius: pooled_radius(bead, beads) })
   var strokes = List<Stroke>(), start = 0
   for i in 0..dabs.size {
-    if i + 1 == dabs.size or not is_unbroken(dabs[i], dabs[i + 1], landed[i].is_joined) {
+    if i + 1 == dabs.size or not is_unbroken(dabs[i], dabs[i + 1], beads[i].is_joined) {
       strokes.push(Stroke { dabs: dabs[start..=i] })
       start = i + 1
     }
   }
 
-  Splash { sauce: strand.sauce, strokes }
+  strokes
 }
 
 // Pieces that snapped in the air run together again if they land touching.
@@ -40,11 +46,11 @@ fn is_unbroken(dab: Dab, next: Dab, is_joined: Bool) -> Bool {
 
 // A bead spreads until its disc has room for the sauce of every bead in it. So a strand that's
 // drawn out is thin, and one that lands in a heap makes a pool. A few rounds are enough to settle.
-fn pooled_radius(bead: Bead, landed: [Bead]) -> Radius {
+fn pooled_radius(bead: Bead, beads: [Bead]) -> Radius {
   var radius = 2.5 * (bead.area / pi).sqrt()
   for _ in 0..5 {
     var area = 0.0
-    for other in landed {
+    for other in beads {
       area += other.area * (1.5 - other.at.distance_to(bead.at) / radius).clamp(0.0, 1.0)
     }
 

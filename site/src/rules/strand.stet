@@ -31,7 +31,11 @@ pub data Bead {
   kick: Point,
 }
 
-pub type Strand { pub readonly sauce: Sauce, pub readonly beads: List<Bead>, seconds: F64 = 0.0 }
+pub type Strand {
+  pub readonly sauce: Sauce,
+  pub readonly beads: List<Bead>,
+  pub readonly seconds: F64 = 0.0,
+}
 
 pub fn Strand.new(sauce: Sauce, flick: Flick, edit rng: Rng) -> Strand {
   var beads = List<Bead>(), next_neck = rng.between(4, 8)
