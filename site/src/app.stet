@@ -1,15 +1,19 @@
-import browser
-import ./paint/kitchen { paint_kitchen }
-import ./paint/sauce { paint_plating }
-import ./rules/critic { Critic }
-
-fn paint(canvas: HTMLCanvasElement) {
-  pen = canvas.get_context("2d") else return
-  pen.translate(200, 170)
-  paint_kitchen(pen)
-  paint_plating(pen, Critic(8).dream)
-}
+// Sauce for the Critic. The rules are in rules/, the canvas is drawn by paint/, and the rest of the
+// page is in views/.
+import ./aiming
+import ./views/stage { Stage }
+import ./views/station { Station }
 
 view Page() {
-  <canvas width="400" height="400" on.mount={paint(element)}></canvas>
+  <div class="restaurant" on.keydown.escape={aiming.cancel()}>
+    <header class="masthead dark">
+      <h1>"Sauce " <em>"for the"</em> " Critic"</h1>
+    </header>
+    <main>
+      <section class="kitchen dark" aria-label="The kitchen">
+        <Stage/>
+        <Station/>
+      </section>
+    </main>
+  </div>
 }

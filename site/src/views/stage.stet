@@ -1,0 +1,46 @@
+// The kitchen, on two canvases. The room behind is painted only when its size changes.
+import browser
+import ../aiming
+import ../game
+import ../paint/camera { Camera }
+import ../paint/kitchen { paint_kitchen }
+import ../paint/scene { fresh_pen, paint_bench }
+
+var camera = Camera.fitting(0.0, 0.0)
+
+pub view Stage() {
+  task paint_room {
+    restart on @camera
+
+    await next_draw()
+    if fresh_pen(document.element("canvas#room"), @camera) is some(pen) { paint_kitchen(pen) }
+  }
+
+  task paint_plate {
+    restart on @camera, game.bench, game.sauce, aiming.aim
+
+    await next_draw()
+    pen = fresh_pen(document.element("canvas#plate"), @camera) else return
+    paint_bench(pen, game.bench, game.sauce, aiming.aim)
+  }
+
+  <div class="stage" on.mount={follow_size(element)}>
+    <canvas id="room" aria-hidden="true"></canvas>
+    <canvas
+      id="plate"
+      class.armed={game.can_fling}
+      role="img"
+      aria-label="The plate"
+      on.pointerdown={aiming.press(event)}
+      on.pointermove={aiming.drag(event)}
+      on.pointerup={aiming.release(event)}
+      on.pointercancel={aiming.cancel()}
+    ></canvas>
+  </div>
+}
+
+fn follow_size(stage: HTMLElement) {
+  ResizeObserver(_ => {
+    @camera = Camera.fitting(F64(stage.client_width), F64(stage.client_height))
+  }).observe(stage)
+}

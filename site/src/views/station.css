@@ -1,0 +1,52 @@
+.station {
+  display: flex;
+  flex-wrap: wrap;
+  align-items: center;
+  justify-content: space-between;
+  gap: 0.5rem 1.5rem;
+  min-height: 7rem;
+  padding: 0.6rem 1.25rem;
+  border-top: 2px solid #6d5020;
+  background: linear-gradient(#33241a, #21170f);
+  color: var(--cream);
+}
+
+.pots { display: flex; gap: 0.25rem; }
+
+.pot {
+  display: grid;
+  justify-items: center;
+  gap: 0;
+  width: 4.4rem;
+  padding: 0.3rem 0;
+  line-height: 1.2;
+  font-size: 0.85rem;
+  text-align: center;
+}
+.pot svg {
+  width: 3rem;
+  height: 3rem;
+  margin-bottom: 0.4rem;
+  border-radius: 50%;
+  box-shadow: 1px 3px 6px rgb(0 0 0 / 0.6);
+  transition: scale 0.15s, box-shadow 0.15s;
+}
+.pot:hover svg { scale: 1.06; }
+.pot span { text-transform: capitalize; }
+.pot small { color: #c4b195; font: italic 0.8rem var(--font-heading); }
+.pot[aria-pressed="true"] { background: none; color: var(--gold); font-weight: 600; }
+.pot[aria-pressed="true"] svg { box-shadow: 0 0 0 2px #2a1d14, 0 0 0 4px var(--gold); }
+.glint { fill: none; stroke: rgb(255 255 255 / 0.6); stroke-width: 1.6; stroke-linecap: round; }
+
+.actions { display: flex; align-items: center; gap: 0.6rem; }
+
+.spoonfuls { display: grid; gap: 0.3rem; min-width: 6.6rem; margin: 0; font-size: 0.8rem; color: #d8c8ae; }
+.pips { display: flex; gap: 0.3rem; }
+.pips i { width: 0.7rem; height: 0.7rem; border-radius: 0 50% 50% 50%; rotate: 45deg; background: var(--gold); }
+.pips .spent { background: #58452f; }
+
+@media (max-width: 56rem) {
+  .station { justify-content: center; padding-inline: 0.75rem; }
+  .pots { flex-basis: 100%; justify-content: center; }
+  .pot { flex: 0 1 4.4rem; min-width: 0; }
+}
