@@ -5,8 +5,8 @@ import ./point { Point, path_length }
 const follow_through_ms = 120.0
 
 // A swipe's speed, in millimeters a second, for no snap at all and for the most.
-const gentle_speed = 150.0
-const violent_speed = 1500.0
+const gentle_speed = 300.0
+const violent_speed = 1800.0
 
 pub type Snap = F64 where 0.0 <= it <= 1.0
 

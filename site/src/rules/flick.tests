@@ -31,7 +31,7 @@ test "the aim follows the swipe round a corner, however unevenly the hand moved"
 
 test "snap grows with speed, up to its limit" {
   expect swipe_lasting(3000.0).flick().snap == 0.0
-  expect swipe_lasting(500.0).flick().snap.is_near(1.0 / 3.0, 0.001)
+  expect swipe_lasting(500.0).flick().snap.is_near(0.2, 0.001)
   expect swipe_lasting(100.0).flick().snap == 1.0
   expect swipe_lasting(0.0).flick().snap == 1.0
 }
