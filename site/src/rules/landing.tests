@@ -38,6 +38,7 @@ test "a spoonful covers about its own area, whether it's dropped or drawn out" (
   spot = point(0.0, -90.0)
   pool = fling(sauce, straight(spot, spot, 0.0), [], edit rng)
   expect pool.strokes.size == 1
+  expect pool.strokes[0].dabs.all(dab => dab.at.distance_to(spot) < 0.01)
   expect 0.85 < area(pool) / sauce.spread < 1.3
   expect 0.85 < area(across(sauce, 0.0)) / sauce.spread < 1.5
 }

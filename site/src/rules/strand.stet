@@ -31,6 +31,9 @@ pub data Bead {
   kick: Point,
 }
 
+// How far a bead would go in a whole flight, at its present speed.
+fn Bead.travel(self) -> Point { @velocity * @airtime }
+
 pub type Strand {
   pub readonly sauce: Sauce,
   pub readonly beads: List<Bead>,
@@ -107,7 +110,7 @@ fn Strand.tug(edit self, back: Int, front: Int) {
     return
   }
 
-  drag = (@beads[front].velocity - @beads[back].velocity) * cling
+  drag = (@beads[front].travel() - @beads[back].travel()) * (cling / @beads[front].airtime)
   @beads[front].at -= gap * cling
   @beads[front].velocity -= drag
   if not @is_down(@beads[back]) {

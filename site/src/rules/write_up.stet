@@ -56,7 +56,7 @@ fn what_was_measured(mark: Mark, center_of_weight: Point) -> Text {
     :balance => " off center, toward {clock_hour(center_of_weight)} o'clock."
     :space => " of the plate is bare."
     :spots => " on the loose."
-    :sweep => " in one unbroken line."
+    :sweep => " of unbroken line."
   }
 }
 

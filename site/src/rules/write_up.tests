@@ -32,7 +32,7 @@ test "the same plate three times gets the same findings in fresh words" {
   // The pool covers 1,257 mm² and the food 5,919, of 61,575.
   findings = write_ups.flat_map(it => it.remarks.map(remark => remark.finding))
   expect Set.of(findings).keys().sorted() == [
-    "0 mm in one unbroken line.",
+    "0 mm of unbroken line.",
     "0 spots on the loose.",
     "88% of the plate is bare.",
     "90 mm off center, toward 12 o'clock.",
