@@ -1,7 +1,7 @@
 import test_tabs { css, wait }
 import ./playing {
-  canvas, color_at, dollop, is_bare, is_beetroot, is_saffron, move_to, open_table, pixel_at,
-  spoonfuls, swipe,
+  canvas, color_at, dollop, dollops, is_bare, is_beetroot, is_saffron, move_to, open_table,
+  pixel_at, spoonfuls, swipe,
 }
 
 with test_tabs
@@ -21,7 +21,7 @@ test "the chosen sauce lands along the swipe, and nowhere else" {
 test "a seventh spoonful is refused, until the plate is wiped" {
   tab = open_table()
   expect tab.is_disabled("Wipe")
-  for _ in 0..6 { dollop(tab, 0.0, -90.0) }
+  dollops(tab, [(0.0, -90.0); 6])
   dollop(tab, -80.0, 60.0)
   expect spoonfuls(tab) == "0 spoonfuls left" and is_bare(color_at(tab, -80.0, 60.0))
   tab.click("Wipe")

@@ -1,6 +1,7 @@
 // Sauce for the Critic. The rules are in rules/, the canvas is drawn by paint/, and the rest of the
 // page is in views/.
 import ./aiming
+import ./views/dining_room { DiningRoom }
 import ./views/stage { Stage }
 import ./views/station { Station }
 
@@ -14,6 +15,7 @@ view Page() {
         <Stage/>
         <Station/>
       </section>
+      <DiningRoom/>
     </main>
   </div>
 }

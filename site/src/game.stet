@@ -6,13 +6,24 @@ import ./rules/critic { Critic, TableNumber, last_table }
 import ./rules/flick { Flick }
 import ./rules/sauce { Sauce }
 import ./rules/sitting { Sitting }
+import ./rules/survey { survey }
+
+// Which plate is on the counter: the one in the making, one that has been served, or the one that
+// the critic was dreaming of all along.
+pub type Showing = bench | served(attempt: Size) | dream
 
 pub var sitting = Sitting(Critic(invited_table() else any_table()))
 pub var bench = Bench(@sitting.critic.dream.dish)
 pub var sauce = Sauce.beetroot
+pub var showing = Showing.bench
 
-pub live can_fling = @bench.spoonfuls_left() > 0
-pub live can_wipe = @bench != Bench(@bench.plating.dish)
+// This changes only when sauce lands, so the plate isn't measured again in every frame.
+live landed = @bench.plating
+pub live bench_readings = survey(@landed).map(found => found.readings())
+
+pub live can_fling = @showing == :bench and @bench.spoonfuls_left() > 0
+pub live can_serve = @showing == :bench and @bench.flying.is_empty() and @bench_readings is not none
+pub live can_wipe = @showing == :bench and @bench != Bench(@bench.plating.dish)
 
 // A link such as "?table=8" seats that table's critic.
 fn invited_table() -> TableNumber? { TableNumber.of(try (try router.query("table")).to_int()) }
@@ -22,11 +33,26 @@ fn any_table() -> TableNumber { 1 + Random.below(last_table) }
 pub fn choose(choice: Sauce) { @sauce = choice }
 
 pub fn fling(flick: Flick) {
+  if not @can_fling { return }
   var rng = random.new(Random.below(1_000_000_000))
   _ = @bench.fling(@sauce, flick, edit rng)
 }
 
 pub fn wipe() { @bench = Bench(@bench.plating.dish) }
+
+pub fn serve() {
+  if not @can_serve or not @sitting.serve(@bench.plating) { return }
+  wipe()
+  show(:served(@sitting.served.size - 1))
+}
+
+pub fn show(plate: Showing) { @showing = plate }
+
+pub fn seat_next_critic() {
+  @sitting = Sitting(Critic(any_table()))
+  @bench = Bench(@sitting.critic.dream.dish)
+  show(:bench)
+}
 
 task fly {
   run while not @bench.flying.is_empty()

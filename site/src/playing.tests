@@ -35,7 +35,18 @@ pub fn swipe(tab: BrowserTab, path: [(F64, F64)]) {
   wait(1500ms)
 }
 
-pub fn dollop(tab: BrowserTab, x: F64, y: F64) { swipe(tab, [(x, y)]) }
+// Taps each place without waiting, so that all the spoonfuls are in the air together.
+pub fn dollops(tab: BrowserTab, places: [(F64, F64)]) {
+  for (x, y) in places {
+    move_to(tab, x, y)
+    tab.pointer_down()
+    tab.pointer_up()
+  }
+
+  wait(1500ms)
+}
+
+pub fn dollop(tab: BrowserTab, x: F64, y: F64) { dollops(tab, [(x, y)]) }
 
 pub fn color_at(tab: BrowserTab, x: F64, y: F64) -> TestColor {
   pixel = pixel_at(tab, x, y)
@@ -49,3 +60,36 @@ pub fn is_beetroot(color: TestColor) -> Bool { color.r > 100 and color.g < 45 an
 pub fn is_saffron(color: TestColor) -> Bool { color.r > 210 and color.g > 130 and color.b < 90 }
 
 pub fn spoonfuls(tab: BrowserTab) -> Text { tab.texts(css("#spoonfuls")).join("") }
+
+// The critic at table 8 likes a balance of 28 to 42 mm (for 40 marks), 75 to 77% of the plate bare
+// (15), up to 2 spots (25) and a sweep of 146 to 176 mm (20). The plate is 61,575 mm², and the food
+// covers 5,919.
+
+// One pool of 900 mm² is 90 mm off center and leaves 89% bare. It earns 1 + 0 + 25 + 0.
+pub fn serve_26(tab: BrowserTab) {
+  tab.click("balsamic glaze")
+  dollop(tab, 0.0, -90.0)
+  tab.click("Serve")
+}
+
+// Three pools of 2,400 mm² are 33 mm off center and leave 79% bare. They earn 40 + 12 + 25 + 0.
+pub fn serve_77(tab: BrowserTab) {
+  tab.click("beetroot purée")
+  dollops(tab, [(-100.0, 0.0), (100.0, 0.0), (0.0, 99.0)])
+  tab.click("Serve")
+}
+
+// One pool of 1,650 mm² is 80 mm off center and leaves 88% bare. It earns 9 + 1 + 25 + 0.
+pub fn serve_35(tab: BrowserTab) {
+  tab.click("saffron cream")
+  dollop(tab, -48.0, 64.0)
+  tab.click("Serve")
+}
+
+pub fn serve_three_plates(tab: BrowserTab) {
+  serve_26(tab)
+  tab.click("Plate it again")
+  serve_77(tab)
+  tab.click("Plate it again")
+  serve_35(tab)
+}

@@ -5,6 +5,7 @@ import ../game
 import ../paint/camera { Camera }
 import ../paint/kitchen { paint_kitchen }
 import ../paint/scene { fresh_pen, paint_bench }
+import ../paint/splash { paint_plating }
 
 var camera = Camera.fitting(0.0, 0.0)
 
@@ -17,11 +18,15 @@ pub view Stage() {
   }
 
   task paint_plate {
-    restart on @camera, game.bench, game.sauce, aiming.aim
+    restart on @camera, game.showing, game.bench, game.sauce, aiming.aim
 
     await next_draw()
     pen = fresh_pen(document.element("canvas#plate"), @camera) else return
-    paint_bench(pen, game.bench, game.sauce, aiming.aim)
+    match game.showing {
+      :bench => paint_bench(pen, game.bench, game.sauce, aiming.aim)
+      :served(attempt) => paint_plating(pen, game.sitting.served[attempt].plating)
+      :dream => paint_plating(pen, game.sitting.critic.dream)
+    }
   }
 
   <div class="stage" on.mount={follow_size(element)}>

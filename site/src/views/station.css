@@ -40,13 +40,19 @@
 
 .actions { display: flex; align-items: center; gap: 0.6rem; }
 
+.actions button { min-height: 2.75rem; background: #4a3826; color: var(--cream); }
+.actions .serve { padding-inline: 1.3rem; background: var(--gold); color: var(--ink); font-weight: 700; }
+
+.caption { flex: 1; margin: 0; font: italic 1.2rem / 1.35 var(--font-heading); text-align: center; }
+
 .spoonfuls { display: grid; gap: 0.3rem; min-width: 6.6rem; margin: 0; font-size: 0.8rem; color: #d8c8ae; }
 .pips { display: flex; gap: 0.3rem; }
 .pips i { width: 0.7rem; height: 0.7rem; border-radius: 0 50% 50% 50%; rotate: 45deg; background: var(--gold); }
 .pips .spent { background: #58452f; }
 
 @media (max-width: 56rem) {
-  .station { justify-content: center; padding-inline: 0.75rem; }
+  .station { justify-content: center; min-height: 4.5rem; padding-inline: 0.75rem; }
+  .caption { font-size: 1rem; }
   .pots { flex-basis: 100%; justify-content: center; }
   .pot { flex: 0 1 4.4rem; min-width: 0; }
 }

@@ -7,15 +7,26 @@ import ../rules/sauce { Sauce }
 
 pub view Station() {
   <div class="station">
-    <div class="pots" role="group" aria-label="Sauce">
-      for sauce in Sauce.all { <Pot sauce={sauce}/> }
-    </div>
-    <div class="actions">
-      <Spoonfuls left={game.bench.spoonfuls_left()}/>
-      <button disabled={not game.can_wipe} on.click={game.wipe()}>
-        <Icon name={icons.eraser}/>"Wipe"
-      </button>
-    </div>
+    match game.showing {
+      :bench => <Tools/>
+      :served(attempt) => <p class="caption">"Plate {attempt + 1}, as it was served."</p>
+      :dream => <p class="caption">"The plate that {game.sitting.critic.name} was dreaming of."</p>
+    }
+  </div>
+}
+
+view Tools() {
+  <div class="pots" role="group" aria-label="Sauce">
+    for sauce in Sauce.all { <Pot sauce={sauce}/> }
+  </div>
+  <div class="actions">
+    <Spoonfuls left={game.bench.spoonfuls_left()}/>
+    <button disabled={not game.can_wipe} on.click={game.wipe()}>
+      <Icon name={icons.eraser}/>"Wipe"
+    </button>
+    <button class="serve" disabled={not game.can_serve} on.click={game.serve()}>
+      <Icon name={icons.concierge_bell}/>"Serve"
+    </button>
   </div>
 }
 

@@ -1,0 +1,83 @@
+import test_tabs { css, role, wait }
+import ./playing {
+  color_at, dollop, is_bare, is_beetroot, is_saffron, move_to, open_table, serve_26, serve_77,
+  serve_three_plates, spoonfuls,
+}
+
+with test_tabs
+
+test "a review quotes the plate, puts the largest fault first, and adds up" {
+  tab = open_table()
+  expect tab.texts(css("h2")) == ["Ignatius Bitterling"]
+  serve_26(tab)
+  expect tab.texts(css(".finding")) == [
+    "90 mm off center, toward 12 o'clock.",
+    "0 mm of unbroken line.",
+    "89% of the plate is bare.",
+    "0 spots on the loose.",
+  ]
+  expect tab.texts(css(".order")) == ["Far more centered.", "Far longer.", "Far less bare plate."]
+  expect tab.texts(css(".mark")) == ["1/40", "0/20", "0/15", "25/25"]
+  expect tab.texts(css("#sum")) == ["1 + 0 + 0 + 25 ="] and tab.texts(css("#score")) == ["26"]
+  expect tab.is_visible("“Kindly revise and resubmit.”")
+}
+
+test "a second plate starts clean, and is marked by the same tastes" {
+  tab = open_table()
+  serve_26(tab)
+  tab.click("Plate it again")
+  expect spoonfuls(tab) == "6 spoonfuls left" and is_bare(color_at(tab, 0.0, -90.0))
+  serve_77(tab)
+  expect tab.texts(css(".aspect")) == ["Longest sweep", "Empty space", "Balance", "Stray spots"]
+  expect tab.texts(css(".mark")) == ["0/20", "12/15", "40/40", "25/25"]
+  expect tab.texts(css("#score")) == ["77"]
+  expect tab.is_visible("“You have one resubmission remaining.”")
+}
+
+test "after three plates there's no fourth, until the next critic" {
+  set_time_limit(120s)
+  tab = open_table()
+  serve_three_plates(tab)
+  expect tab.texts(role(:tab)) == ["Plate 1 26", "Plate 2 77", "Plate 3 35", "The secret"]
+  expect not tab.is_visible("Plate it again") and not tab.is_visible("Serve")
+  dollop(tab, 0.0, -90.0)
+  expect is_bare(color_at(tab, 0.0, -90.0))
+
+  tab.click("Next critic")
+  expect tab.texts(role(:tab)) == ["Plate 1"] and not tab.is_visible("Table 8")
+  expect spoonfuls(tab) == "6 spoonfuls left"
+}
+
+test "a plate can't be served while it's bare, or while sauce is in the air" {
+  tab = open_table()
+  dollop(tab, -190.0, -100.0)
+  expect spoonfuls(tab) == "5 spoonfuls left" and tab.is_disabled("Serve")
+  dollop(tab, 0.0, -90.0)
+  expect tab.is_enabled("Serve")
+  tab.pointer_down()
+  tab.pointer_up()
+  expect tab.is_disabled("Serve")
+  wait(2s)
+  tab.double_click("Serve")
+  expect tab.texts(role(:tab)).size == 2
+}
+
+test "looking back at a served plate changes neither it nor the one in the making" {
+  tab = open_table()
+  serve_77(tab)
+  tab.click("Plate it again")
+  tab.click("saffron cream")
+  dollop(tab, 0.0, -90.0)
+  tab.click("Plate 1 77")
+  dollop(tab, 70.0, -70.0)
+  expect is_beetroot(color_at(tab, -100.0, 0.0))
+  expect not is_saffron(color_at(tab, 0.0, -90.0)) and not is_saffron(color_at(tab, 70.0, -70.0))
+  tab.click("Plate 2")
+  expect is_saffron(color_at(tab, 0.0, -90.0)) and spoonfuls(tab) == "5 spoonfuls left"
+}
+
+test "a table number that makes no sense still seats a critic" {
+  tab = open_table(table: each(0, -4, 100_000))
+  dollop(tab, 0.0, -100.0)
+  expect tab.is_enabled("Serve")
+}

@@ -1,0 +1,47 @@
+// The critic's side of the page, with a tab for each plate.
+import widgets/tabs
+import ../game { Showing }
+import ../rules/phrases { greeting }
+import ./review_sheet { ReviewSheet }
+
+live plates = List.filled_by(game.sitting.served.size, i => Showing.served(i))
+  + [if game.sitting.is_over() { Showing.dream } else { Showing.bench }]
+
+pub view DiningRoom() {
+  critic = game.sitting.critic
+
+  <section class="dining-room light" aria-label="The dining room">
+    <header>
+      <hgroup>
+        <small>"Table {critic.table_number}"</small>
+        <h2>{critic.name}</h2>
+        <p>"The {critic.manner.name} critic of " <cite>{critic.paper}</cite></p>
+      </hgroup>
+    </header>
+    <tabs.Tabs
+      id="plates"
+      aria-label="Plates"
+      items={@plates}
+      selected={game.showing}
+      on.select={game.show(value)}
+    >
+      view label(plate) { <TabLabel plate={plate}/> }
+    </tabs.Tabs>
+    <tabs.Panel id="plates" class="sheet">
+      match game.showing {
+        :served(attempt) => <ReviewSheet key={attempt} attempt={attempt}/>
+        else => <p>{greeting(critic.manner)}</p>
+      }
+    </tabs.Panel>
+  </section>
+}
+
+view TabLabel(plate: Showing) {
+  match plate {
+    :bench => "Plate {game.sitting.served.size + 1}"
+    :served(attempt) => {
+      "Plate {attempt + 1} " <b class="tab-score">"{game.sitting.served[attempt].review.score}"</b>
+    }
+    :dream => "The secret"
+  }
+}

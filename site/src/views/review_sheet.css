@@ -1,0 +1,56 @@
+article { display: flex; flex-direction: column; min-height: 100%; }
+
+h3 { margin: 0 0 0.5rem; font: italic 600 1.5rem / 1.15 var(--font-heading); outline: none; animation: appear 0.4s backwards; }
+
+ol { margin: 0; padding: 0; list-style: none; }
+li { --pen: var(--green-pen); margin: 0; border-top: 1px solid var(--rule); animation: appear 0.4s 0.3s backwards; }
+li.complaint { --pen: var(--red-pen); }
+li:nth-child(2) { animation-delay: 0.55s; }
+li:nth-child(3) { animation-delay: 0.8s; }
+li:nth-child(4) { animation-delay: 1.05s; }
+
+.remark {
+  display: grid;
+  grid-template: "aspect mark" auto "words mark" auto / 1fr auto;
+  gap: 0.1rem 0.9rem;
+  width: calc(100% + 1.2rem);
+  margin-inline: -0.6rem;
+  padding: 0.5rem 0.6rem;
+}
+.aspect { grid-area: aspect; color: var(--faded-ink); font-size: 0.7rem; font-weight: 700; letter-spacing: 0.1em; text-transform: uppercase; }
+.words { grid-area: words; font: 1rem / 1.3 var(--font-heading); }
+.order { color: var(--pen); font-weight: 600; white-space: nowrap; }
+.mark { grid-area: mark; align-self: center; white-space: nowrap; }
+.points { color: var(--pen); font: 700 1.5rem var(--font-heading); }
+small { color: var(--faded-ink); }
+
+.total {
+  display: flex;
+  align-items: baseline;
+  justify-content: end;
+  gap: 0.6rem;
+  margin: 0;
+  padding-top: 0.3rem;
+  border-top: 3px double var(--ink);
+  font: 1.15rem var(--font-heading);
+  animation: appear 0.4s 1.3s backwards;
+}
+.total strong { font-size: 2.6rem; line-height: 1; }
+
+footer {
+  position: sticky;
+  bottom: 0;
+  display: flex;
+  align-items: center;
+  justify-content: space-between;
+  gap: 1rem;
+  margin-top: auto;
+  padding: 0.6rem 0 1rem;
+  background: var(--cream);
+}
+footer p { margin: 0; font: italic 1.05rem / 1.25 var(--font-heading); }
+footer button { flex: none; min-height: 2.75rem; }
+
+@keyframes appear { from { opacity: 0; translate: 0 0.4rem; } }
+@media (prefers-reduced-motion: reduce) { h3, li, .total { animation: none; } }
+@media (max-width: 56rem) { footer { position: static; } }

@@ -1,0 +1,44 @@
+// The review of one plate.
+import ../game
+import ../rules/taste { full_score }
+import ../rules/write_up { Remark, write_up }
+
+pub view ReviewSheet(attempt: Size) {
+  plate = game.sitting.served.get(attempt) else return
+  words = write_up(game.sitting.critic, plate, attempt)
+
+  <article>
+    <h3 id="headline" tabindex="-1">"“{words.headline}”"</h3>
+    <ol>
+      for remark in words.remarks key remark.mark.aspect { <RemarkRow remark={remark}/> }
+    </ol>
+    <p class="total">
+      <span id="sum">"{plate.review.marks.map(mark => "{mark.points}").join(" + ")} ="</span>
+      <span><strong id="score">"{plate.review.score}"</strong> <small>"/{full_score}"</small></span>
+    </p>
+    <footer>
+      <p id="closing">"“{words.closing}”"</p>
+      if game.sitting.is_over() {
+        <button class="primary" on.click={game.seat_next_critic()}>"Next critic"</button>
+      } else {
+        <button class="primary" on.click={game.show(:bench)}>"Plate it again"</button>
+      }
+    </footer>
+  </article>
+}
+
+view RemarkRow(remark: Remark) {
+  mark = remark.mark
+
+  <li class.complaint={mark.is_complaint()}>
+    <div class="remark">
+      <span class="aspect">{mark.aspect.label}</span>
+      <span class="mark"><b class="points">"{mark.points}"</b> <small>"/{mark.worth}"</small></span>
+      <span class="words">
+        <b class="finding">{remark.finding}</b>
+        " {remark.barb} "
+        if remark.order is some(order) { <em class="order">{order}</em> }
+      </span>
+    </div>
+  </li>
+}
