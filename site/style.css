@@ -11,6 +11,7 @@
   --faded-ink: #6d5d4c;
   --rule: #dccdb0;
   --red-pen: #b3202c;
+  --blue-pencil: #1450d2;
   --green-pen: #2c6e3f;
 }
 

@@ -1,6 +1,7 @@
 // The state of the game, and everything that a player can do to it.
 import random
 import router
+import ./rules/aspect { Aspect }
 import ./rules/bench { Bench }
 import ./rules/critic { Critic, TableNumber, last_table }
 import ./rules/flick { Flick }
@@ -16,6 +17,9 @@ pub var sitting = Sitting(Critic(invited_table() else any_table()))
 pub var bench = Bench(@sitting.critic.dream.dish)
 pub var sauce = Sauce.beetroot
 pub var showing = Showing.bench
+
+// The remark whose measurement is drawn on a served plate.
+pub var pointed_at: Aspect? = none
 
 // This changes only when sauce lands, so the plate isn't measured again in every frame.
 live landed = @bench.plating
@@ -46,7 +50,18 @@ pub fn serve() {
   show(:served(@sitting.served.size - 1))
 }
 
-pub fn show(plate: Showing) { @showing = plate }
+// A review opens with the critic pointing at the largest fault.
+pub fn show(plate: Showing) {
+  @showing = plate
+  @pointed_at = match plate {
+    :served(attempt) => @sitting.served[attempt].review.complaints().first()?.aspect
+    else => none
+  }
+}
+
+pub fn toggle_pointing(aspect: Aspect) {
+  @pointed_at = if @pointed_at == aspect { none } else { aspect }
+}
 
 pub fn seat_next_critic() {
   @sitting = Sitting(Critic(any_table()))

@@ -40,8 +40,8 @@ test "after three plates there's no fourth, until the next critic" {
   serve_three_plates(tab)
   expect tab.texts(role(:tab)) == ["Plate 1 26", "Plate 2 77", "Plate 3 35", "The secret"]
   expect not tab.is_visible("Plate it again") and not tab.is_visible("Serve")
-  dollop(tab, 0.0, -90.0)
-  expect is_bare(color_at(tab, 0.0, -90.0))
+  dollop(tab, 70.0, -70.0)
+  expect is_bare(color_at(tab, 70.0, -70.0))
 
   tab.click("Next critic")
   expect tab.texts(role(:tab)) == ["Plate 1"] and not tab.is_visible("Table 8")

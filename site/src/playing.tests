@@ -53,11 +53,14 @@ pub fn color_at(tab: BrowserTab, x: F64, y: F64) -> TestColor {
   tab.color_at(css(canvas), pixel.x, pixel.y)
 }
 
-pub fn is_bare(color: TestColor) -> Bool { color.r > 225 and color.g > 220 and color.b > 205 }
+// The china is a warm white.
+pub fn is_bare(color: TestColor) -> Bool { color.r >= color.b > 205 and color.g > 220 }
 
 pub fn is_beetroot(color: TestColor) -> Bool { color.r > 100 and color.g < 45 and color.b > 50 }
 
 pub fn is_saffron(color: TestColor) -> Bool { color.r > 210 and color.g > 130 and color.b < 90 }
+
+pub fn is_pencil(color: TestColor) -> Bool { color.b > color.r + 60 }
 
 pub fn spoonfuls(tab: BrowserTab) -> Text { tab.texts(css("#spoonfuls")).join("") }
 

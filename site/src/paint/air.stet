@@ -5,7 +5,7 @@ import ../rules/landing { strokes_of }
 import ../rules/plating { Splash }
 import ../rules/point { Point, point, polar }
 import ../rules/strand { Bead, Strand }
-import ./pen { Pen, disc, outline, trace_path }
+import ./pen { Pen, disc, haloed_outline, trace_path }
 import ./splash { paint_layer, paint_splash }
 
 // Height is shown by lifting the strand up the screen, away from its shadow.
@@ -35,16 +35,10 @@ pub fn paint_aim(pen: Pen, flick: Flick, color: Str) {
 
   pen.set_line_dash([0.1, 5.5])
   trace_path(pen, List.filled_by(41, i => flick.aim(F64(i) / 40.0)))
-  haloed_outline(pen, color)
+  haloed_outline(pen, 2.2, color)
   pen.set_line_dash(List<F64>())
 
   heading = (tip - flick.aim(0.95)).angle()
   trace_path(pen, [tip - polar(heading - 0.55, 8.0), tip, tip - polar(heading + 0.55, 8.0)])
-  haloed_outline(pen, color)
-}
-
-// The halo keeps a dark line visible over the counter, the food and other sauce.
-fn haloed_outline(pen: Pen, color: Str) {
-  outline(pen, 3.6, "rgb(255 255 255 / 0.85)")
-  outline(pen, 2.2, color)
+  haloed_outline(pen, 2.2, color)
 }

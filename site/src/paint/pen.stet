@@ -53,6 +53,12 @@ pub fn outline(pen: Pen, width: F64, color: Str) {
   pen.stroke()
 }
 
+// The halo keeps a dark line visible over the counter, the food and the sauce.
+pub fn haloed_outline(pen: Pen, width: F64, color: Str) {
+  outline(pen, width + 1.4, "rgb(255 255 255 / 0.85)")
+  outline(pen, width, color)
+}
+
 // Whatever `draw` paints casts the shadow of something that's `height` millimeters tall.
 pub fn with_shadow(pen: Pen, height: F64, color: Str, draw: fn()) {
   // A canvas measures shadows in pixels, whatever its transform.

@@ -24,6 +24,8 @@ pub type Review { pub readonly marks: List<Mark>, pub readonly score: Int }
   // Nothing is complained of for free, and no mark is docked in silence.
   claim every mark in @marks { mark.is_complaint() == (mark.lost() > 0) }
 
+pub fn Review.complaints(self) -> List<Mark> { @marks.filter(mark => mark.is_complaint()) }
+
 pub fn judge(taste: Taste, readings: Readings) -> Review {
   claim every aspect: Aspect { result.marks.count(mark => mark.aspect == aspect) == 1 }
   claim every mark in result.marks { is_fair(mark, taste, readings) }

@@ -16,7 +16,13 @@ li:nth-child(4) { animation-delay: 1.05s; }
   width: calc(100% + 1.2rem);
   margin-inline: -0.6rem;
   padding: 0.5rem 0.6rem;
+  border-radius: 0;
+  color: inherit;
+  text-align: start;
 }
+.remark:hover { background: rgb(20 80 210 / 0.05); }
+.remark[aria-pressed="true"] { background: rgb(20 80 210 / 0.08); box-shadow: inset 3px 0 var(--blue-pencil); }
+.remark[aria-pressed="true"] .aspect { color: var(--blue-pencil); }
 .aspect { grid-area: aspect; color: var(--faded-ink); font-size: 0.7rem; font-weight: 700; letter-spacing: 0.1em; text-transform: uppercase; }
 .words { grid-area: words; font: 1rem / 1.3 var(--font-heading); }
 .order { color: var(--pen); font-weight: 600; white-space: nowrap; }

@@ -31,7 +31,14 @@ view RemarkRow(remark: Remark) {
   mark = remark.mark
 
   <li class.complaint={mark.is_complaint()}>
-    <div class="remark">
+    <button
+      class="plain remark"
+      aria-pressed={game.pointed_at == mark.aspect}
+      on.click={
+        game.toggle_pointing(mark.aspect)
+        Window.scroll_into_view("plate")
+      }
+    >
       <span class="aspect">{mark.aspect.label}</span>
       <span class="mark"><b class="points">"{mark.points}"</b> <small>"/{mark.worth}"</small></span>
       <span class="words">
@@ -39,6 +46,6 @@ view RemarkRow(remark: Remark) {
         " {remark.barb} "
         if remark.order is some(order) { <em class="order">{order}</em> }
       </span>
-    </div>
+    </button>
   </li>
 }

@@ -3,6 +3,7 @@ import browser
 import ../aiming
 import ../game
 import ../paint/camera { Camera }
+import ../paint/evidence { paint_evidence }
 import ../paint/kitchen { paint_kitchen }
 import ../paint/scene { fresh_pen, paint_bench }
 import ../paint/splash { paint_plating }
@@ -18,13 +19,13 @@ pub view Stage() {
   }
 
   task paint_plate {
-    restart on @camera, game.showing, game.bench, game.sauce, aiming.aim
+    restart on @camera, game.showing, game.pointed_at, game.bench, game.sauce, aiming.aim
 
     await next_draw()
     pen = fresh_pen(document.element("canvas#plate"), @camera) else return
     match game.showing {
       :bench => paint_bench(pen, game.bench, game.sauce, aiming.aim)
-      :served(attempt) => paint_plating(pen, game.sitting.served[attempt].plating)
+      :served(attempt) => paint_evidence(pen, game.sitting.served[attempt], game.pointed_at)
       :dream => paint_plating(pen, game.sitting.critic.dream)
     }
   }

@@ -44,6 +44,8 @@
 .actions .serve { padding-inline: 1.3rem; background: var(--gold); color: var(--ink); font-weight: 700; }
 
 .caption { flex: 1; margin: 0; font: italic 1.2rem / 1.35 var(--font-heading); text-align: center; }
+.caption b { display: block; color: #b9d0ff; font-weight: 400; }
+.caption small { color: #c4b195; font: 0.8rem var(--font-sans); }
 
 .spoonfuls { display: grid; gap: 0.3rem; min-width: 6.6rem; margin: 0; font-size: 0.8rem; color: #d8c8ae; }
 .pips { display: flex; gap: 0.3rem; }

@@ -2,6 +2,7 @@
 import icons { Icon }
 import ../game
 import ../paint/splash { shades }
+import ../rules/aspect { Aspect, Readings }
 import ../rules/plating { spoonfuls_per_plate }
 import ../rules/sauce { Sauce }
 
@@ -9,10 +10,26 @@ pub view Station() {
   <div class="station">
     match game.showing {
       :bench => <Tools/>
-      :served(attempt) => <p class="caption">"Plate {attempt + 1}, as it was served."</p>
+      :served(attempt) => <Legend readings={game.sitting.served[attempt].survey.readings()}/>
       :dream => <p class="caption">"The plate that {game.sitting.critic.name} was dreaming of."</p>
     }
   </div>
+}
+
+view Legend(readings: Readings) {
+  <p class="caption">
+    if game.pointed_at is some(aspect) {
+      <b id="legend">"{pencil_marks(aspect)}: {aspect.amount(readings.get(aspect))}."</b>
+    }
+    <small>"Choose any remark in the review to see what was measured."</small>
+  </p>
+}
+
+table pencil_marks(aspect: Aspect) -> Str {
+  :balance => "From the middle of the plate to the sauce's center of weight"
+  :space   => "The bare plate, hatched in blue"
+  :spots   => "Every small drop that lies alone, ringed in blue"
+  :sweep   => "The longest unbroken strand, traced in blue"
 }
 
 view Tools() {

@@ -1,0 +1,57 @@
+import test_tabs { BrowserTab, css, wait }
+import ../playing {
+  color_at, dollop, is_bare, is_beetroot, is_pencil, open_table, serve_26, serve_77, swipe,
+}
+
+with test_tabs
+
+fn choose_remark(tab: BrowserTab, label: Str) {
+  tab.click(css(".remark", showing: label))
+  wait(200ms)
+}
+
+test "a review opens with its largest fault drawn on the plate, which can be put away" {
+  tab = open_table()
+  serve_26(tab)
+  expect tab.has_text(css("#legend"), "center of weight: 90 mm.")
+  expect is_pencil(color_at(tab, 2.0, -90.0)) and is_pencil(color_at(tab, 0.0, -60.0))
+  choose_remark(tab, "Balance")
+  expect tab.count(css("#legend")) == 0 and is_bare(color_at(tab, 0.0, -60.0))
+}
+
+test "the hatching covers the bare plate, and not the sauce" {
+  tab = open_table()
+  serve_77(tab)
+  expect is_bare(color_at(tab, 0.0, -90.0))
+  choose_remark(tab, "Empty space")
+  expect tab.has_text(css("#legend"), "hatched in blue: 79%.")
+  expect not is_bare(color_at(tab, 0.0, -90.0)) and is_beetroot(color_at(tab, -100.0, 0.0))
+}
+
+test "the line is drawn on the longest sweep, and not on a shorter one" {
+  tab = open_table()
+  tab.click("balsamic glaze")
+  swipe(tab, [(-40.0, 100.0), (40.0, 100.0)])
+  swipe(tab, [(-80.0, -90.0), (80.0, -90.0)])
+  tab.click("Serve")
+  choose_remark(tab, "Longest sweep")
+  expect is_pencil(color_at(tab, -20.0, -90.0)) and not is_pencil(color_at(tab, -10.0, 100.0))
+
+  // Surface tension draws the ends in a little from the 160 mm that was swiped.
+  length = tab.texts(css("#legend"))[0].words().list()[7].to_int() else 0
+  expect 135 <= length <= 160
+}
+
+test "a stray spot is ringed, and a pool isn't" {
+  tab = open_table()
+  tab.click("basil oil")
+  dollop(tab, -80.0, 60.0)
+
+  // This pool has a radius of 14 mm, and only a sliver of it, about 50 mm², is on the plate.
+  dollop(tab, 0.0, -150.0)
+  tab.click("Serve")
+  choose_remark(tab, "Stray spots")
+  expect tab.has_text(css("#legend"), "ringed in blue: 1 spot.")
+  expect [-132.0, -131.0, -130.0, -129.0].any(y => is_pencil(color_at(tab, 0.0, y)))
+  expect not [-64.0, -63.0, -62.0, -61.0].any(x => is_pencil(color_at(tab, x, 60.0)))
+}
