@@ -1,7 +1,7 @@
 // The critic's side of the page, with a tab for each plate.
 import widgets/tabs
 import ../game { Showing }
-import ../rules/phrases { greeting }
+import ./notebook { Notebook, Secret }
 import ./review_sheet { ReviewSheet }
 
 live plates = List.filled_by(game.sitting.served.size, i => Showing.served(i))
@@ -30,7 +30,8 @@ pub view DiningRoom() {
     <tabs.Panel id="plates" class="sheet">
       match game.showing {
         :served(attempt) => <ReviewSheet key={attempt} attempt={attempt}/>
-        else => <p>{greeting(critic.manner)}</p>
+        :bench => <Notebook/>
+        :dream => <Secret/>
       }
     </tabs.Panel>
   </section>

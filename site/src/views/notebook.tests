@@ -1,0 +1,62 @@
+import test_tabs { BrowserTab, css, wait }
+import ../playing { color_at, dollop, is_bare, open_table, serve_26, serve_77, serve_three_plates }
+import ../rules/critic { Critic }
+
+with test_tabs
+
+// The middle of something on the balance gauge, in the gauge's own millimeters, of which it
+// has 140.
+fn place_on_gauge(tab: BrowserTab, part: Str) -> F64 {
+  track = tab.bounding_box(css("#gauge-balance .track"))
+  box = tab.bounding_box(css("#gauge-balance {part}"))
+  (box.x + box.width / 2.0 - track.x) / track.width * 140.0
+}
+
+test "the gauges follow the plate in the making, and give no secret away" {
+  tab = open_table()
+  expect tab.texts(css("#obsession")) == ["balance"]
+  expect tab.texts(css(".note")) == List.filled(4, "No idea yet")
+  tab.click("balsamic glaze")
+  dollop(tab, 0.0, -90.0)
+  expect tab.texts(css(".now")) == ["Now 90 mm", "Now 89%", "Now 0 spots", "Now 0 mm"]
+  expect place_on_gauge(tab, ".needle").is_near(90.0, 2.0)
+  expect tab.count(css(".zone")) == 0
+  tab.click("Wipe")
+  expect tab.count(css(".needle")) == 0
+}
+
+test "the notes gather what each review gave away" {
+  set_time_limit(120s)
+  tab = open_table()
+  serve_26(tab)
+  tab.click("Plate it again")
+  expect tab.texts(css(".note"))
+    == ["Wants under 90 mm", "Wants under 89%", "Liked 0 spots", "Wants more than 0 mm"]
+  expect place_on_gauge(tab, ".wrong").is_near(115.0, 2.0)
+  expect place_on_gauge(tab, ".pin.missed").is_near(90.0, 2.0)
+
+  serve_77(tab)
+  tab.click("Plate it again")
+  expect tab.texts(css(".note"))
+    == ["Liked 33 mm", "Wants under 79%", "Liked 0 spots", "Wants more than 0 mm"]
+  expect tab.has_text(css(".lead"), "1 plate left")
+}
+
+test "once the sitting is over, the critic's tastes and dream are shown" {
+  set_time_limit(120s)
+  tab = open_table()
+  serve_three_plates(tab)
+  tab.click("The secret")
+  wait(200ms)
+  expect tab.texts(css(".note")) == [
+    "28 to 42 mm, for 40 marks",
+    "75 to 77%, for 15 marks",
+    "0 to 2 spots, for 25 marks",
+    "146 to 176 mm, for 20 marks",
+  ]
+  expect place_on_gauge(tab, ".wanted").is_near(35.0, 2.0)
+  for splash in Critic(8).dream.splashes {
+    at = splash.strokes[0].dabs[0].at
+    expect not is_bare(color_at(tab, at.x, at.y))
+  }
+}
