@@ -19,6 +19,7 @@ test "a review quotes the plate, puts the largest fault first, and adds up" {
   expect tab.texts(css(".order")) == ["Far more centered.", "Far longer.", "Far less bare plate."]
   expect tab.texts(css(".mark")) == ["1/40", "0/20", "0/15", "25/25"]
   expect tab.texts(css("#sum")) == ["1 + 0 + 0 + 25 ="] and tab.texts(css("#score")) == ["26"]
+  expect tab.is_visible(role(:img, "Ignatius Bitterling, looking appalled"))
   expect tab.is_visible("“Kindly revise and resubmit.”")
 }
 
@@ -31,6 +32,7 @@ test "a second plate starts clean, and is marked by the same tastes" {
   expect tab.texts(css(".aspect")) == ["Longest sweep", "Empty space", "Balance", "Stray spots"]
   expect tab.texts(css(".mark")) == ["0/20", "12/15", "40/40", "25/25"]
   expect tab.texts(css("#score")) == ["77"]
+  expect tab.is_visible(role(:img, "Ignatius Bitterling, looking grudging"))
   expect tab.is_visible("“You have one resubmission remaining.”")
 }
 
@@ -70,7 +72,7 @@ test "looking back at a served plate changes neither it nor the one in the makin
   dollop(tab, 0.0, -90.0)
   tab.click("Plate 1 77")
   dollop(tab, 70.0, -70.0)
-  expect is_beetroot(color_at(tab, -100.0, 0.0))
+  expect is_beetroot(color_at(tab, -100.0, 15.0))
   expect not is_saffron(color_at(tab, 0.0, -90.0)) and not is_saffron(color_at(tab, 70.0, -70.0))
   tab.click("Plate 2")
   expect is_saffron(color_at(tab, 0.0, -90.0)) and spoonfuls(tab) == "5 spoonfuls left"

@@ -1,17 +1,28 @@
 // The critic's side of the page, with a tab for each plate.
 import widgets/tabs
 import ../game { Showing }
+import ../rules/phrases { Mood, mood_at }
 import ./notebook { Notebook, Secret }
+import ./portrait { Portrait }
 import ./review_sheet { ReviewSheet }
 
 live plates = List.filled_by(game.sitting.served.size, i => Showing.served(i))
   + [if game.sitting.is_over() { Showing.dream } else { Showing.bench }]
+
+// The critic reacts to the plate that's on show, or else to the latest one.
+live reacting_to = match game.showing {
+  :served(attempt) => game.sitting.served.get(attempt)
+  else => game.sitting.served.last()
+}
+
+live mood = @reacting_to.map(plate => mood_at(plate.review.score)) else Mood.unimpressed
 
 pub view DiningRoom() {
   critic = game.sitting.critic
 
   <section class="dining-room light" aria-label="The dining room">
     <header>
+      <Portrait critic={critic} mood={@mood}/>
       <hgroup>
         <small>"Table {critic.table_number}"</small>
         <h2>{critic.name}</h2>

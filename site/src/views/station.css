@@ -4,7 +4,7 @@
   align-items: center;
   justify-content: space-between;
   gap: 0.5rem 1.5rem;
-  min-height: 7rem;
+  min-height: 7.3rem;
   padding: 0.6rem 1.25rem;
   border-top: 2px solid #6d5020;
   background: linear-gradient(#33241a, #21170f);
