@@ -10,6 +10,9 @@ import ./strand { Bead, Strand }
 // Beads that end up this far apart have parted, as when they slide off opposite sides of the food.
 const longest_band = 18.0
 
+// Anything thinner could slip between the critic's millimeters, and be seen but not measured.
+const least_radius = 1.2
+
 // Where a spoonful ends up, for a caller that doesn't want to watch it fly.
 pub fn fling(sauce: Sauce, flick: Flick, morsels: [Morsel], edit rng: Rng) -> Splash {
   var strand = Strand(sauce, flick, edit rng)
@@ -57,5 +60,5 @@ fn pooled_radius(bead: Bead, beads: [Bead]) -> Radius {
     radius = (area / pi).sqrt()
   }
 
-  radius
+  max(radius, least_radius)
 }

@@ -62,3 +62,20 @@ test "however wild the flick, every bead lands, and none stays on the food" (
     expect dabs.all(dab => dab.at.distance_to(morsel.at) >= morsel.radius)
   }
 }
+
+// The critic sees the plate in whole millimeters, and a hairline could slip between them.
+test "even the thinnest stroke is seen as one patch, and the smallest drop is seen" (
+  sauce: Sauce,
+  seed: u8,
+) {
+  var rng = random.new(seed)
+  splash = fling(sauce, straight(point(-100.0, 20.0), point(50.0, 110.0), 0.0), [], edit rng)
+  for stroke in splash.strokes {
+    if stroke.dabs.any(dab => dab.at.length() > 130.0 or dab.at.y < dab.at.x / 2.0 + 45.0) {
+      continue
+    }
+
+    plating = Plating { dish: :maki, splashes: [Splash { sauce, strokes: [stroke] }] }
+    expect Grid(plating).islands().map(island => island.area >= 3) == [true]
+  }
+}
