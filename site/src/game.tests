@@ -1,6 +1,6 @@
 import test_tabs { css, role, wait }
 import ./playing {
-  color_at, dollop, is_bare, is_beetroot, is_saffron, move_to, open_table, serve_26, serve_77,
+  color_at, dollop, is_bare, is_beetroot, is_saffron, move_to, open_table, serve_25, serve_76,
   serve_three_plates, spoonfuls,
 }
 
@@ -9,7 +9,7 @@ with test_tabs
 test "a review quotes the plate, puts the largest fault first, and adds up" {
   tab = open_table()
   expect tab.texts(css("h2")) == ["Ignatius Bitterling"]
-  serve_26(tab)
+  serve_25(tab)
   expect tab.texts(css(".finding")) == [
     "90 mm off center, toward 12 o'clock.",
     "0 mm of unbroken line.",
@@ -17,21 +17,21 @@ test "a review quotes the plate, puts the largest fault first, and adds up" {
     "0 spots on the loose.",
   ]
   expect tab.texts(css(".order")) == ["Far more centered.", "Far longer.", "Far less bare plate."]
-  expect tab.texts(css(".mark")) == ["1/40", "0/20", "0/15", "25/25"]
-  expect tab.texts(css("#sum")) == ["1 + 0 + 0 + 25 ="] and tab.texts(css("#score")) == ["26"]
+  expect tab.texts(css(".mark")) == ["0/40", "0/20", "0/15", "25/25"]
+  expect tab.texts(css("#sum")) == ["0 + 0 + 0 + 25 ="] and tab.texts(css("#score")) == ["25"]
   expect tab.is_visible(role(:img, "Ignatius Bitterling, looking appalled"))
   expect tab.is_visible("“Kindly revise and resubmit.”")
 }
 
 test "a second plate starts clean, and is marked by the same tastes" {
   tab = open_table()
-  serve_26(tab)
+  serve_25(tab)
   tab.click("Plate it again")
   expect spoonfuls(tab) == "6 spoonfuls left" and is_bare(color_at(tab, 0.0, -90.0))
-  serve_77(tab)
+  serve_76(tab)
   expect tab.texts(css(".aspect")) == ["Longest sweep", "Empty space", "Balance", "Stray spots"]
-  expect tab.texts(css(".mark")) == ["0/20", "12/15", "40/40", "25/25"]
-  expect tab.texts(css("#score")) == ["77"]
+  expect tab.texts(css(".mark")) == ["0/20", "11/15", "40/40", "25/25"]
+  expect tab.texts(css("#score")) == ["76"]
   expect tab.is_visible(role(:img, "Ignatius Bitterling, looking grudging"))
   expect tab.is_visible("“You have one resubmission remaining.”")
 }
@@ -40,7 +40,7 @@ test "after three plates there's no fourth, until the next critic" {
   set_time_limit(120s)
   tab = open_table()
   serve_three_plates(tab)
-  expect tab.texts(role(:tab)) == ["Plate 1 26", "Plate 2 77", "Plate 3 35", "The secret"]
+  expect tab.texts(role(:tab)) == ["Plate 1 25", "Plate 2 76", "Plate 3 27", "The secret"]
   expect not tab.is_visible("Plate it again") and not tab.is_visible("Serve")
   dollop(tab, 70.0, -70.0)
   expect is_bare(color_at(tab, 70.0, -70.0))
@@ -66,11 +66,11 @@ test "a plate can't be served while it's bare, or while sauce is in the air" {
 
 test "looking back at a served plate changes neither it nor the one in the making" {
   tab = open_table()
-  serve_77(tab)
+  serve_76(tab)
   tab.click("Plate it again")
   tab.click("saffron cream")
   dollop(tab, 0.0, -90.0)
-  tab.click("Plate 1 77")
+  tab.click("Plate 1 76")
   dollop(tab, 70.0, -70.0)
   expect is_beetroot(color_at(tab, -100.0, 15.0))
   expect not is_saffron(color_at(tab, 0.0, -90.0)) and not is_saffron(color_at(tab, 70.0, -70.0))

@@ -68,31 +68,31 @@ pub fn spoonfuls(tab: BrowserTab) -> Text { tab.texts(css("#spoonfuls")).join(""
 // (15), up to 2 spots (25) and a sweep of 146 to 176 mm (20). The plate is 61,575 mm², and the food
 // covers 5,919.
 
-// One pool of 900 mm² is 90 mm off center and leaves 89% bare. It earns 1 + 0 + 25 + 0.
-pub fn serve_26(tab: BrowserTab) {
+// One pool of 900 mm² is 90 mm off center and leaves 89% bare. It earns 0 + 0 + 25 + 0.
+pub fn serve_25(tab: BrowserTab) {
   tab.click("balsamic glaze")
   dollop(tab, 0.0, -90.0)
   tab.click("Serve")
 }
 
-// Three pools of 2,400 mm² are 33 mm off center and leave 79% bare. They earn 40 + 12 + 25 + 0.
-pub fn serve_77(tab: BrowserTab) {
+// Three pools of 2,400 mm² are 33 mm off center and leave 79% bare. They earn 40 + 11 + 25 + 0.
+pub fn serve_76(tab: BrowserTab) {
   tab.click("beetroot purée")
   dollops(tab, [(-100.0, 0.0), (100.0, 0.0), (0.0, 99.0)])
   tab.click("Serve")
 }
 
-// One pool of 1,650 mm² is 80 mm off center and leaves 88% bare. It earns 9 + 1 + 25 + 0.
-pub fn serve_35(tab: BrowserTab) {
+// One pool of 1,650 mm² is 80 mm off center and leaves 88% bare. It earns 2 + 0 + 25 + 0.
+pub fn serve_27(tab: BrowserTab) {
   tab.click("saffron cream")
   dollop(tab, -48.0, 64.0)
   tab.click("Serve")
 }
 
 pub fn serve_three_plates(tab: BrowserTab) {
-  serve_26(tab)
+  serve_25(tab)
   tab.click("Plate it again")
-  serve_77(tab)
+  serve_76(tab)
   tab.click("Plate it again")
-  serve_35(tab)
+  serve_27(tab)
 }

@@ -2,10 +2,10 @@
 
 // `patience` is how far a reading can stray from a critic's liking before it earns nothing.
 pub table Aspect | label: Str      | patience: Int {
-  balance        | "Balance"       | 50
-  space          | "Empty space"   | 12
-  spots          | "Stray spots"   | 20
-  sweep          | "Longest sweep" | 150
+  balance        | "Balance"       | 40
+  space          | "Empty space"   | 8
+  spots          | "Stray spots"   | 15
+  sweep          | "Longest sweep" | 100
 }
 
 // What was measured on one plate, in whole numbers.

@@ -12,8 +12,8 @@ fn summary(review: Review) -> List<Text> {
 test "faults are listed by the marks that they cost, and not by what they're worth" {
   review = judge(fussy, Readings { balance: 95, space: 72, spots: 12, sweep: 185 })
   expect summary(review)
-    == ["spots too_high 15", "balance too_high 0", "sweep too_low 36", "space just_right 20"]
-  expect review.score == 71
+    == ["spots too_high 10", "balance too_high 0", "sweep too_low 34", "space just_right 20"]
+  expect review.score == 64
 }
 
 test "the ends of a liking earn full marks" {

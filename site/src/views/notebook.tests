@@ -1,5 +1,5 @@
 import test_tabs { BrowserTab, css, wait }
-import ../playing { color_at, dollop, is_bare, open_table, serve_26, serve_77, serve_three_plates }
+import ../playing { color_at, dollop, is_bare, open_table, serve_25, serve_76, serve_three_plates }
 import ../rules/critic { Critic }
 
 with test_tabs
@@ -28,14 +28,14 @@ test "the gauges follow the plate in the making, and give no secret away" {
 test "the notes gather what each review gave away" {
   set_time_limit(120s)
   tab = open_table()
-  serve_26(tab)
+  serve_25(tab)
   tab.click("Plate it again")
   expect tab.texts(css(".note"))
     == ["Wants under 90 mm", "Wants under 89%", "Liked 0 spots", "Wants more than 0 mm"]
   expect place_on_gauge(tab, ".wrong").is_near(115.0, 2.0)
   expect place_on_gauge(tab, ".pin.missed").is_near(90.0, 2.0)
 
-  serve_77(tab)
+  serve_76(tab)
   tab.click("Plate it again")
   expect tab.texts(css(".note"))
     == ["Liked 33 mm", "Wants under 79%", "Liked 0 spots", "Wants more than 0 mm"]

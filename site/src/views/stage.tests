@@ -1,6 +1,6 @@
 import test_tabs { BrowserTab, css, wait }
 import ../playing {
-  color_at, dollop, is_bare, is_beetroot, is_pencil, open_table, serve_26, serve_77, swipe,
+  color_at, dollop, is_bare, is_beetroot, is_pencil, open_table, serve_25, serve_76, swipe,
 }
 
 with test_tabs
@@ -12,7 +12,7 @@ fn choose_remark(tab: BrowserTab, label: Str) {
 
 test "a review opens with its largest fault drawn on the plate, which can be put away" {
   tab = open_table()
-  serve_26(tab)
+  serve_25(tab)
   expect tab.has_text(css("#legend"), "center of weight: 90 mm.")
   expect is_pencil(color_at(tab, 2.0, -90.0)) and is_pencil(color_at(tab, 0.0, -60.0))
   choose_remark(tab, "Balance")
@@ -21,7 +21,7 @@ test "a review opens with its largest fault drawn on the plate, which can be put
 
 test "the hatching covers the bare plate, and not the sauce" {
   tab = open_table()
-  serve_77(tab)
+  serve_76(tab)
   expect is_bare(color_at(tab, 0.0, -90.0))
   choose_remark(tab, "Empty space")
   expect tab.has_text(css("#legend"), "hatched in blue: 79%.")
