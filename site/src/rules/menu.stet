@@ -1,0 +1,93 @@
+// The menu, which has the best plate from each sitting.
+import json { Json }
+import ./critic { TableNumber }
+import ./dish { plate_radius }
+import ./plating { Plating }
+import ./sauce { Sauce }
+import ./sitting { Sitting }
+import ./write_up { write_up }
+
+pub const menu_length = 12
+
+// A listing keeps its own copy of the critic's words, so it stays as it was if the game changes.
+pub data Listing is Json {
+  plating: Plating,
+  score: Size,
+  table_number: TableNumber,
+  critic: Text,
+  quote: Text,
+}
+
+// The newest listing is first.
+pub data Menu is Json { listings: List<Listing> = [] }
+
+// Returns none until the critic has finished.
+pub fn listing_for(sitting: Sitting) -> Listing? {
+  claim (result is none) == not sitting.is_over()
+  claim if result is some(listing) {
+    (every plate in sitting.served { plate.review.score <= listing.score })
+      and any plate in sitting.served {
+        identical(plate.plating, listing.plating) and plate.review.score == listing.score
+      }
+  }
+
+  if not sitting.is_over() { return none }
+  best = try sitting.best()
+  plate = sitting.served[best]
+  Listing {
+    plating: plate.plating,
+    score: plate.review.score,
+    table_number: sitting.critic.table_number,
+    critic: sitting.critic.name,
+    quote: write_up(sitting.critic, plate, best).headline,
+  }
+}
+
+// On a full menu, the lowest score makes room. If several share it, the oldest goes.
+pub fn Menu.add(edit self, listing: Listing) {
+  spec before = old @listings
+  claim identical(@listings[0], listing)
+  claim if before.size < menu_length {
+    identical(@listings[1..], before[..])
+  } else {
+    @listings.size == before.size
+  }
+
+  // A dish is never dropped while a worse one stays.
+  claim every dish in before {
+    (any j in 1..@listings.size { identical(@listings[j], dish) })
+      or every other in before { dish.score <= other.score }
+  }
+
+  if @listings.size >= menu_length { _ = @listings.remove(weakest(@listings)) }
+  @listings.insert(0, listing)
+}
+
+fn weakest(listings: [Listing]) -> Int {
+  require not listings.is_empty()
+  claim 0 <= result < listings.size
+  claim every other in listings { listings[result].score <= other.score }
+
+  var found = 0
+  for i, listing in listings {
+    invariant 0 <= found < listings.size
+    invariant every j in 0..i { listings[found].score <= listings[j].score }
+
+    if listing.score <= listings[found].score { found = i }
+  }
+
+  found
+}
+
+// Names the sauces that reached the plate, as in "with basil oil and chili coulis".
+pub fn Listing.garnish(self) -> Text {
+  var sauces = Set<Sauce>()
+  for splash in @plating.splashes {
+    dabs = splash.strokes.flat_map(stroke => stroke.dabs)
+    if dabs.any(dab => dab.at.length() - dab.radius < plate_radius) { sauces.add(splash.sauce) }
+  }
+
+  var names: List<Text> = sauces.keys().map(sauce => sauce.name_on_menu)
+  last = names.pop() else return ""
+  if names.is_empty() { "with {last}" } else { "with {names.join(", ")} and {last}" }
+}

@@ -1,0 +1,43 @@
+import ./critic { Critic }
+import ./helpers { pool_on }
+import ./plating { Dab, Splash, Stroke }
+import ./point { point }
+
+fn listing(score: Size, table_number: TableNumber = 1) -> Listing {
+  Listing { plating: pool_on(:beef), score, table_number, critic: "Noor Pith", quote: "Incorrect." }
+}
+
+test "the best plate is listed, with the words that it got, once the critic has finished" {
+  var sitting = Sitting(Critic(8))
+  for radius in [10.0, 45.0, 12.0] {
+    expect listing_for(sitting) is none
+    expect sitting.serve(pool_on(:beef, radius: radius))
+  }
+
+  expect listing_for(sitting)?.plating == pool_on(:beef, radius: 45.0)
+  expect listing_for(sitting)?.quote == write_up(sitting.critic, sitting.served[1], 1).headline
+}
+
+test "a full menu drops the oldest of its weakest dishes, even for a worse one" {
+  var menu = Menu {}
+  for table in 1..=12 {
+    menu.add(listing(if table is 3 | 7 { 40 } else { 90 }, table_number: table))
+  }
+
+  menu.add(listing(5, table_number: 13))
+  expect menu.listings.map(it => it.table_number) == [13, 12, 11, 10, 9, 8, 7, 6, 5, 4, 2, 1]
+}
+
+fn garnish(drops: [(Sauce, F64)]) -> Text {
+  splashes = drops.map(((sauce, x)) => {
+    Splash { sauce, strokes: [Stroke { dabs: [Dab { at: point(x, 0.0), radius: 5.0 }] }] }
+  })
+
+  Listing { ..listing(50), plating: Plating { dish: :beef, splashes } }.garnish()
+}
+
+test "a listing names each sauce once, and not one that missed the plate" {
+  expect garnish([(:basil, 100.0), (:chili, 200.0), (:basil, 90.0)]) == "with basil oil"
+  expect garnish([(:basil, 100.0), (:chili, 90.0), (:saffron, 80.0)])
+    == "with basil oil, chili coulis and saffron cream"
+}
