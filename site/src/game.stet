@@ -1,10 +1,12 @@
 // The state of the game, and everything that a player can do to it.
 import random
 import router
+import storage
 import ./rules/aspect { Aspect }
 import ./rules/bench { Bench }
 import ./rules/critic { Critic, TableNumber, last_table }
 import ./rules/flick { Flick }
+import ./rules/menu { Menu, listing_for }
 import ./rules/sauce { Sauce }
 import ./rules/sitting { Sitting }
 import ./rules/survey { survey }
@@ -20,6 +22,9 @@ pub var showing = Showing.bench
 
 // The remark whose measurement is drawn on a served plate.
 pub var pointed_at: Aspect? = none
+
+pub live house_menu = storage.slot("menu", Menu {})
+pub var is_menu_open = false
 
 // This changes only when sauce lands, so the plate isn't measured again in every frame.
 live landed = @bench.plating
@@ -46,6 +51,7 @@ pub fn wipe() { @bench = Bench(@bench.plating.dish) }
 
 pub fn serve() {
   if not @can_serve or not @sitting.serve(@bench.plating) { return }
+  if listing_for(@sitting) is some(listing) { @house_menu.change(saved => saved.add(listing)) }
   wipe()
   show(:served(@sitting.served.size - 1))
 }
@@ -67,7 +73,12 @@ pub fn seat_next_critic() {
   @sitting = Sitting(Critic(any_table()))
   @bench = Bench(@sitting.critic.dream.dish)
   show(:bench)
+  close_menu()
 }
+
+pub fn open_menu() { @is_menu_open = true }
+
+pub fn close_menu() { @is_menu_open = false }
 
 task fly {
   run while not @bench.flying.is_empty()

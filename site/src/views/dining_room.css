@@ -18,7 +18,7 @@ hgroup p { margin: 0; color: var(--faded-ink); font: 0.95rem var(--font-heading)
 
 .tab-score { padding: 0.05rem 0.4rem; border-radius: 1rem; background: var(--ink); color: var(--cream); font-size: 0.75rem; }
 
-.sheet { flex: 1; min-height: 0; margin: 0; padding: 0.9rem 1.5rem 0; overflow-y: auto; }
+.sheet { display: flex; flex: 1; flex-direction: column; min-height: 0; margin: 0; padding: 0.9rem 1.5rem 0; overflow-y: auto; }
 
 @media (max-width: 56rem) {
   header, .sheet { padding-inline: 1rem; }

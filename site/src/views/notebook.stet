@@ -6,6 +6,7 @@ import ../rules/notes { hunch_about }
 import ../rules/phrases { greeting }
 import ../rules/sitting { plates_per_sitting }
 import ../rules/taste { Liking }
+import ./next_step { NextStep }
 
 // The ends of a gauge are the same for every critic, so they give nothing away.
 data Scale { least: Int, most: Int, low_word: Str, high_word: Str }
@@ -55,6 +56,7 @@ pub view Secret() {
       <Gauge aspect={aspect} secret={game.sitting.critic.taste.get(aspect)}/>
     }
   </ul>
+  <NextStep closing=""/>
 }
 
 view Gauge(aspect: Aspect, secret: Liking?) {

@@ -1,4 +1,4 @@
-article { display: flex; flex-direction: column; min-height: 100%; }
+article { display: flex; flex-direction: column; flex: 1; }
 
 h3 { margin: 0 0 0.5rem; font: italic 600 1.5rem / 1.15 var(--font-heading); outline: none; animation: appear 0.4s backwards; }
 
@@ -43,20 +43,5 @@ small { color: var(--faded-ink); }
 }
 .total strong { font-size: 2.6rem; line-height: 1; }
 
-footer {
-  position: sticky;
-  bottom: 0;
-  display: flex;
-  align-items: center;
-  justify-content: space-between;
-  gap: 1rem;
-  margin-top: auto;
-  padding: 0.6rem 0 1rem;
-  background: var(--cream);
-}
-footer p { margin: 0; font: italic 1.05rem / 1.25 var(--font-heading); }
-footer button { flex: none; min-height: 2.75rem; }
-
 @keyframes appear { from { opacity: 0; translate: 0 0.4rem; } }
 @media (prefers-reduced-motion: reduce) { h3, li, .total { animation: none; } }
-@media (max-width: 56rem) { footer { position: static; } }

@@ -2,6 +2,7 @@
 import ../game
 import ../rules/taste { full_score }
 import ../rules/write_up { Remark, write_up }
+import ./next_step { NextStep }
 
 pub view ReviewSheet(attempt: Size) {
   plate = game.sitting.served.get(attempt) else return
@@ -16,14 +17,7 @@ pub view ReviewSheet(attempt: Size) {
       <span id="sum">"{plate.review.marks.map(mark => "{mark.points}").join(" + ")} ="</span>
       <span><strong id="score">"{plate.review.score}"</strong> <small>"/{full_score}"</small></span>
     </p>
-    <footer>
-      <p id="closing">"“{words.closing}”"</p>
-      if game.sitting.is_over() {
-        <button class="primary" on.click={game.seat_next_critic()}>"Next critic"</button>
-      } else {
-        <button class="primary" on.click={game.show(:bench)}>"Plate it again"</button>
-      }
-    </footer>
+    <NextStep closing={words.closing}/>
   </article>
 }
 

@@ -1,0 +1,42 @@
+.menu-card {
+  width: min(54rem, 100vw - 1.5rem);
+  max-width: none;
+  padding: 2rem clamp(1.25rem, 5vw, 3rem);
+  border-radius: 0.25rem;
+  background: var(--cream);
+  color: var(--ink);
+  outline: 3px double #c39a4a;
+  outline-offset: -0.7rem;
+  font-family: var(--font-heading);
+}
+
+.close { position: absolute; top: 1.1rem; right: 1.1rem; }
+
+hgroup { display: block; text-align: center; }
+hgroup p { margin: 0; color: var(--red-pen); font-size: 0.8rem; letter-spacing: 0.3em; text-transform: uppercase; }
+h2 { margin: 0; font: italic 600 2.4rem var(--font-heading); }
+.aside { color: var(--faded-ink); font-size: 1.05rem; font-style: italic; text-align: center; }
+
+ul { display: grid; grid-template-columns: repeat(auto-fill, minmax(min(20rem, 100%), 1fr)); gap: 0.75rem 2rem; margin: 0; padding: 0; list-style: none; }
+li { display: grid; grid-template-columns: 7.5rem minmax(0, 1fr); align-items: center; gap: 0.75rem; margin: 0; }
+canvas { width: 100%; }
+
+h3 { display: flex; align-items: baseline; gap: 0.4rem; margin: 0; font: 700 1.1em / 1.15 var(--font-heading); }
+h3::before { content: ""; flex: 1; order: 1; border-bottom: 2px dotted #b9a47e; }
+h3 b { order: 2; color: var(--red-pen); font-size: 1.25em; }
+.garnish { margin: 0.1em 0 0.5em; color: var(--faded-ink); line-height: 1.25; }
+blockquote { margin: 0; padding: 0; border: 0; color: inherit; font-style: italic; line-height: 1.25; }
+cite { display: block; color: var(--faded-ink); font: 0.75rem / 1.6 var(--font-sans); }
+.ribbon { color: var(--red-pen); font: 700 0.7rem var(--font-sans); letter-spacing: 0.12em; text-transform: uppercase; }
+
+.newest { grid-column: 1 / -1; grid-template-columns: 19rem minmax(0, 1fr); gap: 0.25rem 2rem; font-size: 1.3rem; }
+.newest:not(:only-child) { padding-bottom: 0.75rem; border-bottom: 1px solid var(--rule); }
+
+footer { position: sticky; bottom: 0; justify-content: center; font-family: var(--font-sans); pointer-events: none; }
+footer button { min-height: 2.75rem; pointer-events: auto; }
+
+@media (max-width: 44rem) {
+  li { grid-template-columns: 6rem minmax(0, 1fr); }
+  .newest { grid-template-columns: minmax(0, 1fr); font-size: 1.1rem; }
+  .newest canvas { max-width: 17rem; margin-inline: auto; }
+}

@@ -1,0 +1,74 @@
+// The restaurant's menu, with a picture of each dish.
+import browser
+import icons { Icon }
+import widgets/dialog
+import ../game
+import ../paint/splash { paint_plating }
+import ../rules/menu { Listing, menu_length }
+
+// A picture takes in the plate and its shadow. Its canvas has two pixels to the millimeter.
+const picture_pixels = 620
+
+pub view MenuCard() {
+  listings = game.house_menu.value.listings
+
+  <dialog.Dialog class="menu-card light" aria-label="The menu" on.close={game.close_menu()}>
+    <button class="ghost icon close" aria-label="Close" on.click={game.close_menu()}>
+      <Icon name={icons.x}/>
+    </button>
+    <hgroup>
+      <p>"Chez Splat"</p>
+      <h2>"The Menu"</h2>
+    </hgroup>
+    if listings.is_empty() {
+      <p class="aside">"Nothing yet. When a critic has finished, your best plate goes here."</p>
+    }
+    <ul>
+      for i, listing in listings key i { <Entry listing={listing} is_newest={i == 0}/> }
+    </ul>
+    if listings.size >= menu_length {
+      <p class="aside">"The menu is full, so the lowest score will make room for the next dish."</p>
+    }
+    if game.sitting.is_over() {
+      <footer>
+        <button class="primary" on.click={game.seat_next_critic()}>"Seat the next critic"</button>
+      </footer>
+    }
+  </dialog.Dialog>
+}
+
+view Entry(listing: Listing, is_newest: Bool) {
+  <li class.newest={is_newest}>
+    <Picture listing={listing}/>
+    <div>
+      if is_newest { <small class="ribbon">"Chef's latest"</small> }
+      <h3><span class="dish">{listing.plating.dish.title}</span><b>"{listing.score}"</b></h3>
+      <p class="garnish">{listing.garnish()}</p>
+      <blockquote>"“{listing.quote}” " <cite>{listing.critic}</cite></blockquote>
+    </div>
+  </li>
+}
+
+view Picture(listing: Listing) {
+  var canvas: HTMLCanvasElement? = none
+
+  // Another tab can add a dish, which moves a different listing into this row.
+  task paint {
+    run while @canvas is not none
+    restart on listing
+
+    pen = @canvas?.get_context("2d") else return
+    pen.reset_transform()
+    pen.clear_rect(0, 0, picture_pixels, picture_pixels)
+    pen.set_transform(2, 0, 0, 2, picture_pixels / 2, picture_pixels / 2 - 8)
+    paint_plating(pen, listing.plating)
+  }
+
+  <canvas
+    width={picture_pixels}
+    height={picture_pixels}
+    role="img"
+    aria-label="{listing.plating.dish.title} {listing.garnish()}"
+    on.mount={@canvas = element}
+  ></canvas>
+}

@@ -1,0 +1,64 @@
+import test_tabs { BrowserTab, TestColor, css, role, wait }
+import ../playing { is_bare, is_beetroot, open_table, serve_25, serve_three_plates }
+
+with test_tabs
+
+fn color_in_picture(tab: BrowserTab, x: F64, y: F64) -> TestColor {
+  scale = tab.bounding_box(css(".newest canvas")).width / 310.0
+  tab.color_at(css(".newest canvas"), (x + 155.0) * scale, (y + 151.0) * scale)
+}
+
+test "nothing goes on the menu until the critic has finished" {
+  tab = open_table()
+  serve_25(tab)
+  tab.click("Menu")
+  expect tab.has_text(role(:dialog), "Nothing yet") and tab.count(css("dialog li")) == 0
+  expect not tab.is_visible("Seat the next critic")
+  tab.press("escape")
+  expect not tab.is_visible(role(:dialog))
+}
+
+test "the best plate, and not the last, goes on the menu once and stays there" {
+  set_time_limit(120s)
+  tab = open_table()
+  serve_three_plates(tab)
+  expect tab.is_visible("Plate 2 goes on the menu.")
+  tab.click("See the menu")
+  tab.click("Close")
+  tab.click("See the menu")
+  tab.click("Seat the next critic")
+  expect not tab.is_visible(role(:dialog)) and tab.texts(role(:tab)) == ["Plate 1"]
+
+  tab.reload()
+  tab.click("Menu")
+  wait(200ms)
+  expect tab.texts(css(".dish")) == ["Fillet of beef"] and tab.texts(css("dialog h3 b")) == ["76"]
+  expect tab.texts(css(".garnish")) == ["with beetroot purée"]
+  expect tab.texts(css("blockquote")) == ["“A passable draft.” Ignatius Bitterling"]
+  expect is_beetroot(color_in_picture(tab, -100.0, 0.0))
+  expect is_bare(color_in_picture(tab, -48.0, 64.0)) and is_bare(color_in_picture(tab, 0.0, -90.0))
+}
+
+test "a dish from another tab joins a menu that's open, with its own picture" {
+  set_time_limit(120s)
+  (first, second) = (open_table(), open_table())
+  serve_three_plates(first)
+  first.click("See the menu")
+  for attempt in 0..3 {
+    if attempt > 0 { second.click("Plate it again") }
+    serve_25(second)
+  }
+
+  wait(200ms)
+  expect first.texts(css("dialog h3 b")) == ["25", "76"]
+  expect is_bare(color_in_picture(first, -100.0, 0.0))
+  expect not is_bare(color_in_picture(first, 0.0, -90.0))
+}
+
+test "a damaged menu doesn't stop the game" {
+  tab = open_table()
+  tab.store(:local, "menu", `{"listings":[{"score":"high"}]}`)
+  tab.reload()
+  tab.click("Menu")
+  expect tab.has_text(role(:dialog), "Nothing yet")
+}

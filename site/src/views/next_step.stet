@@ -1,0 +1,17 @@
+// What the player can do after a review.
+import ../game
+
+pub view NextStep(closing: Str) {
+  <footer>
+    if not closing.is_empty() { <p class="closing">"“{closing}”"</p> }
+    if game.sitting.is_over() and game.sitting.best() is some(best) {
+      <p id="outcome">"Plate {best + 1} goes on the menu."</p>
+      <div class="row">
+        <button on.click={game.seat_next_critic()}>"Next critic"</button>
+        <button class="primary" on.click={game.open_menu()}>"See the menu"</button>
+      </div>
+    } else {
+      <button class="primary" on.click={game.show(:bench)}>"Plate it again"</button>
+    }
+  </footer>
+}
