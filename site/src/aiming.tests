@@ -1,4 +1,4 @@
-import test_tabs { css, wait }
+import test_tabs { css, role, wait }
 import ./playing {
   canvas, color_at, dollop, dollops, is_bare, is_beetroot, is_saffron, move_to, open_table,
   pixel_at, spoonfuls, swipe,
@@ -72,4 +72,60 @@ test "the plate keeps its sauce and its aim when the window changes size" {
   wait(200ms)
   dollop(tab, -80.0, 60.0)
   expect is_beetroot(color_at(tab, 0.0, -90.0)) and is_beetroot(color_at(tab, -80.0, 60.0))
+}
+
+test "the hint goes with the first spoonful" {
+  tab = open_table()
+  expect tab.is_visible("Swipe across the plate, and let go")
+  dollop(tab, 0.0, 90.0)
+  expect not tab.is_visible("Swipe across the plate, and let go")
+}
+
+test "a plate can be made and served with the keys alone" {
+  tab = open_table()
+  tab.press("2")
+  tab.focus(css(canvas))
+  for key in "up up up enter {"down ".repeat(7)} enter".words() { tab.press(key) }
+  wait(1500ms)
+  expect is_saffron(color_at(tab, -90.0, -20.0)) and is_saffron(color_at(tab, -90.0, 15.0))
+  expect is_bare(color_at(tab, -90.0, 70.0)) and spoonfuls(tab) == "5 spoonfuls left"
+
+  tab.press("s")
+  tab.press("s")
+  expect tab.is_focused(css("#headline")) and tab.count(role(:tab)) == 2
+  tab.press_in("Plate it again", "enter")
+  expect tab.is_focused(css(canvas)) and spoonfuls(tab) == "6 spoonfuls left"
+}
+
+test "Shift makes the same swipe spatter more" {
+  tab = open_table()
+  tab.press("4")
+  tab.focus(css(canvas))
+  var spots = List<Int>()
+  for (direction, fling) in [("down ", "enter"), ("up ", "shift+enter")] {
+    for key in "w enter {direction.repeat(7)} {fling}".words() { tab.press(key) }
+    wait(1500ms)
+    spots.push(tab.texts(css("#gauge-spots .now"))[0].words().list()[1].to_int() else -1)
+  }
+
+  expect 0 <= spots[0] < spots[1]
+}
+
+test "a swipe that's begun before serving doesn't land on the next plate" {
+  tab = open_table()
+  dollop(tab, 0.0, -90.0)
+  tab.press_in(css(canvas), "enter")
+  tab.press("s")
+  tab.click("Plate it again")
+  tab.press("enter")
+  expect spoonfuls(tab) == "6 spoonfuls left"
+}
+
+test "the help opens by its key, and no shortcut reaches the plate behind it" {
+  tab = open_table()
+  dollop(tab, 0.0, -90.0)
+  tab.press("?")
+  tab.press("w")
+  tab.click("Yes, chef")
+  expect spoonfuls(tab) == "5 spoonfuls left"
 }

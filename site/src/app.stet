@@ -1,21 +1,26 @@
 // Sauce for the Critic. The rules are in rules/, the canvas is drawn by paint/, and the rest of the
 // page is in views/.
 import icons { Icon }
+import widgets/shortcuts
 import ./aiming
 import ./game
 import ./views/dining_room { DiningRoom }
+import ./views/help { Help }
 import ./views/menu_card { MenuCard }
 import ./views/stage { Stage }
 import ./views/station { Station }
 
 view Page() {
-  <div class="restaurant" on.keydown.escape={aiming.cancel()}>
-    <header class="masthead dark">
-      <h1>"Sauce " <em>"for the"</em> " Critic"</h1>
-      <button class="ghost" on.click={game.open_menu()}>
-        <Icon name={icons.book_open}/>"Menu"
-      </button>
-    </header>
+  var listener = shortcuts.Listener()
+
+  <div
+    class="restaurant"
+    on.keydown={
+      if event.key == "Escape" { aiming.cancel() }
+      if @listener.press(event, help.commands) is some(shortcut) { help.run(shortcut) }
+    }
+  >
+    <Masthead/>
     <main>
       <section class="kitchen dark" aria-label="The kitchen">
         <Stage/>
@@ -24,5 +29,16 @@ view Page() {
       <DiningRoom/>
     </main>
     if game.is_menu_open { <MenuCard/> }
+    if help.is_open { <Help/> }
   </div>
+}
+
+view Masthead() {
+  <header class="masthead dark">
+    <h1>"Sauce " <em>"for the"</em> " Critic"</h1>
+    <button class="ghost" on.click={game.open_menu()}><Icon name={icons.book_open}/>"Menu"</button>
+    <button class="ghost icon" aria-label="How to play" on.click={help.open()}>
+      <Icon name={icons.circle_question_mark}/>
+    </button>
+  </header>
 }

@@ -18,6 +18,7 @@ pub type Showing = bench | served(attempt: Size) | dream
 pub var sitting = Sitting(Critic(invited_table() else any_table()))
 pub var bench = Bench(@sitting.critic.dream.dish)
 pub var sauce = Sauce.beetroot
+pub var has_flung = false
 pub var showing = Showing.bench
 
 // The remark whose measurement is drawn on a served plate.
@@ -44,16 +45,24 @@ pub fn choose(choice: Sauce) { @sauce = choice }
 pub fn fling(flick: Flick) {
   if not @can_fling { return }
   var rng = random.new(Random.below(1_000_000_000))
-  _ = @bench.fling(@sauce, flick, edit rng)
+  if @bench.fling(@sauce, flick, edit rng) { @has_flung = true }
 }
 
-pub fn wipe() { @bench = Bench(@bench.plating.dish) }
+pub fn wipe() {
+  if @can_wipe { @bench = Bench(@bench.plating.dish) }
+}
 
 pub fn serve() {
   if not @can_serve or not @sitting.serve(@bench.plating) { return }
   if listing_for(@sitting) is some(listing) { @house_menu.change(saved => saved.add(listing)) }
   wipe()
   show(:served(@sitting.served.size - 1))
+  Window.focus("headline")
+}
+
+pub fn return_to_bench() {
+  show(:bench)
+  Window.focus("plate")
 }
 
 // A review opens with the critic pointing at the largest fault.
@@ -72,8 +81,8 @@ pub fn toggle_pointing(aspect: Aspect) {
 pub fn seat_next_critic() {
   @sitting = Sitting(Critic(any_table()))
   @bench = Bench(@sitting.critic.dream.dish)
-  show(:bench)
   close_menu()
+  return_to_bench()
 }
 
 pub fn open_menu() { @is_menu_open = true }

@@ -5,7 +5,7 @@ import ../rules/landing { strokes_of }
 import ../rules/plating { Splash }
 import ../rules/point { Point, point, polar }
 import ../rules/strand { Bead, Strand }
-import ./pen { Pen, disc, haloed_outline, trace_path }
+import ./pen { Pen, circle, disc, haloed_outline, trace_path }
 import ./splash { paint_layer, paint_splash }
 
 // Height is shown by lifting the strand up the screen, away from its shadow.
@@ -41,4 +41,10 @@ pub fn paint_aim(pen: Pen, flick: Flick, color: Str) {
   heading = (tip - flick.aim(0.95)).angle()
   trace_path(pen, [tip - polar(heading - 0.55, 8.0), tip, tip - polar(heading + 0.55, 8.0)])
   haloed_outline(pen, 2.2, color)
+}
+
+// Where the keyboard is aiming.
+pub fn paint_cursor(pen: Pen, at: Point) {
+  circle(pen, at, 8.0)
+  haloed_outline(pen, 1.4, "#2a2019")
 }

@@ -11,7 +11,7 @@ pub view NextStep(closing: Str) {
         <button class="primary" on.click={game.open_menu()}>"See the menu"</button>
       </div>
     } else {
-      <button class="primary" on.click={game.show(:bench)}>"Plate it again"</button>
+      <button class="primary" on.click={game.return_to_bench()}>"Plate it again"</button>
     }
   </footer>
 }

@@ -4,3 +4,24 @@ canvas { position: absolute; inset: 0; width: 100%; height: 100%; }
 
 /* A finger scrolls the page as usual, except while it could be flinging sauce. */
 .armed { cursor: crosshair; touch-action: none; }
+canvas:focus-visible { outline: 2px solid var(--gold); outline-offset: -3px; }
+
+.hint {
+  position: absolute;
+  bottom: 14%;
+  left: 50%;
+  display: grid;
+  width: max-content;
+  max-width: 94%;
+  margin: 0;
+  padding: 0.5rem 1.2rem 0.6rem;
+  border: 1px solid #c39a4a;
+  border-radius: 0.5rem;
+  background: rgb(18 33 29 / 0.94);
+  color: var(--cream);
+  font-size: 0.85rem;
+  text-align: center;
+  translate: -50%;
+  pointer-events: none;
+}
+.hint b { color: var(--gold); font: italic 600 1.2rem var(--font-heading); }

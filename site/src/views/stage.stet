@@ -2,13 +2,24 @@
 import browser
 import ../aiming
 import ../game
+import ../paint/air { paint_aim, paint_cursor }
 import ../paint/camera { Camera }
 import ../paint/evidence { paint_evidence }
 import ../paint/kitchen { paint_kitchen }
 import ../paint/scene { fresh_pen, paint_bench }
 import ../paint/splash { paint_plating }
+import ../rules/flick { Flick }
+import ../rules/point { point }
+
+// Until the first spoonful, an arrow shows what a swipe looks like.
+const example_flick = Flick {
+  guides: [point(-92.0, 34.0), point(-82.0, -52.0), point(-10.0, -96.0), point(70.0, -72.0)],
+  snap: 0.0,
+}
 
 var camera = Camera.fitting(0.0, 0.0)
+
+live is_hinting = not game.has_flung and aiming.aim is none
 
 pub view Stage() {
   task paint_room {
@@ -19,12 +30,22 @@ pub view Stage() {
   }
 
   task paint_plate {
-    restart on @camera, game.showing, game.pointed_at, game.bench, game.sauce, aiming.aim
+    restart on @camera,
+      game.showing,
+      game.pointed_at,
+      game.bench,
+      game.sauce,
+      aiming.aim,
+      aiming.cursor
 
     await next_draw()
     pen = fresh_pen(document.element("canvas#plate"), @camera) else return
     match game.showing {
-      :bench => paint_bench(pen, game.bench, game.sauce, aiming.aim)
+      :bench => {
+        paint_bench(pen, game.bench, game.sauce, aiming.aim)
+        if aiming.cursor is some(at) { paint_cursor(pen, at) }
+        if @is_hinting { paint_aim(pen, example_flick, "#8a7a66") }
+      }
       :served(attempt) => paint_evidence(pen, game.sitting.served[attempt], game.pointed_at)
       :dream => paint_plating(pen, game.sitting.critic.dream)
     }
@@ -35,13 +56,21 @@ pub view Stage() {
     <canvas
       id="plate"
       class.armed={game.can_fling}
-      role="img"
-      aria-label="The plate"
+      role="application"
+      tabindex="0"
+      aria-label="The plate. Aim with the arrows. Press Enter to begin a swipe, and again to fling."
+      on.keydown={aiming.press_key(event)}
       on.pointerdown={aiming.press(event)}
       on.pointermove={aiming.drag(event)}
       on.pointerup={aiming.release(event)}
       on.pointercancel={aiming.cancel()}
     ></canvas>
+    if @is_hinting {
+      <p class="hint">
+        <b>"Swipe across the plate, and let go"</b>
+        <span>"Slow lays a ribbon. Fast spatters. A tap drops a dollop."</span>
+      </p>
+    }
   </div>
 }
 
