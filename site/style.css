@@ -31,6 +31,8 @@ body { background: var(--cream); }
   color: var(--cream);
 }
 .masthead h1 { margin: 0 auto 0 0; font-size: 1.5rem; font-weight: 600; white-space: nowrap; }
+.masthead button { color: var(--cream); }
+.masthead button:not(:hover) { background: none; }
 .masthead em { color: var(--gold); font-weight: 400; }
 
 /* On a narrow screen, the dining room goes under the kitchen. */

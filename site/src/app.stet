@@ -4,6 +4,7 @@ import icons { Icon }
 import widgets/shortcuts
 import ./aiming
 import ./game
+import ./sound
 import ./views/dining_room { DiningRoom }
 import ./views/help { Help }
 import ./views/menu_card { MenuCard }
@@ -37,6 +38,14 @@ view Masthead() {
   <header class="masthead dark">
     <h1>"Sauce " <em>"for the"</em> " Critic"</h1>
     <button class="ghost" on.click={game.open_menu()}><Icon name={icons.book_open}/>"Menu"</button>
+    <button
+      class="ghost icon"
+      aria-label="Sound"
+      aria-pressed={sound.is_on.value}
+      on.click={sound.toggle()}
+    >
+      <Icon name={if sound.is_on.value { icons.volume_2 } else { icons.volume_x }}/>
+    </button>
     <button class="ghost icon" aria-label="How to play" on.click={help.open()}>
       <Icon name={icons.circle_question_mark}/>
     </button>

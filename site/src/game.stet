@@ -10,6 +10,7 @@ import ./rules/menu { Menu, listing_for }
 import ./rules/sauce { Sauce }
 import ./rules/sitting { Sitting }
 import ./rules/survey { survey }
+import ./sound
 
 // Which plate is on the counter: the one in the making, one that has been served, or the one that
 // the critic was dreaming of all along.
@@ -45,7 +46,9 @@ pub fn choose(choice: Sauce) { @sauce = choice }
 pub fn fling(flick: Flick) {
   if not @can_fling { return }
   var rng = random.new(Random.below(1_000_000_000))
-  if @bench.fling(@sauce, flick, edit rng) { @has_flung = true }
+  if not @bench.fling(@sauce, flick, edit rng) { return }
+  @has_flung = true
+  sound.flick()
 }
 
 pub fn wipe() {
@@ -57,6 +60,7 @@ pub fn serve() {
   if listing_for(@sitting) is some(listing) { @house_menu.change(saved => saved.add(listing)) }
   wipe()
   show(:served(@sitting.served.size - 1))
+  sound.bell()
   Window.focus("headline")
 }
 
@@ -97,7 +101,14 @@ task fly {
     now = await Window.next_frame()
 
     // A hidden tab gets no frames, so a long gap counts as a short one.
-    @bench.advance(min(now - last_frame, 100.0) / 1000.0)
+    advance(min(now - last_frame, 100.0) / 1000.0)
     last_frame = now
   }
+}
+
+fn advance(seconds: F64) {
+  (touched_down, landed_count) = (@bench.touched_down(), @bench.plating.splashes.size)
+  @bench.advance(seconds)
+  if @bench.touched_down() > touched_down { sound.splat() }
+  for splash in @bench.plating.splashes[landed_count..] { sound.drips(splash.strokes.size - 1) }
 }

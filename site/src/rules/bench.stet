@@ -21,6 +21,11 @@ pub fn Bench.spoonfuls_left(self) -> Size {
   spoonfuls_per_plate - @plating.splashes.size - @flying.size
 }
 
+// How many spoonfuls have at least begun to land.
+pub fn Bench.touched_down(self) -> Int {
+  @plating.splashes.size + @flying.count(strand => strand.beads.any(bead => strand.is_down(bead)))
+}
+
 // Returns false if the plate has had all its spoonfuls.
 pub fn Bench.fling(edit self, sauce: Sauce, flick: Flick, edit rng: Rng) -> Bool {
   claim result == (old @spoonfuls_left() > 0)

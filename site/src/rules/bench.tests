@@ -22,6 +22,10 @@ test "spoonfuls in the air count toward the limit, and land in order" {
   sauces: List<Sauce> = [:basil, :chili, :basil, :beetroot, :saffron, :balsamic]
   for sauce in sauces { expect bench.fling(sauce, curl, edit rng) }
   expect not bench.fling(:chili, curl, edit rng)
-  bench.advance(1.0)
+  bench.advance(0.5)
+  expect bench.touched_down() == 0
+  bench.advance(0.2)
+  expect bench.touched_down() == 6 and bench.plating.splashes.is_empty()
+  bench.advance(0.3)
   expect bench.plating.splashes.map(splash => splash.sauce) == sauces
 }
