@@ -2,6 +2,7 @@
 // page is in views/.
 import icons { Icon }
 import widgets/shortcuts
+import widgets/toasts
 import ./aiming
 import ./game
 import ./sound
@@ -31,6 +32,7 @@ view Page() {
     </main>
     if game.is_menu_open { <MenuCard/> }
     if help.is_open { <Help/> }
+    <toasts.ToastList/>
   </div>
 }
 

@@ -87,6 +87,9 @@ pub fn seat_next_critic() {
   @bench = Bench(@sitting.critic.dream.dish)
   close_menu()
   return_to_bench()
+
+  // An invitation is for one sitting, and a reload shouldn't bring that critic back.
+  if router.query("table") is not none { router.replace("?") }
 }
 
 pub fn open_menu() { @is_menu_open = true }

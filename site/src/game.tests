@@ -47,6 +47,7 @@ test "after three plates there's no fourth, until the next critic" {
 
   tab.click("Next critic")
   expect tab.texts(role(:tab)) == ["Plate 1"] and not tab.is_visible("Table 8")
+  expect not tab.address().contains("table")
   expect spoonfuls(tab) == "6 spoonfuls left"
 }
 

@@ -27,6 +27,9 @@ h3 b { order: 2; color: var(--red-pen); font-size: 1.25em; }
 .garnish { margin: 0.1em 0 0.5em; color: var(--faded-ink); line-height: 1.25; }
 blockquote { margin: 0; padding: 0; border: 0; color: inherit; font-style: italic; line-height: 1.25; }
 cite { display: block; color: var(--faded-ink); font: 0.75rem / 1.6 var(--font-sans); }
+.share { gap: 0 0.9rem; font: 0.75rem var(--font-sans); }
+.share button { display: inline-flex; gap: 0.3rem; min-height: 1.75rem; font-size: inherit; }
+.newest .share { margin-top: 0.75rem; font-size: 0.9rem; }
 .ribbon { color: var(--red-pen); font: 700 0.7rem var(--font-sans); letter-spacing: 0.12em; text-transform: uppercase; }
 
 .newest { grid-column: 1 / -1; grid-template-columns: 19rem minmax(0, 1fr); gap: 0.25rem 2rem; font-size: 1.3rem; }

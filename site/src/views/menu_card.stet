@@ -5,6 +5,7 @@ import widgets/dialog
 import ../game
 import ../paint/splash { paint_plating }
 import ../rules/menu { Listing, menu_length }
+import ../sharing
 
 // A picture takes in the plate and its shadow. Its canvas has two pixels to the millimeter.
 const picture_pixels = 620
@@ -45,6 +46,14 @@ view Entry(listing: Listing, is_newest: Bool) {
       <h3><span class="dish">{listing.plating.dish.title}</span><b>"{listing.score}"</b></h3>
       <p class="garnish">{listing.garnish()}</p>
       <blockquote>"“{listing.quote}” " <cite>{listing.critic}</cite></blockquote>
+      <div class="row share">
+        <button class="link" on.click={sharing.save_postcard(listing)}>
+          <Icon name={icons.image_down}/>"Save a picture"
+        </button>
+        <button class="link" on.click={sharing.copy_dare(listing)}>
+          <Icon name={icons.link}/>"Dare a friend"
+        </button>
+      </div>
     </div>
   </li>
 }
