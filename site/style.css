@@ -40,6 +40,6 @@ body { background: var(--cream); }
   .restaurant { height: auto; }
   .restaurant > main { grid-template: auto auto / minmax(0, 1fr); }
   .kitchen { grid-template-rows: min(124vw, max(100svh - 14rem, 17rem)) auto; }
-  .masthead { padding-inline: 0.75rem 0.25rem; }
-  .masthead h1 { font-size: 1.15rem; }
+  .masthead { gap: 0; padding-inline: 0.75rem 0.25rem; }
+  .masthead h1 { font-size: clamp(0.9rem, 4.6vw, 1.3rem); }
 }

@@ -7,6 +7,7 @@ import ./rules/bench { Bench }
 import ./rules/critic { Critic, TableNumber, last_table }
 import ./rules/flick { Flick }
 import ./rules/menu { Menu, listing_for }
+import ./rules/plating { spoonfuls_per_plate }
 import ./rules/sauce { Sauce }
 import ./rules/sitting { Sitting }
 import ./rules/survey { survey }
@@ -35,6 +36,9 @@ pub live bench_readings = survey(@landed).map(found => found.readings())
 pub live can_fling = @showing == :bench and @bench.spoonfuls_left() > 0
 pub live can_serve = @showing == :bench and @bench.flying.is_empty() and @bench_readings is not none
 pub live can_wipe = @showing == :bench and @bench != Bench(@bench.plating.dish)
+
+pub live has_missed_entirely =
+  @showing == :bench and @landed.splashes.size == spoonfuls_per_plate and @bench_readings is none
 
 // A link such as "?table=8" seats that table's critic.
 fn invited_table() -> TableNumber? { TableNumber.of(try (try router.query("table")).to_int()) }

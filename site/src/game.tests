@@ -1,7 +1,7 @@
 import test_tabs { css, role, wait }
 import ./playing {
-  color_at, dollop, is_bare, is_beetroot, is_saffron, move_to, open_table, serve_25, serve_76,
-  serve_three_plates, spoonfuls,
+  color_at, dollop, dollops, is_bare, is_beetroot, is_saffron, move_to, open_table, serve_25,
+  serve_76, serve_three_plates, spoonfuls,
 }
 
 with test_tabs
@@ -83,4 +83,13 @@ test "a table number that makes no sense still seats a critic" {
   tab = open_table(table: each(0, -4, 100_000))
   dollop(tab, 0.0, -100.0)
   expect tab.is_enabled("Serve")
+}
+
+test "a chef who misses with every spoonful is told what to do" {
+  tab = open_table()
+  dollops(tab, [(-190.0, -100.0); 6])
+  expect tab.is_visible("Not a drop on the plate, chef") and tab.is_disabled("Serve")
+  tab.click("Wipe")
+  expect not tab.is_visible("Not a drop on the plate, chef")
+    and tab.texts(role(:tab)) == ["Plate 1"]
 }

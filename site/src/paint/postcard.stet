@@ -26,7 +26,13 @@ pub fn postcard_of(listing: Listing) -> HTMLCanvasElement? {
   write(pen, 82, "bold 54px", "#2a2019", listing.plating.dish.title)
   write(pen, 132, "32px", "#6d5d4c", listing.garnish())
   write(pen, 216, "italic bold 50px", "#b3202c", "“{listing.quote}”")
-  write(pen, 282, "30px", "#2a2019", "{listing.score}/{full_score} from {listing.critic}  ·  Sauce for the Critic")
+  write(
+    pen,
+    282,
+    "30px",
+    "#2a2019",
+    "{listing.score}/{full_score} from {listing.critic}  ·  Sauce for the Critic",
+  )
   canvas
 }
 

@@ -37,7 +37,7 @@ pub fn paint_splash(pen: Pen, splash: Splash) {
 
 fn lit(dab: Dab, lean: F64, shrink: F64) -> Dab { shifted(dab, -lean * dab.radius, shrink) }
 
-fn glint(dab: Dab) -> Dab { lit(dab, 0.44, min(0.2, 0.9 / dab.radius)) }
+fn glint(dab: Dab) -> Dab { lit(dab, 0.44, min(0.2, 0.09 + 0.3 / dab.radius)) }
 
 fn shifted(dab: Dab, by: F64, shrink: F64) -> Dab {
   Dab { at: dab.at + point(by * 0.8, by), radius: max(dab.radius * shrink, 0.05) }

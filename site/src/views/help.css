@@ -5,4 +5,5 @@ h3 { font: 700 1.15rem var(--font-heading); }
 ol, p { margin-block: 0; font: 1rem / 1.35 var(--font-heading); }
 li + li { margin-top: 0.4rem; }
 
-.keys { font-size: 0.85rem; }
+.keys { display: block; columns: 14rem; font-size: 0.85rem; }
+.keys :global(div) { break-inside: avoid; }

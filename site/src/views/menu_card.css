@@ -1,16 +1,16 @@
 .menu-card {
-  width: min(54rem, 100vw - 1.5rem);
+  width: min(54rem, 100vw - 2rem);
   max-width: none;
-  padding: 2rem clamp(1.25rem, 5vw, 3rem);
+  padding: 1.5rem clamp(0.75rem, 4vw, 2.5rem);
   border-radius: 0.25rem;
   background: var(--cream);
   color: var(--ink);
-  outline: 3px double #c39a4a;
-  outline-offset: -0.7rem;
+  border: 6px double #c39a4a;
+  box-shadow: 0 0 0 0.4rem var(--cream), 0 1rem 3rem rgb(0 0 0 / 0.5);
   font-family: var(--font-heading);
 }
 
-.close { position: absolute; top: 1.1rem; right: 1.1rem; }
+.close { position: absolute; top: 0.5rem; right: 0.5rem; }
 
 hgroup { display: block; text-align: center; }
 hgroup p { margin: 0; color: var(--red-pen); font-size: 0.8rem; letter-spacing: 0.3em; text-transform: uppercase; }
@@ -35,8 +35,8 @@ cite { display: block; color: var(--faded-ink); font: 0.75rem / 1.6 var(--font-s
 .newest { grid-column: 1 / -1; grid-template-columns: 19rem minmax(0, 1fr); gap: 0.25rem 2rem; font-size: 1.3rem; }
 .newest:not(:only-child) { padding-bottom: 0.75rem; border-bottom: 1px solid var(--rule); }
 
-footer { position: sticky; bottom: 0; justify-content: center; font-family: var(--font-sans); pointer-events: none; }
-footer button { min-height: 2.75rem; pointer-events: auto; }
+footer { justify-content: center; font-family: var(--font-sans); }
+footer button { min-height: 2.75rem; }
 
 @media (max-width: 44rem) {
   li { grid-template-columns: 6rem minmax(0, 1fr); }

@@ -7,8 +7,8 @@ import ../paint/splash { paint_plating }
 import ../rules/menu { Listing, menu_length }
 import ../sharing
 
-// A picture takes in the plate and its shadow. Its canvas has two pixels to the millimeter.
-const picture_pixels = 620
+// A picture is this many millimeters across, which takes in the plate and its shadow.
+const picture_width = 310.0
 
 pub view MenuCard() {
   listings = game.house_menu.value.listings
@@ -40,7 +40,7 @@ pub view MenuCard() {
 
 view Entry(listing: Listing, is_newest: Bool) {
   <li class.newest={is_newest}>
-    <Picture listing={listing}/>
+    <Picture listing={listing} pixels={if is_newest { 620.0 } else { 240.0 }}/>
     <div>
       if is_newest { <small class="ribbon">"Chef's latest"</small> }
       <h3><span class="dish">{listing.plating.dish.title}</span><b>"{listing.score}"</b></h3>
@@ -58,7 +58,7 @@ view Entry(listing: Listing, is_newest: Bool) {
   </li>
 }
 
-view Picture(listing: Listing) {
+view Picture(listing: Listing, pixels: F64) {
   var canvas: HTMLCanvasElement? = none
 
   // Another tab can add a dish, which moves a different listing into this row.
@@ -68,14 +68,15 @@ view Picture(listing: Listing) {
 
     pen = @canvas?.get_context("2d") else return
     pen.reset_transform()
-    pen.clear_rect(0, 0, picture_pixels, picture_pixels)
-    pen.set_transform(2, 0, 0, 2, picture_pixels / 2, picture_pixels / 2 - 8)
+    pen.clear_rect(0, 0, pixels, pixels)
+    pen.scale(pixels / picture_width, pixels / picture_width)
+    pen.translate(picture_width / 2.0, picture_width / 2.0 - 4.0)
     paint_plating(pen, listing.plating)
   }
 
   <canvas
-    width={picture_pixels}
-    height={picture_pixels}
+    width={pixels}
+    height={pixels}
     role="img"
     aria-label="{listing.plating.dish.title} {listing.garnish()}"
     on.mount={@canvas = element}

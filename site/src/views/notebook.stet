@@ -31,9 +31,9 @@ pub view Notebook() {
   if game.sitting.served.is_empty() {
     <h3>"“{greeting(critic.manner)}”"</h3>
     <p class="lead">
-      "You have three plates to learn this critic's tastes. The waiter whispers that "
+      "You have three plates to learn this critic's tastes. The waiter whispers that the mark for "
       <b id="obsession">{critic.taste.obsession().label.lower_ascii()}</b>
-      " will count for most."
+      " counts for most."
     </p>
   } else {
     <h3>"Your notes"</h3>

@@ -8,7 +8,7 @@ canvas:focus-visible { outline: 2px solid var(--gold); outline-offset: -3px; }
 
 .hint {
   position: absolute;
-  bottom: 14%;
+  bottom: 12.5%;
   left: 50%;
   display: grid;
   width: max-content;
@@ -25,3 +25,8 @@ canvas:focus-visible { outline: 2px solid var(--gold); outline-offset: -3px; }
   pointer-events: none;
 }
 .hint b { color: var(--gold); font: italic 600 1.2rem var(--font-heading); }
+
+@media (max-width: 30rem) {
+  .hint { padding: 0.3rem 0.6rem 0.4rem; font-size: 0.75rem; }
+  .hint b { font-size: 1.05rem; }
+}

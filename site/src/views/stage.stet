@@ -70,6 +70,11 @@ pub view Stage() {
         <b>"Swipe across the plate, and let go"</b>
         <span>"Slow lays a ribbon. Fast spatters. A tap drops a dollop."</span>
       </p>
+    } else if game.has_missed_entirely {
+      <p class="hint" role="status">
+        <b>"Not a drop on the plate, chef"</b>
+        <span>"Wipe it for more sauce. That won't cost you a try."</span>
+      </p>
     }
   </div>
 }

@@ -52,9 +52,19 @@
 .pips i { width: 0.7rem; height: 0.7rem; border-radius: 0 50% 50% 50%; rotate: 45deg; background: var(--gold); }
 .pips .spent { background: #58452f; }
 
+/* Beside the dining room in a small window, the station has to fit in less width. */
+@media (56rem < width < 76rem) {
+  .station { flex-wrap: nowrap; gap: 0.5rem; padding-inline: 0.6rem; }
+  .pots { gap: 0; }
+  .pot { width: 3.9rem; font-size: 0.8rem; }
+  .actions { display: grid; grid-template-columns: auto auto; gap: 0.4rem; }
+  .spoonfuls { grid-column: span 2; grid-auto-flow: column; align-items: center; }
+}
+
 @media (max-width: 56rem) {
   .station { justify-content: center; min-height: 4.5rem; padding-inline: 0.75rem; }
   .caption { font-size: 1rem; }
-  .pots { flex-basis: 100%; justify-content: center; }
+  .pots { flex-basis: 100%; justify-content: center; min-width: 0; }
   .pot { flex: 0 1 4.4rem; min-width: 0; }
+  .actions { flex-wrap: wrap; justify-content: center; }
 }
