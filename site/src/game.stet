@@ -29,8 +29,8 @@ pub var pointed_at: Aspect? = none
 pub live house_menu = storage.slot("menu", Menu {})
 pub var is_menu_open = false
 
-// This changes only when sauce lands, so the plate isn't measured again in every frame.
-live landed = @bench.plating
+// This changes only when sauce lands, so the plate isn't measured or painted again in every frame.
+pub live landed = @bench.plating
 pub live bench_readings = survey(@landed).map(found => found.readings())
 
 pub live can_fling = @showing == :bench and @bench.spoonfuls_left() > 0

@@ -1,14 +1,14 @@
-// Putting a whole picture on a canvas.
+// Getting a canvas ready, and painting the moving parts of the kitchen on it.
 import browser
+import math { tau }
 import ../rules/bench { Bench }
 import ../rules/flick { Flick }
 import ../rules/landing { splash_of }
-import ../rules/plating { Plating }
 import ../rules/sauce { Sauce }
 import ./air { paint_aim, paint_flight }
 import ./camera { Camera }
 import ./pen { Pen }
-import ./splash { paint_plating, shades }
+import ./splash { paint_splash, shades }
 import ./spoon { Pose, paint_spoon }
 
 // Wipes a canvas, gives it a pixel for each of the screen's, and returns a pen that works in
@@ -29,9 +29,9 @@ pub fn fresh_pen(canvas: HTMLCanvasElement, camera: Camera) -> Pen? {
   pen
 }
 
-pub fn paint_bench(pen: Pen, bench: Bench, sauce: Sauce, aim: Flick?) {
-  splashes = bench.plating.splashes + bench.flying.map(splash_of)
-  paint_plating(pen, Plating { ..bench.plating, splashes })
+// Paints all that moves, to go over a picture of the sauce that has settled.
+pub fn paint_motion(pen: Pen, bench: Bench, sauce: Sauce, aim: Flick?) {
+  paint_landings(pen, bench)
   if aim is some(flick) { paint_aim(pen, flick, shades(sauce).edge) }
 
   since_flick = bench.flying.last()?.seconds
@@ -46,4 +46,19 @@ pub fn paint_bench(pen: Pen, bench: Bench, sauce: Sauce, aim: Flick?) {
   is_loaded = bench.spoonfuls_left() > 0 and (since_flick is none or aim is not none)
   paint_spoon(pen, pose, if is_loaded { sauce } else { none })
   for strand in bench.flying { paint_flight(pen, strand) }
+}
+
+// Sauce lands around the food, so the food's outline is kept clear.
+fn paint_landings(pen: Pen, bench: Bench) {
+  pen.save()
+  pen.begin_path()
+  pen.rect(-2000, -2000, 4000, 4000)
+  for morsel in bench.plating.dish.morsels() {
+    pen.move_to(morsel.at.x + morsel.radius, morsel.at.y)
+    pen.arc(morsel.at.x, morsel.at.y, morsel.radius, 0, tau)
+  }
+
+  pen.clip(fill_rule: :evenodd)
+  for strand in bench.flying { paint_splash(pen, splash_of(strand)) }
+  pen.restore()
 }

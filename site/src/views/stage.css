@@ -1,6 +1,7 @@
 .stage { position: relative; overflow: hidden; background: #16302a; user-select: none; }
 
 canvas { position: absolute; inset: 0; width: 100%; height: 100%; }
+#air { pointer-events: none; }
 
 /* A finger scrolls the page as usual, except while it could be flinging sauce. */
 .armed { cursor: crosshair; touch-action: none; }

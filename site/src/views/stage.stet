@@ -1,4 +1,5 @@
-// The kitchen, on two canvases. The room behind is painted only when its size changes.
+// The kitchen, on three canvases, so that a frame of flight repaints neither the room nor the
+// plate.
 import browser
 import ../aiming
 import ../game
@@ -6,7 +7,7 @@ import ../paint/air { paint_aim, paint_cursor }
 import ../paint/camera { Camera }
 import ../paint/evidence { paint_evidence }
 import ../paint/kitchen { paint_kitchen }
-import ../paint/scene { fresh_pen, paint_bench }
+import ../paint/scene { fresh_pen, paint_motion }
 import ../paint/splash { paint_plating }
 import ../rules/flick { Flick }
 import ../rules/point { point }
@@ -30,25 +31,26 @@ pub view Stage() {
   }
 
   task paint_plate {
-    restart on @camera,
-      game.showing,
-      game.pointed_at,
-      game.bench,
-      game.sauce,
-      aiming.aim,
-      aiming.cursor
+    restart on @camera, game.showing, game.pointed_at, game.landed
 
     await next_draw()
     pen = fresh_pen(document.element("canvas#plate"), @camera) else return
     match game.showing {
-      :bench => {
-        paint_bench(pen, game.bench, game.sauce, aiming.aim)
-        if aiming.cursor is some(at) { paint_cursor(pen, at) }
-        if @is_hinting { paint_aim(pen, example_flick, "#8a7a66") }
-      }
+      :bench => paint_plating(pen, game.landed)
       :served(attempt) => paint_evidence(pen, game.sitting.served[attempt], game.pointed_at)
       :dream => paint_plating(pen, game.sitting.critic.dream)
     }
+  }
+
+  task paint_air {
+    restart on @camera, game.showing, game.bench, game.sauce, aiming.aim, aiming.cursor
+
+    await next_draw()
+    pen = fresh_pen(document.element("canvas#air"), @camera) else return
+    if game.showing != :bench { return }
+    paint_motion(pen, game.bench, game.sauce, aiming.aim)
+    if aiming.cursor is some(at) { paint_cursor(pen, at) }
+    if @is_hinting { paint_aim(pen, example_flick, "#8a7a66") }
   }
 
   <div class="stage" on.mount={follow_size(element)}>
@@ -64,7 +66,9 @@ pub view Stage() {
       on.pointermove={aiming.drag(event)}
       on.pointerup={aiming.release(event)}
       on.pointercancel={aiming.cancel()}
+      on.blur={aiming.cancel()}
     ></canvas>
+    <canvas id="air" aria-hidden="true"></canvas>
     if @is_hinting {
       <p class="hint">
         <b>"Swipe across the plate, and let go"</b>

@@ -1,6 +1,7 @@
 import test_tabs { BrowserTab, css, wait }
 import ../playing {
-  color_at, dollop, is_bare, is_beetroot, is_pencil, open_table, serve_25, serve_76, swipe,
+  color_at, dollop, is_bare, is_beetroot, is_pencil, move_to, open_table, pixel_at, serve_25,
+  serve_76, swipe,
 }
 
 with test_tabs
@@ -54,4 +55,22 @@ test "a stray spot is ringed, and a pool isn't" {
   expect tab.has_text(css("#legend"), "ringed in blue: 1 spot.")
   expect [-132.0, -131.0, -130.0, -129.0].any(y => is_pencil(color_at(tab, 0.0, y)))
   expect not [-64.0, -63.0, -62.0, -61.0].any(x => is_pencil(color_at(tab, x, 60.0)))
+}
+
+fn is_beetroot_in_air(tab: BrowserTab, x: F64, y: F64) -> Bool {
+  pixel = pixel_at(tab, x, y)
+  is_beetroot(tab.color_at(css("#air"), pixel.x, pixel.y))
+}
+
+test "a spoonful is seen crossing the kitchen before it reaches the plate" {
+  tab = open_table()
+  expect is_beetroot_in_air(tab, 3.0, 198.0)
+  move_to(tab, 0.0, -90.0)
+  tab.pointer_down()
+  tab.pointer_up()
+  wait(400ms)
+  expect List.filled_by(10, i => F64(i) * 10.0 - 20.0).any(y => is_beetroot_in_air(tab, 0.0, y))
+  expect not is_beetroot_in_air(tab, 3.0, 198.0) and is_bare(color_at(tab, 0.0, -90.0))
+  wait(1s)
+  expect is_beetroot(color_at(tab, 0.0, -90.0)) and not is_beetroot_in_air(tab, 0.0, -90.0)
 }
