@@ -17,8 +17,16 @@
 
 body { background: var(--cream); }
 
-.restaurant { display: grid; grid-template: auto minmax(0, 1fr) / minmax(0, 1fr); height: 100dvh; min-height: 32rem; }
-.restaurant > main { display: grid; grid-template: minmax(0, 1fr) / minmax(0, 1fr) clamp(23rem, 34vw, 31rem); }
+.restaurant {
+  display: grid;
+  grid-template: auto minmax(0, 1fr) / minmax(0, 1fr);
+  height: 100dvh;
+  min-height: 32rem;
+}
+.restaurant > main {
+  display: grid;
+  grid-template: minmax(0, 1fr) / minmax(0, 1fr) clamp(23rem, 34vw, 31rem);
+}
 .kitchen { display: grid; grid-template: minmax(0, 1fr) auto / minmax(0, 1fr); }
 
 .masthead {

@@ -13,11 +13,7 @@ pub const last_table = 99_999
 pub type TableNumber = Int where 1 <= it <= last_table
 
 // A manner decides how a critic speaks, and has no bearing on the marks.
-pub table Manner | label: Str {
-  withering      | "withering"
-  theatrical     | "theatrical"
-  pedantic       | "pedantic"
-}
+pub type Manner = withering | theatrical | pedantic
 
 // Only `Critic.new` can make a critic, and nothing can change one.
 pub type Critic {

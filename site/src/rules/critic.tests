@@ -3,7 +3,7 @@ import ./review { judge }
 
 test "a table always seats the same critic, who gives their dream full marks" (table: TableNumber) {
   critic = Critic(table)
-  expect critic == Critic(table)
+  expect critic == Critic(table) and critic.dream.splashes.size <= 6
   found = survey(critic.dream) else panic("the dream has no sauce")
   expect judge(critic.taste, found.readings()).score == 100
 }

@@ -1,4 +1,9 @@
-.help { width: min(38rem, 100vw - 1.5rem); max-width: none; background: var(--cream); color: var(--ink); }
+.help {
+  width: min(38rem, 100vw - 1.5rem);
+  max-width: none;
+  background: var(--cream);
+  color: var(--ink);
+}
 
 h2 { font: italic 600 1.8rem var(--font-heading); outline: none; }
 h3 { font: 700 1.15rem var(--font-heading); }

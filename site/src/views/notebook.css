@@ -2,20 +2,47 @@ h3 { margin: 0 0 0.4rem; font: italic 600 1.35rem / 1.2 var(--font-heading); }
 .lead { margin: 0 0 0.7rem; font: 1rem / 1.35 var(--font-heading); }
 
 ul { margin: 0; padding: 0; list-style: none; }
-li { display: grid; grid-template-columns: 1fr auto 1fr; align-items: baseline; margin: 0; padding: 0.55rem 0 0.4rem; border-top: 1px solid var(--rule); }
+li {
+  display: grid;
+  grid-template-columns: 1fr auto 1fr;
+  align-items: baseline;
+  margin: 0;
+  padding: 0.55rem 0 0.4rem;
+  border-top: 1px solid var(--rule);
+}
 
-.aspect { grid-area: 1 / 1 / 2 / 3; color: var(--faded-ink); font-size: 0.7rem; font-weight: 700; letter-spacing: 0.1em; text-transform: uppercase; }
+.aspect {
+  grid-area: 1 / 1 / 2 / 3;
+  color: var(--faded-ink);
+  font-size: 0.7rem;
+  font-weight: 700;
+  letter-spacing: 0.1em;
+  text-transform: uppercase;
+}
 .note { grid-area: 1 / 1 / 2 / 4; justify-self: end; font: italic 0.95rem var(--font-heading); }
 .now { color: var(--blue-pencil); font-size: 0.8rem; font-weight: 700; }
 small { color: var(--faded-ink); font-size: 0.75rem; }
 small:last-child { justify-self: end; }
 
-.track { position: relative; grid-column: 1 / -1; height: 0.6rem; margin: 0.85rem 0.5rem 0.35rem; border-radius: 1rem; background: #e4d7bc; }
+.track {
+  position: relative;
+  grid-column: 1 / -1;
+  height: 0.6rem;
+  margin: 0.85rem 0.5rem 0.35rem;
+  border-radius: 1rem;
+  background: #e4d7bc;
+}
 .track > * { position: absolute; }
 
 .zone { height: 100%; border-radius: 1rem; }
 .wrong { background: repeating-linear-gradient(-45deg, #c9575e 0 2px, #eccdbf 2px 5px); }
-.wanted { top: -0.25rem; height: 1.1rem; min-width: 0.4rem; border-radius: 0.2rem; background: #78bd88; }
+.wanted {
+  top: -0.25rem;
+  height: 1.1rem;
+  min-width: 0.4rem;
+  border-radius: 0.2rem;
+  background: #78bd88;
+}
 
 .pin {
   top: 50%;

@@ -1,4 +1,11 @@
-svg { flex: none; width: 5.6rem; height: 5.6rem; border-radius: 50%; background: #c8d3bd; box-shadow: 0 0 0 2px var(--cream), 0 0 0 4px #c39a4a; }
+svg {
+  flex: none;
+  width: 5.6rem;
+  height: 5.6rem;
+  border-radius: 50%;
+  background: #c8d3bd;
+  box-shadow: 0 0 0 2px var(--cream), 0 0 0 4px #c39a4a;
+}
 
 .line, .brow, .mouth, .frames { fill: none; stroke-linecap: round; stroke-linejoin: round; }
 .line { stroke: #40261a; stroke-width: 1.2; }

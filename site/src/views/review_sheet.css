@@ -1,9 +1,19 @@
 article { display: flex; flex-direction: column; flex: 1; }
 
-h3 { margin: 0 0 0.5rem; font: italic 600 1.5rem / 1.15 var(--font-heading); outline: none; animation: appear 0.4s backwards; }
+h3 {
+  margin: 0 0 0.5rem;
+  font: italic 600 1.5rem / 1.15 var(--font-heading);
+  outline: none;
+  animation: appear 0.4s backwards;
+}
 
 ol { margin: 0; padding: 0; list-style: none; }
-li { --pen: var(--green-pen); margin: 0; border-top: 1px solid var(--rule); animation: appear 0.4s 0.3s backwards; }
+li {
+  --pen: var(--green-pen);
+  margin: 0;
+  border-top: 1px solid var(--rule);
+  animation: appear 0.4s 0.3s backwards;
+}
 li.complaint { --pen: var(--red-pen); }
 li:nth-child(2) { animation-delay: 0.55s; }
 li:nth-child(3) { animation-delay: 0.8s; }
@@ -21,9 +31,19 @@ li:nth-child(4) { animation-delay: 1.05s; }
   text-align: start;
 }
 .remark:hover { background: rgb(20 80 210 / 0.05); }
-.remark[aria-pressed="true"] { background: rgb(20 80 210 / 0.08); box-shadow: inset 3px 0 var(--blue-pencil); }
+.remark[aria-pressed="true"] {
+  background: rgb(20 80 210 / 0.08);
+  box-shadow: inset 3px 0 var(--blue-pencil);
+}
 .remark[aria-pressed="true"] .aspect { color: var(--blue-pencil); }
-.aspect { grid-area: aspect; color: var(--faded-ink); font-size: 0.7rem; font-weight: 700; letter-spacing: 0.1em; text-transform: uppercase; }
+.aspect {
+  grid-area: aspect;
+  color: var(--faded-ink);
+  font-size: 0.7rem;
+  font-weight: 700;
+  letter-spacing: 0.1em;
+  text-transform: uppercase;
+}
 .words { grid-area: words; font: 1rem / 1.3 var(--font-heading); }
 .order { color: var(--pen); font-weight: 600; white-space: nowrap; }
 .mark { grid-area: mark; align-self: center; white-space: nowrap; }

@@ -41,15 +41,33 @@
 .actions { display: flex; align-items: center; gap: 0.6rem; }
 
 .actions button { min-height: 2.75rem; background: #4a3826; color: var(--cream); }
-.actions .serve { padding-inline: 1.3rem; background: var(--gold); color: var(--ink); font-weight: 700; }
+.actions .serve {
+  padding-inline: 1.3rem;
+  background: var(--gold);
+  color: var(--ink);
+  font-weight: 700;
+}
 
 .caption { flex: 1; margin: 0; font: italic 1.2rem / 1.35 var(--font-heading); text-align: center; }
 .caption b { display: block; color: #b9d0ff; font-weight: 400; }
 .caption small { color: #c4b195; font: 0.8rem var(--font-sans); }
 
-.spoonfuls { display: grid; gap: 0.3rem; min-width: 6.6rem; margin: 0; font-size: 0.8rem; color: #d8c8ae; }
+.spoonfuls {
+  display: grid;
+  gap: 0.3rem;
+  min-width: 6.6rem;
+  margin: 0;
+  font-size: 0.8rem;
+  color: #d8c8ae;
+}
 .pips { display: flex; gap: 0.3rem; }
-.pips i { width: 0.7rem; height: 0.7rem; border-radius: 0 50% 50% 50%; rotate: 45deg; background: var(--gold); }
+.pips i {
+  width: 0.7rem;
+  height: 0.7rem;
+  border-radius: 0 50% 50% 50%;
+  rotate: 45deg;
+  background: var(--gold);
+}
 .pips .spent { background: #58452f; }
 
 /* Beside the dining room in a small window, the station has to fit in less width. */
