@@ -1,10 +1,15 @@
-import test_tabs { css, role, wait }
+import test_tabs { BrowserTab, css, role, wait }
 import ./playing {
   canvas, color_at, dollop, dollops, is_bare, is_beetroot, is_saffron, move_to, open_table,
   pixel_at, spoonfuls, swipe,
 }
 
 with test_tabs
+
+// The gauge says, for example, "Now 3 spots".
+fn spot_count(tab: BrowserTab) -> Int {
+  tab.texts(css("#gauge-spots .now"))[0].words().list()[1].to_int() else panic("it has no number")
+}
 
 test "the chosen sauce lands along the swipe, and nowhere else" {
   tab = open_table()
@@ -105,10 +110,10 @@ test "Shift makes the same swipe spatter more" {
   for (direction, fling) in [("down ", "enter"), ("up ", "shift+enter")] {
     for key in "w enter {direction.repeat(7)} {fling}".words() { tab.press(key) }
     wait(1500ms)
-    spots.push(tab.texts(css("#gauge-spots .now"))[0].words().list()[1].to_int() else -1)
+    spots.push(spot_count(tab))
   }
 
-  expect 0 <= spots[0] < spots[1]
+  expect spots[0] < spots[1]
 }
 
 test "a swipe that's begun before serving doesn't land on the next plate" {
@@ -128,4 +133,17 @@ test "the help opens by its key, and no shortcut reaches the plate behind it" {
   tab.press("w")
   tab.click("Yes, chef")
   expect spoonfuls(tab) == "5 spoonfuls left"
+}
+
+test "a fast swipe spatters, where a slow one lays a ribbon" {
+  tab = open_table()
+  swipe(tab, [(-70.0, -90.0), (70.0, -90.0)])
+  expect spot_count(tab) == 0
+  tab.click("Wipe")
+  move_to(tab, -70.0, -90.0)
+  tab.pointer_down()
+  move_to(tab, 70.0, -90.0)
+  tab.pointer_up()
+  wait(1500ms)
+  expect spot_count(tab) >= 3
 }

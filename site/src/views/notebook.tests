@@ -1,5 +1,7 @@
 import test_tabs { BrowserTab, css, wait }
-import ../playing { color_at, dollop, is_bare, open_table, serve_25, serve_76, serve_three_plates }
+import ../playing {
+  color_at, dollop, dollops, is_bare, open_table, serve_25, serve_76, serve_three_plates,
+}
 import ../rules/critic { Critic }
 
 with test_tabs
@@ -59,4 +61,14 @@ test "once the sitting is over, the critic's tastes and dream are shown" {
     at = splash.strokes[0].dabs[0].at
     expect not is_bare(color_at(tab, at.x, at.y))
   }
+}
+
+test "a reading that was too low strikes out the start of its gauge" {
+  tab = open_table()
+  dollops(tab, [(0.0, -70.0), (0.0, 110.0)])
+  tab.click("Serve")
+  tab.click("Plate it again")
+  expect tab.texts(css("#gauge-balance .note")) == ["Wants more than 20 mm"]
+  expect place_on_gauge(tab, ".wrong").is_near(10.0, 2.0)
+  expect tab.has_text(css("#gauge-balance .pin"), "1")
 }

@@ -1,7 +1,7 @@
-import test_tabs { BrowserTab, css, wait }
+import test_tabs { BrowserTab, css, role, wait }
 import ../playing {
-  color_at, dollop, is_bare, is_beetroot, is_pencil, move_to, open_table, pixel_at, serve_25,
-  serve_76, swipe,
+  color_at, dollop, is_bare, is_beetroot, is_pencil, is_saffron, move_to, open_table, pixel_at,
+  serve_25, serve_76, serve_three_plates, swipe,
 }
 
 with test_tabs
@@ -73,4 +73,25 @@ test "a spoonful is seen crossing the kitchen before it reaches the plate" {
   expect not is_beetroot_in_air(tab, 3.0, 198.0) and is_bare(color_at(tab, 0.0, -90.0))
   wait(1s)
   expect is_beetroot(color_at(tab, 0.0, -90.0)) and not is_beetroot_in_air(tab, 0.0, -90.0)
+}
+
+test "each served plate comes back with its own sauce, legend and reaction" {
+  set_time_limit(120s)
+  tab = open_table()
+  serve_three_plates(tab)
+  wait(200ms)
+  expect is_saffron(color_at(tab, -62.0, 64.0)) and tab.has_text(css("#legend"), ": 80 mm.")
+  tab.click("Plate 2 76")
+  choose_remark(tab, "Balance")
+  expect is_beetroot(color_at(tab, -100.0, 15.0)) and is_bare(color_at(tab, -62.0, 64.0))
+  expect tab.has_text(css("#legend"), ": 33 mm.")
+  expect tab.is_visible(role(:img, "Ignatius Bitterling, looking grudging"))
+}
+
+test "sauce is painted at the size that it's measured" {
+  tab = open_table()
+
+  // A pool of 2,400 mm² has a radius of 27.6 mm.
+  dollop(tab, 0.0, -90.0)
+  expect is_beetroot(color_at(tab, -26.0, -90.0)) and is_bare(color_at(tab, -29.5, -90.0))
 }
