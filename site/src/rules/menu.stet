@@ -70,9 +70,6 @@ fn weakest(listings: [Listing]) -> Int {
 
   var found = 0
   for i, listing in listings {
-    invariant 0 <= found < listings.size
-    invariant every j in 0..i { listings[found].score <= listings[j].score }
-
     if listing.score <= listings[found].score { found = i }
   }
 

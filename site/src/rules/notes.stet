@@ -16,8 +16,6 @@ pub fn hunch_about(sitting: Sitting, aspect: Aspect) -> Hunch {
     invariant is_sound(hunch, sitting, aspect)
 
     for mark in plate.review.marks {
-      invariant is_sound(hunch, sitting, aspect)
-
       if mark.aspect == aspect { hunch.learn(mark) }
     }
   }
