@@ -3,6 +3,7 @@
 import icons { Icon }
 import widgets/shortcuts
 import widgets/toasts
+import widgets/tooltips
 import ./aiming
 import ./game
 import ./sound
@@ -33,6 +34,7 @@ view Page() {
     if game.is_menu_open { <MenuCard/> }
     if help.is_open { <Help/> }
     <toasts.ToastList/>
+    <tooltips.Tooltips/>
   </div>
 }
 
@@ -43,12 +45,18 @@ view Masthead() {
     <button
       class="ghost icon"
       aria-label="Sound"
+      data-tip="Sound"
       aria-pressed={sound.is_on.value}
       on.click={sound.toggle()}
     >
       <Icon name={if sound.is_on.value { icons.volume_2 } else { icons.volume_x }}/>
     </button>
-    <button class="ghost icon" aria-label="How to play" on.click={help.open()}>
+    <button
+      class="ghost icon"
+      aria-label="How to play"
+      data-tip="How to play"
+      on.click={help.open()}
+    >
       <Icon name={icons.circle_question_mark}/>
     </button>
   </header>

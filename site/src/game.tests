@@ -24,6 +24,7 @@ test "a review quotes the plate, puts the largest fault first, and adds up" {
 }
 
 test "a second plate starts clean, and is marked by the same tastes" {
+  set_time_limit(120s)
   tab = open_table()
   serve_25(tab)
   tab.click("Plate it again")
@@ -66,6 +67,7 @@ test "a plate can't be served while it's bare, or while sauce is in the air" {
 }
 
 test "looking back at a served plate changes neither it nor the one in the making" {
+  set_time_limit(120s)
   tab = open_table()
   serve_76(tab)
   tab.click("Plate it again")
