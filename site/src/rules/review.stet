@@ -8,7 +8,11 @@ pub data Mark { key aspect: Aspect, reading: Size, verdict: Verdict, points: Siz
   where points <= worth
 
 // The size of a fault is the number of marks that it cost.
-pub fn Mark.lost(self) -> Int { @worth - @points }
+pub fn Mark.lost(self) -> Int {
+  claim @points + result == @worth
+
+  @worth - @points
+}
 
 pub fn Mark.is_complaint(self) -> Bool { @verdict != :just_right }
 

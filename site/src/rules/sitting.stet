@@ -23,6 +23,8 @@ pub type Sitting { pub readonly critic: Critic, pub readonly served: List<Served
 pub fn Sitting.new(critic: Critic) -> Sitting { Sitting { critic, served: [] } }
 
 pub fn Sitting.is_over(self) -> Bool {
+  claim result == (@served.size >= 3 or any plate in @served { plate.review.score == 100 })
+
   @served.size == plates_per_sitting or @served.any(plate => plate.review.score == full_score)
 }
 
