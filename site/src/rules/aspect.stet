@@ -21,6 +21,8 @@ pub data Readings {
 }
 
 pub fn Readings.get(self, aspect: Aspect) -> Size {
+  claim result == [@balance, @space, @spots, @sweep][Int(aspect)]
+
   match aspect {
     :balance => @balance
     :space => @space

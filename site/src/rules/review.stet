@@ -33,13 +33,21 @@ pub fn Review.complaints(self) -> List<Mark> { @marks.filter(mark => mark.is_com
 pub fn judge(taste: Taste, readings: Readings) -> Review {
   claim every aspect: Aspect { result.marks.count(mark => mark.aspect == aspect) == 1 }
   claim every mark in result.marks { is_fair(mark, taste, readings) }
+  claim every mark in result.marks { mark.points == points_due(mark.aspect, taste, readings) }
+  claim result.score == Aspect.all.sum(aspect => points_due(aspect, taste, readings))
   claim (result.score == full_score) == pleases(taste, readings)
 
+  // Equal faults keep the order of the aspects.
+  claim every i in 1..result.marks.size {
+    result.marks[i - 1].lost() > result.marks[i].lost()
+      or Int(result.marks[i - 1].aspect) < Int(result.marks[i].aspect)
+  }
+
   var marks: List<Mark> = [
-    mark_for(:balance, taste.balance, readings.balance),
-    mark_for(:space, taste.space, readings.space),
-    mark_for(:spots, taste.spots, readings.spots),
-    mark_for(:sweep, taste.sweep, readings.sweep),
+    mark_for(:balance, taste, readings),
+    mark_for(:space, taste, readings),
+    mark_for(:spots, taste, readings),
+    mark_for(:sweep, taste, readings),
   ]
   marks.sort_by(mark => -mark.lost())
   Review { marks, score: marks.sum(mark => mark.points) }
@@ -54,13 +62,25 @@ pub spec fn is_fair(mark: Mark, taste: Taste, readings: Readings) -> Bool {
     and (mark.verdict == :too_high) == (mark.reading > liking.high)
 }
 
+// A reading earns the share of its worth that it has left of the critic's patience, rounded down.
+spec fn points_due(aspect: Aspect, taste: Taste, readings: Readings) -> Int {
+  opaque
+
+  (liking, reading) = (taste.get(aspect), readings.get(aspect))
+  miss = max(0, max(liking.low - reading, reading - liking.high))
+  liking.worth * max(0, aspect.patience - miss) / aspect.patience
+}
+
 pub spec fn pleases(taste: Taste, readings: Readings) -> Bool {
   every aspect: Aspect {
     taste.get(aspect).low <= readings.get(aspect) <= taste.get(aspect).high
   }
 }
 
-fn mark_for(aspect: Aspect, liking: Liking, reading: Size) -> Mark {
+fn mark_for(aspect: Aspect, taste: Taste, readings: Readings) -> Mark {
+  claim result.points == points_due(aspect, taste, readings)
+
+  (liking, reading) = (taste.get(aspect), readings.get(aspect))
   (verdict, miss) = if reading < liking.low {
     (Verdict.too_low, liking.low - reading)
   } else if reading > liking.high {
@@ -75,8 +95,34 @@ fn mark_for(aspect: Aspect, liking: Liking, reading: Size) -> Mark {
 }
 
 // A chef who does as the critic says, without overshooting, is never marked down for it.
-pub proof fn advice_never_hurts(aspect: Aspect, liking: Liking, first: Size, second: Size) {
-  claim if first <= second <= liking.high or liking.low <= second <= first {
-    mark_for(aspect, liking, second).points >= mark_for(aspect, liking, first).points
+pub proof fn advice_never_hurts(taste: Taste, first: Readings, second: Readings) {
+  // That holds for each mark, whatever becomes of the other three readings.
+  claim every was in judge(taste, first).marks {
+    every now in judge(taste, second).marks {
+      if now.aspect == was.aspect and follows_advice(taste, was.aspect, first, second) {
+        now.points >= was.points
+      }
+    }
   }
+
+  claim if (every aspect: Aspect { follows_advice(taste, aspect, first, second) }) {
+    judge(taste, second).score >= judge(taste, first).score
+  }
+
+  nearer_earns_no_less(:balance, taste, first, second)
+  nearer_earns_no_less(:space, taste, first, second)
+  nearer_earns_no_less(:spots, taste, first, second)
+  nearer_earns_no_less(:sweep, taste, first, second)
+}
+
+proof fn nearer_earns_no_less(aspect: Aspect, taste: Taste, first: Readings, second: Readings) {
+  claim if follows_advice(taste, aspect, first, second) {
+    points_due(aspect, taste, second) >= points_due(aspect, taste, first)
+  }
+}
+
+spec fn follows_advice(taste: Taste, aspect: Aspect, first: Readings, second: Readings) -> Bool {
+  liking = taste.get(aspect)
+  first.get(aspect) <= second.get(aspect) <= liking.high
+    or liking.low <= second.get(aspect) <= first.get(aspect)
 }

@@ -30,3 +30,16 @@ test "the smallest miss costs a mark, and equal faults keep the usual order" {
 test "a hopeless plate scores nothing, and never less" {
   expect judge(fussy, Readings { balance: 140, space: 0, spots: 9999, sweep: 0 }).score == 0
 }
+
+fn points(aspect: Aspect, readings: Readings) -> Int? {
+  judge(fussy, readings).marks.first_where(mark => mark.aspect == aspect)?.points
+}
+
+test "marks run out at a miss of 40 mm of balance, 8% of space, 15 spots or 100 mm of sweep" {
+  nearly = Readings { balance: 20 + 36, space: 70 - 7, spots: 2 + 14, sweep: 200 - 97 }
+  expect Aspect.all.map(aspect => points(aspect, nearly)) == [1, 2, 2, 1]
+  about_half = Readings { balance: 20 + 20, space: 74 + 4, spots: 2 + 7, sweep: 240 + 50 }
+  expect Aspect.all.map(aspect => points(aspect, about_half)) == [5, 10, 16, 20]
+  beyond = Readings { balance: 20 + 40, space: 70 - 8, spots: 2 + 15, sweep: 200 - 100 }
+  expect judge(fussy, beyond).score == 0
+}

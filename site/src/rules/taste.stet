@@ -12,6 +12,8 @@ pub data Taste { balance: Liking, space: Liking, spots: Liking, sweep: Liking }
   where balance.worth + space.worth + spots.worth + sweep.worth == full_score
 
 pub fn Taste.get(self, aspect: Aspect) -> Liking {
+  claim result == [@balance, @space, @spots, @sweep][Int(aspect)]
+
   match aspect {
     :balance => @balance
     :space => @space
