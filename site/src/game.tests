@@ -23,6 +23,22 @@ test "a review quotes the plate, puts the largest fault first, and adds up" {
   expect tab.is_visible("“Kindly revise and resubmit.”")
 }
 
+// The critic at table 1 likes a balance of 44 to 58 mm (for 15 marks), 78 to 80% of the plate bare
+// (20), 9 to 13 spots (40) and a sweep of 96 to 126 mm (25). This plate loses 15, 20, 24 and 24.
+test "a spotless plate is mocked for having too few spots, and not too many" {
+  tab = open_table(table: 1)
+  tab.click("balsamic glaze")
+  dollop(tab, -100.0, 0.0)
+  tab.click("Serve")
+  expect tab.texts(css(".words")) == [
+    "0 spots on the loose. Tidiness is what people have instead of talent. Distinctly more spots.",
+    "0 mm of unbroken line. It gives up just as it gets interesting. Far longer.",
+    "89% of the plate is bare. One could park here. Far less bare plate.",
+    "100 mm off center, toward 9 o'clock. I held on to the table, as a precaution."
+      + " Far more centered.",
+  ]
+}
+
 test "a second plate starts clean, and is marked by the same tastes" {
   set_time_limit(120s)
   tab = open_table()

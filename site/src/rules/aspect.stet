@@ -33,6 +33,10 @@ pub fn Readings.get(self, aspect: Aspect) -> Size {
 
 // Writes a reading with its unit.
 pub fn Aspect.amount(self, reading: Int) -> Text {
+  claim if self is :balance | :sweep { result == "{reading} mm" }
+  claim if self == :space { result == "{reading}%" }
+  claim if self == :spots { result.starts_with(decimal_with_commas(reading) + " spot") }
+
   match self {
     :balance | :sweep => "{reading} mm"
     :space => "{reading}%"

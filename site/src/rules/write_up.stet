@@ -25,6 +25,16 @@ pub fn write_up(critic: Critic, plate: Served, attempt: Size) -> WriteUp {
       and (remark.order is not none) == remark.mark.is_complaint()
   }
 
+  // The words are the ones for that fault, and an order never sends the chef the wrong way.
+  claim every remark in result.remarks {
+    barbs(remark.mark.aspect, remark.mark.verdict).has(remark.barb)
+      and if remark.order is some(order) { order.ends_with(cure_for(remark.mark)) } else { true }
+  }
+
+  // Only a perfect plate is called perfect, and another is demanded exactly when one is allowed.
+  claim headlines(critic.manner, :smitten).has(result.headline) == (plate.review.score == 100)
+  claim (result.closing == farewell(critic.manner)) == (plate.review.score == 100 or attempt >= 2)
+
   variation = critic.table_number + attempt
   score = plate.review.score
   WriteUp {
@@ -38,6 +48,17 @@ pub fn write_up(critic: Critic, plate: Served, attempt: Size) -> WriteUp {
       demand_for_another(critic.manner, attempt + 2 == plates_per_sitting)
     },
   }
+}
+
+spec fn cure_for(mark: Mark) -> Str {
+  (to_raise, to_lower) = match mark.aspect {
+    :balance => (" more lopsided.", " more centered.")
+    :space => (" more bare plate.", " less bare plate.")
+    :spots => (" more spots.", " fewer spots.")
+    :sweep => (" longer.", " shorter.")
+  }
+
+  if mark.verdict == :too_low { to_raise } else { to_lower }
 }
 
 fn remark_on(mark: Mark, center_of_weight: Point, variation: Int) -> Remark {

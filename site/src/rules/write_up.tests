@@ -6,6 +6,21 @@ expect [
   point(0.0, -9.0), point(9.0, 0.0), point(0.0, 9.0), point(-9.0, 0.0), point(-5.0, -9.0),
 ].map(clock_hour) == [12, 3, 6, 9, 11]
 
+test "each hour is a twelfth of the way round, clockwise from the far side" {
+  hour = each(1..=12)
+  turn = (F64(hour) + each(-0.45, 0.0, 0.45)) / 12.0 * tau
+  expect clock_hour(point(turn.sin(), -turn.cos()) * 50.0) == hour
+}
+
+test "a finding says which way the sauce leans, unless it hardly does" {
+  findings = [4, 5].map(reading => {
+    mark = Mark { aspect: :balance, reading, verdict: :just_right, points: 20, worth: 20 }
+    remark_on(mark, point(-F64(reading), 0.0), 0).finding
+  })
+
+  expect findings == ["4 mm off center.", "5 mm off center, toward 9 o'clock."]
+}
+
 fn order(aspect: Aspect, verdict: Verdict, points: Size) -> Text? {
   order_for(Mark { aspect, reading: 10, verdict, points, worth: 20 })
 }
