@@ -30,8 +30,14 @@ pub fn Grid.new(plating: Plating) -> Grid {
 pub fn Grid.count(self, kind: Cell) -> Size { @cells.count(cell => cell == kind) }
 
 pub fn Grid.islands(self) -> List<Island> {
+  // No sauce is missed, or counted in two patches.
+  claim result.sum(island => island.area) == @count(:sauce)
+
   var unvisited = @cells.map(cell => cell == :sauce), islands = List<Island>()
   for index in 0..unvisited.size {
+    invariant islands.sum(island => island.area) + unvisited.count(it => it) == @count(:sauce)
+    invariant every earlier in 0..index { not unvisited[earlier] }
+
     if unvisited[index] { islands.push(flood(edit unvisited, index)) }
   }
 
@@ -51,9 +57,21 @@ fn Grid.stamp(edit self, center: Point, radius: F64, from: Cell, to: Cell) {
 }
 
 fn flood(edit unvisited: [Bool], start: Int) -> Island {
+  proved require 0 <= start < unvisited.size and unvisited[start]
+  claim result.area == (old unvisited).count(it => it) - unvisited.count(it => it)
+  claim every i in 0..unvisited.size {
+    if unvisited[i] { (old unvisited)[i] and i != start }
+  }
+
   var frontier: List<Int> = [start], total = Point {}, area = 0
   unvisited[start] = false
   while frontier.pop() is some(index) {
+    decreases frontier.size + unvisited.count(it => it)
+    invariant area + frontier.size + unvisited.count(it => it) == (old unvisited).count(it => it)
+    invariant every i in 0..unvisited.size {
+      if unvisited[i] { (old unvisited)[i] and i != start }
+    }
+
     total += center_of(index)
     area += 1
     for neighbor in [index - 1, index + 1, index - side, index + side] {

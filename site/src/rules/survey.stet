@@ -19,6 +19,11 @@ pub data Survey {
 }
 
 pub fn Survey.readings(self) -> Readings {
+  // Each reading is of the shape that the page draws for it.
+  claim result.spots == @spots.size and result.space == @bare_percent
+  claim result.balance == whole(@center_of_weight.length())
+  claim result.sweep == whole(path_length(@longest_sweep))
+
   Readings {
     balance: whole(@center_of_weight.length()),
     space: @bare_percent,
@@ -29,6 +34,15 @@ pub fn Survey.readings(self) -> Readings {
 
 // Returns none if there's no sauce on the plate, since then there's nothing to review.
 pub fn survey(plating: Plating) -> Survey? {
+  // The limits are the README's, written out, so that changing a constant can't change the rule.
+  spec patches = Grid(plating).islands()
+  claim (result is none) == (every patch in patches { patch.area < 3 })
+  claim if result is some(found) {
+    identical(found.spots, patches.filter(it => it.area >= 3).filter(it => it.area <= 150))
+  }
+
+  claim terminates
+
   grid = Grid(plating)
   islands = grid.islands().filter(island => island.area >= smallest_spot)
   if islands.is_empty() { return none }

@@ -1,5 +1,7 @@
+import random
 import ./plating { Dab, Splash, Stroke }
 import ./point { point }
+import ./sauce { Sauce }
 
 fn line(radius: F64, places: [(F64, F64)]) -> Stroke {
   Stroke { dabs: places.map(((x, y)) => Dab { at: point(x, y), radius }) }
@@ -84,4 +86,94 @@ test "the bare share agrees with trying points one by one" (
   }
 
   expect F64(readings.space).is_near(100.0 * bare / on_plate, 0.8)
+}
+
+// A dot in the middle of a square millimeter covers that one and no other. These begin at
+// (60, 40), which is clear of the food.
+fn dots(squares: [(Int, Int)]) -> List<Stroke> {
+  squares.map(((x, y)) => drop(60.5 + F64(x), 40.5 + F64(y), 0.4))
+}
+
+fn patch_of(area: Size) -> List<Stroke> { dots(List.filled_by(area, i => (i % 12, i / 12))) }
+
+fn spots_beside_a_pool(area: Size) -> Size? {
+  measure([drop(0.0, -100.0, 20.0)] + patch_of(area))?.spots
+}
+
+test spots_beside_a_pool {
+  1   => 0
+  2   => 0
+  3   => 1
+  150 => 1
+  151 => 0
+}
+
+test "specks of under 3 mm² aren't enough to review, however many there are" {
+  expect measure(dots([(0, 0), (1, 0), (5, 0), (5, 1), (9, 9)])) is none
+  expect measure(patch_of(3))?.spots == 1
+}
+
+test "sauce that's hidden or spilled doesn't pull the balance" {
+  // Half of a disc has its center 4r / 3π from the cut, which is 8.5 mm here. The rim's curve
+  // trims a little more.
+  expect measure([drop(140.0, 0.0, 20.0)])?.balance == 131
+  pool = drop(60.0, 80.0, 30.0)
+  expect measure([pool, drop(34.0, -12.0, 26.0), drop(-170.0, 0.0, 29.0)]) == measure([pool])
+}
+
+test "a plate that's drowned to the rim has no bare space and no spots" {
+  readings = measure(
+    [(-70.0, -70.0), (70.0, -70.0), (-70.0, 70.0), (70.0, 70.0)].map(((x, y)) => drop(x, y, 100.0))
+  )
+  expect readings?.space == 0 and readings?.spots == 0
+}
+
+test "strands that meet end to end aren't one sweep" {
+  left = line(3.0, [(-60.0, -90.0), (0.0, -90.0)])
+  expect measure([left, line(3.0, [(0.0, -90.0), (50.0, -90.0)])])?.sweep == 60
+}
+
+test "every spoonful on the plate is measured, whatever its sauce" {
+  long = line(3.0, [(-50.0, -90.0), (50.0, -90.0)])
+  strokes: List<Stroke> = [
+    drop(0.0, 100.0, 4.0),
+    long,
+    drop(100.0, 0.0, 20.0),
+    drop(-90.0, 40.0, 3.0),
+  ]
+  splashes = List.filled_by(4, i => Splash { sauce: Sauce.all[i], strokes: [strokes[i]] })
+  readings = survey(Plating { dish: :ravioli, splashes }).map(found => found.readings())
+  expect readings == measure(strokes)
+  expect readings?.spots == 2 and readings?.sweep == 100
+}
+
+// Each square takes the lowest label of those that share an edge with it, until none changes.
+fn patches_in(squares: [(Int, Int)]) -> List<List<(Int, Int)>> {
+  var labels = List.filled_by(squares.size, i => i)
+  for _ in squares {
+    for i, (x, y) in squares {
+      for j, (other_x, other_y) in squares {
+        if (x - other_x).abs() + (y - other_y).abs() == 1 { labels[i] = min(labels[i], labels[j]) }
+      }
+    }
+  }
+
+  var patches = Map<Int, List<(Int, Int)>>()
+  for i, square in squares { patches.get_or_insert(labels[i], []).push(square) }
+  patches.values()
+}
+
+test "the spots and the balance agree with sorting the squares by hand" (seed: u16) {
+  var rng = random.new(seed)
+  squares = List.filled_by(49, i => (i % 7, i / 7)).filter(_ => rng.chance(0.45))
+  spots = patches_in(squares).filter(patch => patch.size >= 3)
+  plating = Plating { dish: :ravioli, splashes: [Splash { sauce: :chili, strokes: dots(squares) }] }
+  outcome = survey(plating)
+  expect (outcome is none) == spots.is_empty()
+  found = outcome else return
+
+  expect found.spots.map(spot => spot.area).sorted() == spots.map(patch => patch.size).sorted()
+  counted = spots.flat_map(patch => copy patch)
+  total = point(F64(counted.sum(it => it.0)), F64(counted.sum(it => it.1)))
+  expect found.center_of_weight.distance_to(point(60.5, 40.5) + total / F64(counted.size)) < 0.001
 }
