@@ -6,12 +6,21 @@ import widgets/toasts
 import widgets/tooltips
 import ./aiming
 import ./game
+import ./house
+import ./rules/evening { Evening }
+import ./rules/sitting { Sitting }
 import ./sound
 import ./views/dining_room { DiningRoom }
 import ./views/help { Help }
 import ./views/menu_card { MenuCard }
 import ./views/stage { Stage }
 import ./views/station { Station }
+
+// The page begins one evening, and only that seats a critic or serves one. So whatever is pressed,
+// a critic stays until they've finished.
+claim never uses Evening.new except [house.evening]
+claim never uses Sitting.new except [Evening.new, Evening.seat]
+claim never uses Sitting.serve except [Evening.serve]
 
 view Page() {
   var listener = shortcuts.Listener()

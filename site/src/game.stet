@@ -2,14 +2,13 @@
 import random
 import router
 import storage
+import ./house
 import ./rules/aspect { Aspect }
 import ./rules/bench { Bench }
-import ./rules/critic { Critic, TableNumber, last_table }
 import ./rules/flick { Flick }
 import ./rules/menu { Menu, listing_for }
 import ./rules/plating { spoonfuls_per_plate }
 import ./rules/sauce { Sauce }
-import ./rules/sitting { Sitting }
 import ./rules/survey { survey }
 import ./sound
 
@@ -17,7 +16,7 @@ import ./sound
 // the critic was dreaming of all along.
 pub type Showing = bench | served(attempt: Size) | dream
 
-pub var sitting = Sitting(Critic(invited_table() else any_table()))
+pub live sitting = house.sitting
 pub var bench = Bench(@sitting.critic.dream.dish)
 pub var sauce = Sauce.beetroot
 pub var has_flung = false
@@ -40,11 +39,6 @@ pub live can_wipe = @showing == :bench and @bench != Bench(@bench.plating.dish)
 pub live has_missed_entirely =
   @showing == :bench and @landed.splashes.size == spoonfuls_per_plate and @bench_readings is none
 
-// A link such as "?table=8" seats that table's critic.
-fn invited_table() -> TableNumber? { TableNumber.of(try (try router.query("table")).to_int()) }
-
-fn any_table() -> TableNumber { 1 + Random.below(last_table) }
-
 pub fn choose(choice: Sauce) { @sauce = choice }
 
 pub fn fling(flick: Flick) {
@@ -60,7 +54,7 @@ pub fn wipe() {
 }
 
 pub fn serve() {
-  if not @can_serve or not @sitting.serve(@bench.plating) { return }
+  if not @can_serve or not house.serve(@bench.plating) { return }
   if listing_for(@sitting) is some(listing) { @house_menu.change(saved => saved.add(listing)) }
   wipe()
   show(:served(@sitting.served.size - 1))
@@ -87,7 +81,7 @@ pub fn toggle_pointing(aspect: Aspect) {
 }
 
 pub fn seat_next_critic() {
-  @sitting = Sitting(Critic(any_table()))
+  if not house.seat_next_critic() { return }
   @bench = Bench(@sitting.critic.dream.dish)
   close_menu()
   return_to_bench()

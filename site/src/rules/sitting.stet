@@ -20,7 +20,11 @@ pub type Sitting { pub readonly critic: Critic, pub readonly served: List<Served
   claim every i in 0..@served.size - 1 { @served[i].review.score < full_score }
   claim every method { identical(@critic, old @critic) }
 
-pub fn Sitting.new(critic: Critic) -> Sitting { Sitting { critic, served: [] } }
+pub fn Sitting.new(critic: Critic) -> Sitting {
+  claim identical(result.critic, critic) and result.served.is_empty()
+
+  Sitting { critic, served: [] }
+}
 
 pub fn Sitting.is_over(self) -> Bool {
   claim result == (@served.size >= 3 or any plate in @served { plate.review.score == 100 })

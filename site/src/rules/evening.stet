@@ -1,0 +1,46 @@
+// One critic after another, each of whom stays until they've finished.
+import ./critic { Critic }
+import ./plating { Plating }
+import ./sitting { Sitting }
+import ./survey { survey }
+
+pub type Evening { pub readonly sitting: Sitting }
+  // Until a sitting is over, its critic stays, and no plate is taken back.
+  claim every method {
+    if not old @sitting.is_over() {
+      identical(@sitting.critic, old @sitting.critic)
+        and old @sitting.served.size <= @sitting.served.size
+        and every i, plate in old @sitting.served { identical(@sitting.served[i], plate) }
+    }
+  }
+
+pub fn Evening.new(critic: Critic) -> Evening {
+  claim identical(result.sitting.critic, critic) and result.sitting.served.is_empty()
+
+  Evening { sitting: Sitting(critic) }
+}
+
+// Returns false if the critic has finished, or if there's no sauce on the plate.
+pub fn Evening.serve(edit self, plating: Plating) -> Bool {
+  claim result == (not old @sitting.is_over() and survey(plating) is not none)
+  claim @sitting.served.size == old @sitting.served.size + (if result { 1 } else { 0 })
+  claim if result {
+    identical(@sitting.served[@sitting.served.size - 1].plating, plating)
+  }
+
+  @sitting.serve(plating)
+}
+
+// Returns false if the present critic hasn't finished.
+pub fn Evening.seat(edit self, critic: Critic) -> Bool {
+  claim result == old @sitting.is_over()
+  claim if result {
+    identical(@sitting.critic, critic) and @sitting.served.is_empty()
+  } else {
+    identical(@sitting, old @sitting)
+  }
+
+  if not @sitting.is_over() { return false }
+  @sitting = Sitting(critic)
+  true
+}
