@@ -7,7 +7,8 @@ import widgets/tooltips
 import ./aiming
 import ./game
 import ./house
-import ./rules/evening { Evening }
+import ./rules/evening { Evening, MenuBook }
+import ./rules/menu { Menu }
 import ./rules/sitting { Sitting }
 import ./sound
 import ./views/dining_room { DiningRoom }
@@ -21,6 +22,13 @@ import ./views/station { Station }
 claim never uses Evening.new except [house.evening]
 claim never uses Sitting.new except [Evening.new, Evening.seat]
 claim never uses Sitting.serve except [Evening.serve]
+
+// Only the end of a sitting writes on the menu.
+claim never uses MenuBook.add except [Evening.serve]
+claim never uses Menu.add except [MenuBook.add]
+claim never uses Storage.set except [MenuBook.add, sound.toggle]
+
+with MenuBook = house.BrowserMenu {}
 
 view Page() {
   var listener = shortcuts.Listener()

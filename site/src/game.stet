@@ -1,12 +1,10 @@
 // The state of the game, and everything that a player can do to it.
 import random
 import router
-import storage
 import ./house
 import ./rules/aspect { Aspect }
 import ./rules/bench { Bench }
 import ./rules/flick { Flick }
-import ./rules/menu { Menu, listing_for }
 import ./rules/plating { spoonfuls_per_plate }
 import ./rules/sauce { Sauce }
 import ./rules/survey { survey }
@@ -25,7 +23,6 @@ pub var showing = Showing.bench
 // The remark whose measurement is drawn on a served plate.
 pub var pointed_at: Aspect? = none
 
-pub live house_menu = storage.slot("menu", Menu {})
 pub var is_menu_open = false
 
 // This changes only when sauce lands, so the plate isn't measured or painted again in every frame.
@@ -55,7 +52,6 @@ pub fn wipe() {
 
 pub fn serve() {
   if not @can_serve or not house.serve(@bench.plating) { return }
-  if listing_for(@sitting) is some(listing) { @house_menu.change(saved => saved.add(listing)) }
   wipe()
   show(:served(@sitting.served.size - 1))
   sound.bell()

@@ -1,8 +1,14 @@
 // One critic after another, each of whom stays until they've finished.
 import ./critic { Critic }
+import ./menu { Listing, listing_for }
 import ./plating { Plating }
 import ./sitting { Sitting }
 import ./survey { survey }
+
+// Wherever the menu is kept.
+pub port MenuBook {
+  add(listing: Listing) keeps
+}
 
 pub type Evening { pub readonly sitting: Sitting }
   // Until a sitting is over, its critic stays, and no plate is taken back.
@@ -12,6 +18,14 @@ pub type Evening { pub readonly sitting: Sitting }
         and old @sitting.served.size <= @sitting.served.size
         and every i, plate in old @sitting.served { identical(@sitting.served[i], plate) }
     }
+  }
+  // A dish goes on the menu as its sitting ends, once, and at no other time.
+  claim every method {
+    MenuBook.add.calls.size
+      == (if @sitting.is_over() and not old @sitting.is_over() { 1 } else { 0 })
+  }
+  claim every method {
+    every MenuBook.add(listing) returned _ { identical(some(listing), listing_for(@sitting)) }
   }
 
 pub fn Evening.new(critic: Critic) -> Evening {
@@ -28,7 +42,9 @@ pub fn Evening.serve(edit self, plating: Plating) -> Bool {
     identical(@sitting.served[@sitting.served.size - 1].plating, plating)
   }
 
-  @sitting.serve(plating)
+  if not @sitting.serve(plating) { return false }
+  if listing_for(@sitting) is some(listing) { MenuBook.add(listing) }
+  true
 }
 
 // Returns false if the present critic hasn't finished.

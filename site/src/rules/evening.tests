@@ -1,16 +1,55 @@
 import ./helpers { pool_on }
 
-const first_guest = Critic(7)
-const second_guest = Critic(8)
+const guests = [Critic(7), Critic(8)]
+
+// It keeps nothing, since a test reads the calls that were made.
+type FakeMenuBook {}
+
+FakeMenuBook is MenuBook {
+  fn add(self, _listing: Listing) {}
+}
+
+with MenuBook = FakeMenuBook {}
 
 test "the next critic has to wait for the third plate" {
-  var evening = Evening(first_guest)
+  var evening = Evening(guests[0])
   for served in 0..3 {
-    expect not evening.seat(second_guest)
-    expect evening.sitting.critic == first_guest and evening.sitting.served.size == served
-    expect evening.serve(pool_on(first_guest.dream.dish))
+    expect not evening.seat(guests[1])
+    expect evening.sitting.critic == guests[0] and evening.sitting.served.size == served
+    expect evening.serve(pool_on(guests[0].dream.dish))
   }
 
-  expect evening.seat(second_guest)
-  expect evening.sitting.critic == second_guest and evening.sitting.served.is_empty()
+  expect evening.seat(guests[1])
+  expect evening.sitting.critic == guests[1] and evening.sitting.served.is_empty()
+}
+
+type Move = serve_bare | serve_pool | serve_dream | seat_next
+type Moves = List<Move> where it.size <= 12
+
+test "whatever the chef tries, the menu gets one dish from each finished sitting" (moves: Moves) {
+  var evening = Evening(guests[0]), seated = 0, plates = 0, is_perfect = false
+  var finished = List<(Int, Bool)>()
+  for move in moves {
+    guest = guests[seated % 2]
+    was_over = plates == 3 or is_perfect
+    match move {
+      :serve_bare => expect not evening.serve(Plating { dish: guest.dream.dish })
+      :serve_pool | :serve_dream => {
+        plating = if move == :serve_dream { guest.dream } else { pool_on(guest.dream.dish) }
+        expect evening.serve(plating) == not was_over
+        if not was_over {
+          plates += 1
+          is_perfect = move == :serve_dream
+          if plates == 3 or is_perfect { finished.push((guest.table_number, is_perfect)) }
+        }
+      }
+      :seat_next => {
+        expect evening.seat(guests[(seated + 1) % 2]) == was_over
+        if was_over { (seated, plates, is_perfect) = (seated + 1, 0, false) }
+      }
+    }
+
+    listed = MenuBook.add.calls.map(call => call.args.listing)
+    expect listed.map(dish => (Int(dish.table_number), dish.score == 100)) == finished
+  }
 }

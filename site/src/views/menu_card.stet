@@ -3,6 +3,7 @@ import browser
 import icons { Icon }
 import widgets/dialog
 import ../game
+import ../house
 import ../paint/splash { paint_plating }
 import ../rules/menu { Listing, menu_length }
 import ../sharing
@@ -11,7 +12,7 @@ import ../sharing
 const picture_width = 310.0
 
 pub view MenuCard() {
-  listings = game.house_menu.value.listings
+  listings = house.menu.listings
 
   <dialog.Dialog class="menu-card light" aria-label="The menu" on.close={game.close_menu()}>
     <button class="ghost icon close" aria-label="Close" on.click={game.close_menu()}>
