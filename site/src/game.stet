@@ -36,6 +36,16 @@ pub live can_wipe = @showing == :bench and @bench != Bench(@bench.plating.dish)
 pub live has_missed_entirely =
   @showing == :bench and @landed.splashes.size == spoonfuls_per_plate and @bench_readings is none
 
+// The critic's secret is shown only once they've finished, and until then there's a plate to make.
+tested claim match @showing {
+  :bench => not @sitting.is_over()
+  :served(attempt) => attempt < @sitting.served.size
+  :dream => @sitting.is_over()
+}
+
+// The perfect plate can be matched only on the dish that the critic ordered.
+tested claim @bench.plating.dish == @sitting.critic.dream.dish
+
 pub fn choose(choice: Sauce) { @sauce = choice }
 
 pub fn fling(flick: Flick) {

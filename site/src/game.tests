@@ -1,7 +1,7 @@
 import test_tabs { css, role, wait }
 import ./playing {
-  color_at, dollop, dollops, is_bare, is_beetroot, is_saffron, move_to, open_table, serve_25,
-  serve_76, serve_three_plates, spoonfuls,
+  color_at, dollop, dollops, is_bare, is_beetroot, is_saffron, move_to, open_table, serve_100,
+  serve_25, serve_76, serve_three_plates, spoonfuls,
 }
 
 with test_tabs
@@ -66,6 +66,44 @@ test "after three plates there's no fourth, until the next critic" {
   expect tab.texts(role(:tab)) == ["Plate 1"] and not tab.is_visible("Table 8")
   expect not tab.address().contains("table")
   expect spoonfuls(tab) == "6 spoonfuls left"
+}
+
+test "a perfect second plate ends the sitting, and goes on the menu once" {
+  set_time_limit(120s)
+  tab = open_table()
+  serve_25(tab)
+  expect tab.count(css(".complaint")) == 3 and not tab.is_visible("Next critic")
+  tab.click("Plate it again")
+  serve_100(tab)
+  expect tab.texts(css("#sum")) == ["40 + 15 + 25 + 20 ="] and tab.texts(css("#score")) == ["100"]
+  expect tab.count(css(".complaint")) == 0 and tab.count(css(".order")) == 0
+  expect tab.count(css("#legend")) == 0
+  expect tab.is_visible(role(:img, "Ignatius Bitterling, looking smitten"))
+  expect tab.is_visible("“This concludes the examination.”")
+  expect tab.texts(role(:tab)) == ["Plate 1 25", "Plate 2 100", "The secret"]
+
+  // The first review demanded another plate, but going back to it doesn't give a third try.
+  tab.click("Plate 1 25")
+  expect tab.is_visible("Plate 2 goes on the menu.") and not tab.is_visible("Plate it again")
+  dollop(tab, 70.0, 70.0)
+  tab.press("s")
+  expect tab.texts(role(:tab)) == ["Plate 1 25", "Plate 2 100", "The secret"]
+
+  tab.click("Next critic")
+  expect tab.texts(role(:tab)) == ["Plate 1"]
+  tab.click("Menu")
+  expect tab.texts(css("dialog h3 b")) == ["100"]
+}
+
+test "a perfect first plate ends the sitting at once" {
+  set_time_limit(120s)
+  tab = open_table()
+  serve_100(tab)
+  expect tab.texts(role(:tab)) == ["Plate 1 100", "The secret"]
+  expect tab.is_visible("Plate 1 goes on the menu.") and not tab.is_visible("Plate it again")
+  tab.click("See the menu")
+  expect tab.texts(css("dialog h3 b")) == ["100"]
+  expect tab.texts(css("blockquote")) == ["“Perfect. Tell no one I said so.” Ignatius Bitterling"]
 }
 
 test "a plate can't be served while it's bare, or while sauce is in the air" {

@@ -89,6 +89,16 @@ pub fn serve_27(tab: BrowserTab) {
   tab.click("Serve")
 }
 
+// Three pools of 2,400 mm² and a ribbon of 900 are about 36 mm off center and leave 77% bare. The
+// ribbon's ends draw in from the 188 mm that's swiped to about 160.
+pub fn serve_100(tab: BrowserTab) {
+  tab.click("beetroot purée")
+  dollops(tab, [(-100.0, 0.0), (100.0, 0.0), (0.0, -100.0)])
+  tab.click("balsamic glaze")
+  swipe(tab, [(-94.0, -60.0), (94.0, -60.0)])
+  tab.click("Serve")
+}
+
 pub fn serve_three_plates(tab: BrowserTab) {
   serve_25(tab)
   tab.click("Plate it again")
