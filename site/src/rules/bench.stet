@@ -14,10 +14,19 @@ pub type Bench {
   spare_seconds: F64 = 0.0,
 }
   claim @plating.splashes.size + @flying.size <= spoonfuls_per_plate
+  // Sauce that has landed stays as it fell, on the same dish.
+  claim every method {
+    spec landed = old @plating.splashes
+    @plating.dish == old @plating.dish
+      and landed.size <= @plating.splashes.size
+      and identical(@plating.splashes[..landed.size], landed[..])
+  }
 
 pub fn Bench.new(dish: Dish) -> Bench { Bench { plating: Plating { dish } } }
 
 pub fn Bench.spoonfuls_left(self) -> Size {
+  claim result + @plating.splashes.size + @flying.size == 6
+
   spoonfuls_per_plate - @plating.splashes.size - @flying.size
 }
 

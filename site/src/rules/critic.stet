@@ -24,7 +24,8 @@ pub type Critic {
   pub readonly taste: Taste,
   pub readonly dream: Plating,
 }
-  // There is a plate that would earn full marks.
+  // There is a plate that would earn full marks, and it has no more spoonfuls than the chef gets.
+  claim @dream.splashes.size <= 6
   claim survey(@dream) is some(found) and pleases(@taste, found.readings())
 
 const first_names: List<Text> = [

@@ -10,6 +10,8 @@ import ./point { Point, polar }
 import ./sauce { Sauce }
 
 pub fn dream_of(dish: Dish, edit rng: Rng) -> Plating {
+  claim result.splashes.size <= 6
+
   sauces = rng.sample(Sauce.all, 2)
   count = rng.between(2, spoonfuls_per_plate)
 

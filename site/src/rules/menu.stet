@@ -31,6 +31,13 @@ pub fn listing_for(sitting: Sitting) -> Listing? {
       }
   }
 
+  // Of plates that tie it's the earliest, and it's credited to the critic who reviewed it.
+  claim if result is some(listing) and sitting.best() is some(best) {
+    identical(listing.plating, sitting.served[best].plating)
+      and listing.table_number == sitting.critic.table_number
+      and listing.critic == sitting.critic.name
+  }
+
   if not sitting.is_over() { return none }
   best = try sitting.best()
   plate = sitting.served[best]
@@ -47,10 +54,13 @@ pub fn listing_for(sitting: Sitting) -> Listing? {
 pub fn Menu.add(edit self, listing: Listing) {
   spec before = old @listings
   claim identical(@listings[0], listing)
-  claim if before.size < menu_length {
+  claim if before.size < 12 {
     identical(@listings[1..], before[..])
   } else {
-    @listings.size == before.size
+    @listings.size == before.size and any gone in 0..before.size {
+      is_oldest_of_weakest(before, gone)
+        and identical(@listings[1..], before[..gone] + before[gone + 1..])
+    }
   }
 
   // A dish is never dropped while a worse one stays.
@@ -63,10 +73,16 @@ pub fn Menu.add(edit self, listing: Listing) {
   @listings.insert(0, listing)
 }
 
+spec fn is_oldest_of_weakest(listings: [Listing], at: Int) -> Bool {
+  0 <= at < listings.size and every i, other in listings {
+    listings[at].score < other.score or (listings[at].score == other.score and i <= at)
+  }
+}
+
 fn weakest(listings: [Listing]) -> Int {
   require not listings.is_empty()
   claim 0 <= result < listings.size
-  claim every other in listings { listings[result].score <= other.score }
+  claim is_oldest_of_weakest(listings, result)
 
   var found = 0
   for i, listing in listings {

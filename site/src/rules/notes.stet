@@ -11,6 +11,13 @@ pub fn hunch_about(sitting: Sitting, aspect: Aspect) -> Hunch {
   // The notes never steer the chef away from what the critic wants.
   claim is_sound(result, sitting, aspect)
 
+  // Nor do they forget anything that the critic has said.
+  claim every plate in sitting.served {
+    every mark in plate.review.marks {
+      if mark.aspect == aspect { remembers(result, mark) }
+    }
+  }
+
   var hunch = Hunch {}
   for plate in sitting.served {
     invariant is_sound(hunch, sitting, aspect)
@@ -28,6 +35,14 @@ spec fn is_sound(hunch: Hunch, sitting: Sitting, aspect: Aspect) -> Bool {
   (if hunch.over is some(over) { over < liking.low } else { true })
     and (if hunch.under is some(under) { liking.high < under } else { true })
     and (if hunch.liked is some(liked) { liking.low <= liked <= liking.high } else { true })
+}
+
+spec fn remembers(hunch: Hunch, mark: Mark) -> Bool {
+  match mark.verdict {
+    :too_low => hunch.over is some(over) and over >= mark.reading
+    :too_high => hunch.under is some(under) and under <= mark.reading
+    :just_right => hunch.liked is not none
+  }
 }
 
 fn Hunch.learn(edit self, mark: Mark) {

@@ -14,7 +14,11 @@ pub fn Mark.lost(self) -> Int {
   @worth - @points
 }
 
-pub fn Mark.is_complaint(self) -> Bool { @verdict != :just_right }
+pub fn Mark.is_complaint(self) -> Bool {
+  claim result == (@verdict is :too_low | :too_high)
+
+  @verdict != :just_right
+}
 
 // The marks are in the order that the critic mentions them. Only `judge` can make a Review.
 pub type Review { pub readonly marks: List<Mark>, pub readonly score: Int }
@@ -28,7 +32,12 @@ pub type Review { pub readonly marks: List<Mark>, pub readonly score: Int }
   // Nothing is complained of for free, and no mark is docked in silence.
   claim every mark in @marks { mark.is_complaint() == (mark.lost() > 0) }
 
-pub fn Review.complaints(self) -> List<Mark> { @marks.filter(mark => mark.is_complaint()) }
+pub fn Review.complaints(self) -> List<Mark> {
+  // The page points at the first of these, so that has to be the largest fault.
+  claim result == @marks.filter(mark => mark.points < mark.worth)
+
+  @marks.filter(mark => mark.is_complaint())
+}
 
 pub fn judge(taste: Taste, readings: Readings) -> Review {
   claim every aspect: Aspect { result.marks.count(mark => mark.aspect == aspect) == 1 }
