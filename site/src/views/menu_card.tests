@@ -1,5 +1,11 @@
+import json
 import test_tabs { BrowserTab, TestColor, css, role, wait }
-import ../playing { is_bare, is_beetroot, open_table, serve_25, serve_three_plates }
+import ../playing {
+  dollop, is_bare, is_beetroot, open_table, serve_100, serve_25, serve_three_plates,
+}
+import ../rules/critic { Critic }
+import ../rules/helpers { pool_on }
+import ../rules/menu { Menu }
 
 with test_tabs
 
@@ -53,6 +59,50 @@ test "a dish from another tab joins a menu that's open, with its own picture" {
   expect first.texts(css("dialog h3 b")) == ["25", "76"]
   expect is_bare(color_in_picture(first, -100.0, 0.0))
   expect not is_bare(color_in_picture(first, 0.0, -90.0))
+}
+
+test "two tabs that finish at the same moment each add their dish" {
+  set_time_limit(120s)
+  tabs = [open_table(), open_table(table: 1)]
+  for attempt in 0..3 {
+    for tab in tabs {
+      if attempt > 0 { tab.click("Plate it again") }
+      dollop(tab, 0.0, -90.0)
+    }
+
+    for tab in tabs { tab.press("s") }
+  }
+
+  for tab in tabs {
+    tab.click("See the menu")
+    expect tab.texts(css(".menu-card cite")) == [Critic(1).name, "Ignatius Bitterling"]
+  }
+}
+
+test "a dish that the browser won't save is still shown, with a warning" {
+  set_time_limit(120s)
+  tab = open_table()
+  tab.set_storage_full(true)
+  serve_100(tab)
+  expect tab.is_visible("Your changes couldn't be saved on this device.")
+  tab.click("See the menu")
+  expect tab.texts(css("dialog h3 b")) == ["100"]
+}
+
+test "a saved menu of twelve makes room by dropping its lowest score" {
+  set_time_limit(120s)
+  scores = [50, 61, 72, 83, 30, 94, 55, 66, 77, 88, 99, 40]
+  listings = scores.map(score => {
+    Listing { plating: pool_on(:maki), score, table_number: 1, critic: "Noor Pith", quote: "No." }
+  })
+
+  tab = open_table()
+  tab.store(:local, "menu", json.encode(Menu { listings }))
+  serve_100(tab)
+  tab.reload()
+  tab.click("Menu")
+  expect tab.texts(css("dialog h3 b")).join(" ") == "100 50 61 72 83 94 55 66 77 88 99 40"
+  expect tab.has_text(role(:dialog), "The menu is full")
 }
 
 test "a damaged menu doesn't stop the game" {
