@@ -102,6 +102,18 @@ test "a plate can be made and served with the keys alone" {
   expect tab.is_focused(css(canvas)) and spoonfuls(tab) == "6 spoonfuls left"
 }
 
+test "the keys aim left and right, and stop 150 mm from the middle" {
+  tab = open_table()
+  tab.focus(css(canvas))
+
+  // From (-90, 0), the last four of these steps to the left would go too far.
+  keys = "{"left ".repeat(10)} {"right ".repeat(4)} enter enter"
+  for key in keys.words() { tab.press(key) }
+  wait(1500ms)
+  expect tab.texts(css("#gauge-balance .now")) == ["Now 110 mm"]
+  expect is_beetroot(color_at(tab, -110.0, 0.0))
+}
+
 test "Shift makes the same swipe spatter more" {
   tab = open_table()
   tab.press("4")

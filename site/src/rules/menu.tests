@@ -38,6 +38,7 @@ fn garnish(drops: [(Sauce, F64)]) -> Text {
 
 test "a listing names each sauce once, and not one that missed the plate" {
   expect garnish([(:basil, 100.0), (:chili, 200.0), (:basil, 90.0)]) == "with basil oil"
+  expect garnish([(:basil, 146.0), (:chili, 142.0)]) == "with chili coulis"
   expect garnish([(:basil, 100.0), (:chili, 90.0), (:saffron, 80.0)])
     == "with basil oil, chili coulis and saffron cream"
 }

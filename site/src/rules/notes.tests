@@ -16,4 +16,5 @@ test "the notes keep the tightest bounds, in whatever order they came" {
   expect after([(250, :too_high), (30, :too_low), (200, :too_high)])
     == "Wants between 30 and 200 mm"
   expect after([(150, :just_right), (30, :too_low)]) == "Liked 150 mm"
+  expect after([(150, :just_right), (160, :just_right)]) == "Liked 160 mm"
 }

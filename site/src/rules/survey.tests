@@ -177,3 +177,14 @@ test "the spots and the balance agree with sorting the squares by hand" (seed: u
   total = point(F64(counted.sum(it => it.0)), F64(counted.sum(it => it.1)))
   expect found.center_of_weight.distance_to(point(60.5, 40.5) + total / F64(counted.size)) < 0.001
 }
+
+test "a stroke that tapers is measured at its true width" {
+  // It's two half discs and a band 60 mm long, or about 157 + 6 + 720 mm². With the wide end's
+  // radius all along, it would be over 1,400.
+  dabs = [
+    Dab { at: point(-30.0, -90.0), radius: 10.0 },
+    Dab { at: point(30.0, -90.0), radius: 2.0 },
+  ]
+  splash = Splash { sauce: :chili, strokes: [Stroke { dabs }] }
+  expect 875 <= Grid(Plating { dish: :ravioli, splashes: [splash] }).count(:sauce) <= 905
+}

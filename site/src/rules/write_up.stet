@@ -31,9 +31,15 @@ pub fn write_up(critic: Critic, plate: Served, attempt: Size) -> WriteUp {
       and if remark.order is some(order) { order.ends_with(cure_for(remark.mark)) } else { true }
   }
 
-  // Only a perfect plate is called perfect, and another is demanded exactly when one is allowed.
+  // The headline suits the score, and only a perfect plate is called perfect.
+  claim headlines(critic.manner, mood_at(plate.review.score)).has(result.headline)
   claim headlines(critic.manner, :smitten).has(result.headline) == (plate.review.score == 100)
+
+  // Another plate is demanded exactly when one is allowed, and the third is called the last.
   claim (result.closing == farewell(critic.manner)) == (plate.review.score == 100 or attempt >= 2)
+  claim if plate.review.score < 100 and attempt < 2 {
+    result.closing == demand_for_another(critic.manner, attempt == 1)
+  }
 
   variation = critic.table_number + attempt
   score = plate.review.score

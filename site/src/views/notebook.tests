@@ -1,6 +1,6 @@
 import test_tabs { BrowserTab, css, wait }
 import ../playing {
-  color_at, dollop, dollops, is_bare, open_table, serve_25, serve_76, serve_three_plates,
+  color_at, dollop, dollops, is_bare, open_table, serve_100, serve_25, serve_76, serve_three_plates,
 }
 import ../rules/critic { Critic }
 
@@ -25,6 +25,29 @@ test "the gauges follow the plate in the making, and give no secret away" {
   expect tab.count(css(".zone")) == 0
   tab.click("Wipe")
   expect tab.count(css(".needle")) == 0
+}
+
+fn percent_along(tab: BrowserTab, gauge: Str, part: Str) -> F64 {
+  track = tab.bounding_box(css("#gauge-{gauge} .track"))
+  box = tab.bounding_box(css("#gauge-{gauge} {part}"))
+  (box.x + box.width / 2.0 - track.x) / track.width * 100.0
+}
+
+test "a perfect plate's pin is in the green on every gauge" {
+  set_time_limit(120s)
+  tab = open_table()
+  serve_100(tab)
+  tab.click("The secret")
+
+  // The likings are centered on 35 mm of 140, 76% in 60 to 95, 1 spot of 70 and 161 mm of 350.
+  for (gauge, middle) in [("balance", 25.0), ("space", 45.7), ("spots", 1.4), ("sweep", 46.0)] {
+    expect percent_along(tab, gauge, ".wanted").is_near(middle, 1.5)
+    green = tab.bounding_box(css("#gauge-{gauge} .wanted"))
+    pin = tab.bounding_box(css("#gauge-{gauge} .pin"))
+    expect green.x - 1.0 <= pin.x + pin.width / 2.0 <= green.x + green.width + 1.0
+  }
+
+  expect tab.count(css(".pin")) == 4 and tab.count(css(".pin.missed")) == 0
 }
 
 test "the notes gather what each review gave away" {
