@@ -118,6 +118,7 @@ pub proof fn advice_never_hurts(taste: Taste, first: Readings, second: Readings)
     judge(taste, second).score >= judge(taste, first).score
   }
 
+  // The score is the sum of these four, and none of them falls.
   nearer_earns_no_less(:balance, taste, first, second)
   nearer_earns_no_less(:space, taste, first, second)
   nearer_earns_no_less(:spots, taste, first, second)
