@@ -16,33 +16,44 @@ It's a web page written in Stet, drawn on a 2D canvas. Stet's pages are experime
 
 From the menu you can save a dish as a picture, or copy a link that seats the same critic for a friend. The game can also be played by keyboard, and `?` lists the keys.
 
-| The critic measures | Which is |
-|-|-|
-| Balance | how far the sauce's center of weight is from the middle of the 280 mm plate |
-| Empty space | the share of the plate that has neither food nor sauce on it |
-| Stray spots | the number of separate patches of sauce from 3 to 150 mm² |
-| Longest sweep | the longest unbroken strand from one spoonful, along its curve |
+| The critic measures | Which is | Earns nothing if it's out by |
+|-|-|-|
+| Balance | how far the sauce's center of weight is from the middle of the 280 mm plate | 40 mm |
+| Empty space | the percentage of the plate that has neither food nor sauce on it | 8 |
+| Stray spots | the number of separate patches of sauce from 3 to 150 mm² | 15 |
+| Longest sweep | the longest unbroken strand from one spoonful, along its curve | 100 mm |
 
-Sauce that's off the plate or under the food doesn't count.
+A smaller miss costs its share of the marks, rounded up. Sauce that's off the plate or under the food doesn't count. A speck of under 3 mm² isn't a spot, and doesn't affect the balance.
 
 ## The rules, and what's proved
 
 These are proved, for every critic and every plate:
 
-- **Every complaint points to something measured.** A review has one mark for each of the four measurements of the plate that was served. Each remark begins with its measurement, and is a complaint exactly when that's outside what the critic likes. A complaint always costs marks, and nothing else does.
-- **A critic's preferences stay fixed.** A sitting's critic never changes, and all its plates are judged by that critic's one taste.
-- **The largest fault is mentioned first.** Remarks are in order of the marks that they cost.
+- **Every complaint points to something measured.** A review has one mark for each of the four measurements of the plate that was served. Each remark begins with its measurement, and is a complaint exactly when that's outside what the critic likes. A complaint always costs marks, and nothing else does. Its order, such as "fewer spots", points toward what the critic likes, and its barb comes from the list for that fault. What the barbs in each list mean is only tested.
+- **A critic's preferences stay fixed.** A sitting's critic never changes, and all its plates are judged by that critic's one taste. No handler or task on the page can start another sitting until this one is over.
+- **The largest fault is mentioned first.** Remarks are in order of the marks that they cost, and equal ones in the order of the table above.
 - **The score is exactly the sum of the listed whole-number marks,** and is from 0 to 100.
-- **There are three plates at most.** One is refused only if it has no sauce on it, or the critic has had three or a perfect one.
-- **The dish for the menu is the best one.** It's a plate that was served, with its own score, and no plate in the sitting scored more. A full menu never drops a dish while a worse one that it already had stays.
-- **The critic plays fair.** Moving a measurement toward what they like, without overshooting, never lowers its mark. The bounds in your notes never rule out a reading that they like. For each critic there's a plate that they'd give 100.
+- **There are three plates at most.** The critic refuses one only if no patch of 3 mm² was found on it, or if they've had three or a perfect one. A review demands another exactly when another is allowed.
+- **The best dish goes on the menu, once.** A dish is handed to the menu when a sitting ends, exactly once, and at no other time. It's the earliest plate with the top score, under that score and that critic's name. A menu of twelve then drops just one dish, the oldest of its lowest scores. Saving it in the browser is only tested.
+- **The critic plays fair.** Moving a measurement toward what they like, without overshooting, never lowers its mark in the review, whatever the other three do. If none moves away or overshoots, the score doesn't fall either. The bounds in your notes never rule out a reading that they like, and take in every complaint so far. For each critic there's a plate of at most six spoonfuls that they'd give 100.
+- **A stray spot is from 3 to 150 mm².** Of the patches that are found, exactly those are counted, and the patches' areas add up to all the sauce that's seen. Finding where one patch ends and the next begins is only tested.
+- **A plate gets six spoonfuls,** and flinging more never moves sauce that has landed.
+
+The proofs stop here:
+
+- They're about calls that finish. Measuring a plate is proved to come to an end, but not to be free of panics. That inventing a critic ends isn't proved, so slow/every_table.stet tries all 99,999, as native code. The gate doesn't run it, so run it after retuning the physics.
+- The claims in app.stet leave the page one `Evening`, which alone can seat a critic, serve one or write on the menu. house.stet holds it, and no claim covers that short file's own steps: keeping the evening after a plate is served, never going back to a copy, and saving the menu. Page tests cover those.
+- No claim says what a view draws, or that the plate which the page serves is the one on show.
 
 These are only tested:
 
-- That the measurements are right for the shapes. The tests use plates worked out by hand, and compare empty space with a slower way of counting it. The proofs assume that measuring a plate, and inventing a critic, come to an end.
-- That the sauce stretches, breaks and lands as described, at any frame rate, and that a critic's perfect plate takes no more than six spoonfuls. It's flung with the same physics as yours, but drops scatter at random, so you can't repeat it exactly.
-- The rest of a remark's words, such as "Far fewer spots".
-- All that the page shows and does. Page tests play it by mouse, touch and keys, and read back the reviews, the gauges, the menu and pixels of the canvas.
+- That the measurements are right for the shapes. The tests use plates worked out by hand, and compare empty space, spots and balance with slower ways of finding them. The figures in the table's last column are tested too.
+- That the sauce stretches, breaks and lands as described, at any frame rate. A critic's perfect plate is flung with the same physics as yours, but drops scatter at random, so you can't repeat it exactly.
+- The rest of a review's words. Every barb, headline and closing is checked against the plate or score that it's true of, and so are "Slightly", "Far" and the hour on the clock.
+- That the secret is shown only once a sitting is over, and that you plate the dish that the critic ordered. Page tests check both after every event.
+- All that the page shows and does. Page tests play it by mouse, touch and keys, up to a perfect 100, and read back the reviews, the gauges, the menu and pixels of the canvas.
+
+These are checked as the page runs: that a critic's four marks are worth 100 in all, that a drop's radius is above 0 and at most 100 mm, and that a saved menu is well formed. One that isn't shows as empty.
 
 Nothing checks how the sounds sound, and the saved picture is checked only for its name and size.
 
@@ -51,12 +62,12 @@ Nothing checks how the sounds sound, and the saved picture is checked only for i
 - "Up to three times" means three plates in all. A plate that scores 100 ends the sitting early.
 - The largest fault is the one that cost the most marks. Equal faults go in the order of the table above.
 - Of two plates with the same score, the earlier goes on the menu.
-- The menu is kept in the browser, and holds twelve dishes. After that, its lowest score makes room.
+- The menu is kept in the browser, and holds twelve dishes. After that, its lowest score makes room. A browser has no lock on its storage, so if two tabs save within a few milliseconds, one dish may be lost.
 - A sitting isn't saved, so a reload starts a new one.
 
 ## The code
 
-In site/src, rules/ has the physics, the measuring and the judging, with no vars or views. paint/ draws on the canvas, views/ has the markup, and game.stet has the state. rules/review.stet and rules/sitting.stet are the places to start.
+In site/src, rules/ has the physics, the measuring and the judging, with no vars or views. paint/ draws on the canvas, views/ has the markup, house.stet has the sitting and the menu, and game.stet has the rest of the state. rules/review.stet and rules/sitting.stet are the places to start.
 
 The page uses Stet's look, icons, dialog, tabs, toasts, tooltips and shortcuts. It leaves these parts:
 
