@@ -39,6 +39,17 @@ test "a spotless plate is mocked for having too few spots, and not too many" {
   ]
 }
 
+test "a dollop at the edge of the food isn't reviewed as a long sweep" {
+  tab = open_table()
+
+  // The beef's edge is a fraction of a millimeter to the right of this.
+  dollop(tab, 20.0, 0.0)
+  tab.click("Serve")
+  finding = tab.texts(css(".finding", showing: "of unbroken line"))[0]
+  length = finding.cut(' ').0.to_int() else panic("it has no number")
+  expect length <= 3
+}
+
 test "a second plate starts clean, and is marked by the same tastes" {
   set_time_limit(120s)
   tab = open_table()
