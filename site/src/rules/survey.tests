@@ -1,6 +1,10 @@
+import math { tau }
 import random
+import ./dish { Dish }
+import ./flick { Flick }
+import ./landing { fling }
 import ./plating { Dab, Splash, Stroke }
-import ./point { point }
+import ./point { point, polar }
 import ./sauce { Sauce }
 
 fn line(radius: F64, places: [(F64, F64)]) -> Stroke {
@@ -64,6 +68,43 @@ test "a sweep ends at the rim" {
 test "a sweep is cut where it passes under the food" {
   // This meets a raviolo from -35 to 19, which leaves 81 mm on the right.
   expect measure([line(3.0, [(-80.0, 40.0), (100.0, 40.0)])])?.sweep == 81
+}
+
+type Stop = Int where -80 <= it <= 80
+type Stops = List<Stop> where 1 <= it.size <= 12
+type RibbonRadius = Int where 2 <= it <= 12
+
+test "a straight ribbon is as long as it looks, however often the sauce went to and fro" (
+  stops: Stops,
+  radius: RibbonRadius,
+) {
+  ribbon = line(F64(radius), stops.map(x => (F64(x), -90.0)))
+  sweep = measure([ribbon])?.sweep else panic("the ribbon is on the plate")
+  span = (stops.max() else 0) - (stops.min() else 0)
+
+  // At each end, a last stretch may be hidden in the sauce that was already there.
+  expect span - 2 * radius <= sweep <= span
+}
+
+type Degrees = Int where 0 <= it < 360
+type Tenths = Int where -20 <= it <= 20
+
+test "a dollop has no sweep to speak of, on either side of the food's edge" (
+  dish: Dish,
+  sauce: Sauce,
+  piece: u8,
+  angle: Degrees,
+  past_edge: Tenths,
+) {
+  morsels = dish.morsels()
+  morsel = morsels[Int(piece) % morsels.size]
+  at = morsel.at + polar(F64(angle) / 360.0 * tau, morsel.radius + F64(past_edge) / 10.0)
+  var rng = random.new(angle)
+  dollop = fling(sauce, Flick { guides: [at; 4], snap: 0.0 }, morsels, edit rng)
+  found = survey(Plating { dish, splashes: [dollop] }) else panic("the dollop is on the plate")
+
+  // It's 29 to 55 mm across, and running off the food smears it only a little.
+  expect found.readings().sweep <= 10
 }
 
 type Coordinate = Int where -160 <= it <= 160
