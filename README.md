@@ -21,7 +21,7 @@ From the menu you can save a dish as a picture, or copy a link that seats the sa
 | Balance | how far the sauce's center of weight is from the middle of the 280 mm plate | 40 mm |
 | Empty space | the percentage of the plate that has neither food nor sauce on it | 8 |
 | Stray spots | the number of separate patches of sauce from 3 to 150 mm² | 15 |
-| Longest sweep | the longest unbroken strand from one spoonful, along its curve | 100 mm |
+| Longest sweep | the longest unbroken strand from one spoonful, along its curve, but not where it turns back through its own sauce | 100 mm |
 
 A smaller miss costs its share of the marks, rounded up. Sauce that's off the plate or under the food doesn't count. A speck of under 3 mm² isn't a spot, and doesn't affect the balance.
 

@@ -6,6 +6,7 @@ import ../rules/dish { plate_radius }
 import ../rules/grid { Island }
 import ../rules/point { Point, point, polar }
 import ../rules/sitting { Served }
+import ../rules/sweep { Sweep }
 import ./food { paint_food }
 import ./kitchen { paint_plate }
 import ./pen { Pen, circle, disc, haloed_outline, outline, trace_path }
@@ -13,6 +14,8 @@ import ./splash { paint_splash }
 
 // No sauce is blue, so the pencil can't be taken for one.
 const pencil = "#1450d2"
+
+const half_bar = 7.0
 
 pub fn paint_evidence(pen: Pen, plate: Served, aspect: Aspect?) {
   paint_plate(pen)
@@ -66,16 +69,22 @@ fn ring(pen: Pen, spot: Island) {
   haloed_outline(pen, 1.0, pencil)
 }
 
-// A line along the sweep, with a bar across each end.
-fn mark_sweep(pen: Pen, sweep: [Point]) {
-  if sweep.is_empty() { return }
-  trace_path(pen, sweep)
-  haloed_outline(pen, 1.8, pencil)
-
-  last = sweep.size - 1
-  for (end, inner) in [(sweep[0], sweep[min(8, last)]), (sweep[last], sweep[max(last - 8, 0)])] {
-    across = polar((inner - end).angle() + tau / 4.0, 7.0)
-    trace_path(pen, [end - across, end + across])
+// A line along the sweep, with a bar across each end that's clear of its other branches.
+fn mark_sweep(pen: Pen, sweep: Sweep) {
+  for i, branch in sweep.branches {
+    trace_path(pen, branch)
     haloed_outline(pen, 1.8, pencil)
+
+    others = (sweep.branches[..i] + sweep.branches[i + 1..]).flat_map(other => copy other)
+    for path in [branch, branch.reversed()] {
+      if others.all(at => at.distance_to(path[0]) > half_bar) { bar_across_start(pen, path) }
+    }
   }
+}
+
+fn bar_across_start(pen: Pen, path: [Point]) {
+  (start, inner) = (path[0], path[min(8, path.size - 1)])
+  across = polar((inner - start).angle() + tau / 4.0, half_bar)
+  trace_path(pen, [start - across, start + across])
+  haloed_outline(pen, 1.8, pencil)
 }

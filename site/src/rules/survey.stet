@@ -1,9 +1,9 @@
 // Measuring a plate. Sauce that missed the plate, or is hidden under the food, doesn't count.
 import ./aspect { Readings }
-import ./dish { is_china }
 import ./grid { Grid, Island }
 import ./plating { Plating }
-import ./point { Point, path_length }
+import ./point { Point }
+import ./sweep { Sweep, sweeps }
 
 // A patch of sauce is a stray spot if it's no larger than this many square millimeters, which is
 // about 14 mm across. A speck below the lower limit is too small to see.
@@ -15,20 +15,20 @@ pub data Survey {
   center_of_weight: Point,
   bare_percent: Size,
   spots: List<Island>,
-  longest_sweep: List<Point>,
+  longest_sweep: Sweep,
 }
 
 pub fn Survey.readings(self) -> Readings {
   // Each reading is of the shape that the page draws for it.
   claim result.spots == @spots.size and result.space == @bare_percent
   claim result.balance == whole(@center_of_weight.length())
-  claim result.sweep == whole(path_length(@longest_sweep))
+  claim result.sweep == whole(@longest_sweep.length())
 
   Readings {
     balance: whole(@center_of_weight.length()),
     space: @bare_percent,
     spots: @spots.size,
-    sweep: whole(path_length(@longest_sweep)),
+    sweep: whole(@longest_sweep.length()),
   }
 }
 
@@ -51,7 +51,7 @@ pub fn survey(plating: Plating) -> Survey? {
     center_of_weight: center_of_weight(islands),
     bare_percent: whole(100.0 * F64(bare) / F64(bare + grid.count(:food) + grid.count(:sauce))),
     spots: islands.filter(island => island.area <= largest_spot),
-    longest_sweep: sweeps(plating).max_by(path_length) else [],
+    longest_sweep: sweeps(plating).max_by(sweep => sweep.length()) else Sweep {},
   }
 }
 
@@ -59,26 +59,6 @@ fn center_of_weight(islands: [Island]) -> Point {
   var total = Point {}
   for island in islands { total += island.center * F64(island.area) }
   total / F64(islands.sum(island => island.area))
-}
-
-// The center line of every stroke, cut wherever it leaves the plate or goes under the food.
-fn sweeps(plating: Plating) -> List<List<Point>> {
-  morsels = plating.dish.morsels()
-  var found = List<List<Point>>()
-  for stroke in plating.splashes.flat_map(splash => splash.strokes) {
-    var sweep = List<Point>()
-    for disc in stroke.discs() {
-      if is_china(disc.at, morsels) {
-        sweep.push(disc.at)
-      } else if not sweep.is_empty() {
-        found.push(replace(edit sweep, []))
-      }
-    }
-
-    found.push(sweep)
-  }
-
-  found
 }
 
 fn whole(amount: F64) -> Size { amount.round().to_int_clamped(0, 1_000_000) }

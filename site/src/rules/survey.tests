@@ -1,6 +1,6 @@
 import math { tau }
 import random
-import ./dish { Dish }
+import ./dish { Dish, is_china }
 import ./flick { Flick }
 import ./landing { fling }
 import ./plating { Dab, Splash, Stroke }
@@ -68,6 +68,18 @@ test "a sweep ends at the rim" {
 test "a sweep is cut where it passes under the food" {
   // This meets a raviolo from -35 to 19, which leaves 81 mm on the right.
   expect measure([line(3.0, [(-80.0, 40.0), (100.0, 40.0)])])?.sweep == 81
+}
+
+test "a sweep that turns back counts again once it's clear of its own sauce" {
+  hairpin = [(-50.0, -80.0), (50.0, -80.0), (50.0, -90.0), (-50.0, -90.0)]
+  expect measure([line(3.0, hairpin)])?.sweep == 210
+
+  // In a ribbon 24 mm wide, the way back is hidden. It's the way out and the turn that count.
+  expect measure([line(12.0, hairpin)])?.sweep == 110
+
+  // This is 190 mm in all, and 3 are lost as it runs into the ribbon that it crosses.
+  crossing = [(-50.0, -80.0), (20.0, -80.0), (20.0, -110.0), (-20.0, -110.0), (-20.0, -60.0)]
+  expect measure([line(2.5, crossing)])?.sweep == 187
 }
 
 type Stop = Int where -80 <= it <= 80

@@ -43,6 +43,17 @@ test "the line is drawn on the longest sweep, and not on a shorter one" {
   expect 135 <= length <= 160
 }
 
+test "a scribble's sweep is as long as the line that's drawn on it" {
+  tab = open_table()
+  swipe(tab, [(-40.0, -95.0), (20.0, -95.0), (-40.0, -95.0), (20.0, -95.0)])
+  tab.click("Serve")
+  choose_remark(tab, "Longest sweep")
+  drawn =
+    List.filled_by(60, i => F64(i * 2 - 70)).count(x => is_pencil(color_at(tab, x, -95.0))) * 2
+  length = tab.texts(css("#legend"))[0].words().list()[7].to_int() else panic("it has no number")
+  expect length >= 30 and (drawn - length).abs() <= 4
+}
+
 test "a stray spot is ringed, and a pool isn't" {
   tab = open_table()
   tab.click("basil oil")
