@@ -159,3 +159,18 @@ test "a fast swipe spatters, where a slow one lays a ribbon" {
   wait(1500ms)
   expect spot_count(tab) >= 3
 }
+
+test "a fast swipe spatters, even if the hand rested on the plate first" {
+  tab = open_table()
+  move_to(tab, -70.0, -90.0)
+  tab.pointer_down()
+  wait(1s)
+  for x in [-35.0, 0.0, 35.0, 70.0] {
+    wait(16ms)
+    move_to(tab, x, -90.0)
+  }
+
+  tab.pointer_up()
+  wait(1500ms)
+  expect spot_count(tab) >= 3
+}
