@@ -41,3 +41,24 @@ test "pausing before letting go takes the snap away" {
   swipe.extend(point(150.0, 0.0), 400.0)
   expect swipe.flick().snap == 0.0
 }
+
+type Speed = Int where 0 <= it <= 2400
+type Interval = Int where 16 <= it <= 40
+type Moves = Int where 2 <= it <= 20
+type Rest = Int where 120 <= it <= 5000
+
+// A pointer that's still sends no events, so a rest is just a gap between two of them.
+test "a flick's snap is set by its own speed, however long the hand rested before it" (
+  speed: Speed,
+  interval: Interval,
+  moves: Moves,
+  rest: Rest,
+) {
+  var swipe = Swipe(point(0.0, 0.0), 0.0)
+  for move in 1..=moves {
+    ms = F64(move * interval)
+    swipe.extend(point(F64(speed) * ms / 1000.0, 0.0), F64(rest) + ms)
+  }
+
+  expect swipe.flick().snap.is_near((F64(speed - 300) / 1500.0).clamp(0.0, 1.0), 0.001)
+}
