@@ -53,8 +53,14 @@ fn Swipe.final_speed(self) -> F64 {
   var first = last
   while first > 0 and @times[last] - @times[first] < follow_through_ms { first -= 1 }
 
+  // A hand at rest sends no events, so the first of these steps may be mostly waiting. It may also
+  // be the whole flick, if the page was busy. So it's left out only where it would slow the rest.
+  max(@speed_since(first), @speed_since(min(first + 1, last)))
+}
+
+fn Swipe.speed_since(self, first: Int) -> F64 {
   // Several events can share a time stamp, so the movement is taken to last at least a frame.
-  path_length(@path[first..]) * 1000.0 / max(@times[last] - @times[first], 16.0)
+  path_length(@path[first..]) * 1000.0 / max(@times[@times.size - 1] - @times[first], 16.0)
 }
 
 fn along(path: [Point], fraction: F64) -> Point {

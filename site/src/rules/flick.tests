@@ -62,3 +62,10 @@ test "a flick's snap is set by its own speed, however long the hand rested befor
 
   expect swipe.flick().snap.is_near((F64(speed - 300) / 1500.0).clamp(0.0, 1.0), 0.001)
 }
+
+test "a flick that a busy page hears as one late step keeps its speed" {
+  var swipe = Swipe(point(0.0, 0.0), 0.0)
+  swipe.extend(point(210.0, 0.0), 195.0)
+  swipe.extend(point(210.0, 0.0), 200.0)
+  expect swipe.flick().snap.is_near(0.5, 0.001)
+}
