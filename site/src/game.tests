@@ -1,4 +1,4 @@
-import test_tabs { css, role, wait }
+import test_tabs { BrowserTab, css, role, wait }
 import ./playing {
   color_at, dollop, dollops, is_bare, is_beetroot, is_saffron, move_to, open_table, serve_100,
   serve_25, serve_76, serve_three_plates, spoonfuls,
@@ -159,4 +159,36 @@ test "a chef who misses with every spoonful is told what to do" {
   tab.click("Wipe")
   expect not tab.is_visible("Not a drop on the plate, chef")
     and tab.texts(role(:tab)) == ["Plate 1"]
+}
+
+fn asks_before_reloading(tab: BrowserTab) -> Bool {
+  asked = tab.browser_messages().size
+  tab.reload()
+  wait(200ms)
+  tab.browser_messages()[asked..].has("Leave site?")
+}
+
+test "the browser asks before a reload throws away sauce or a served plate" {
+  set_time_limit(120s)
+  tab = open_table()
+  serve_76(tab)
+  expect asks_before_reloading(tab)
+  dollop(tab, 0.0, -90.0)
+  expect asks_before_reloading(tab)
+}
+
+test "it asks about a finished sitting only if its dish couldn't be saved" {
+  set_time_limit(120s)
+  is_full = each(false, true)
+  tab = open_table()
+  tab.set_storage_full(is_full)
+  serve_100(tab)
+  expect asks_before_reloading(tab) == is_full
+}
+
+test "it doesn't ask about a plate that's been wiped" {
+  tab = open_table()
+  dollop(tab, 0.0, -90.0)
+  tab.click("Wipe")
+  expect not asks_before_reloading(tab)
 }
