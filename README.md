@@ -63,7 +63,7 @@ Nothing checks how the sounds sound, and the saved picture is checked only for i
 - The largest fault is the one that cost the most marks. Equal faults go in the order of the table above.
 - Of two plates with the same score, the earlier goes on the menu.
 - The menu is kept in the browser, and holds twelve dishes. After that, its lowest score makes room. A browser has no lock on its storage, so if two tabs save within a few milliseconds, one dish may be lost.
-- A sitting isn't saved, so a reload starts a new one.
+- A sitting isn't saved, so a reload starts a new one. The browser asks first if that would lose any sauce, a served plate, or a dish that couldn't be saved.
 
 ## The code
 

@@ -100,6 +100,17 @@ pub fn open_menu() { @is_menu_open = true }
 
 pub fn close_menu() { @is_menu_open = false }
 
+// Nothing is saved until a sitting's best plate goes on the menu.
+live has_unsaved_work = @bench.spoonfuls_left() < spoonfuls_per_plate
+  or (not @sitting.served.is_empty() and not @sitting.is_over())
+  or house.is_menu_unsaved
+
+task ask_before_leaving {
+  run while @has_unsaved_work
+
+  await router.ask_before_leaving("Leave, and lose your plates?")
+}
+
 task fly {
   run while not @bench.flying.is_empty()
 

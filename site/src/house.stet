@@ -12,6 +12,7 @@ live saved_menu = storage.slot("menu", Menu {})
 
 pub live sitting = @evening.sitting
 pub live menu = @saved_menu.value
+pub live is_menu_unsaved = @saved_menu.has_failed
 
 pub data BrowserMenu {}
 
