@@ -95,3 +95,20 @@ test "a reading that was too low strikes out the start of its gauge" {
   expect place_on_gauge(tab, ".wrong").is_near(10.0, 2.0)
   expect tab.has_text(css("#gauge-balance .pin"), "1")
 }
+
+test "the green zone of the critic who likes the most spots isn't cut short" {
+  set_time_limit(120s)
+  tab = open_table(table: 95_692)
+  for attempt in 0..3 {
+    if attempt > 0 { tab.click("Plate it again") }
+    serve_25(tab)
+  }
+
+  tab.click("The secret")
+  expect tab.has_text(css("#gauge-spots .note"), "50 to 72 spots")
+
+  // The gauge begins at no spots.
+  track = tab.bounding_box(css("#gauge-spots .track"))
+  green = tab.bounding_box(css("#gauge-spots .wanted"))
+  expect ((green.x + green.width - track.x) / (green.x - track.x) * 50.0).is_near(72.0, 1.0)
+}
