@@ -2,27 +2,12 @@
 // struck out.
 import ../game
 import ../rules/aspect { Aspect }
+import ../rules/gauge { position, scale_of }
 import ../rules/notes { hunch_about }
 import ../rules/phrases { greeting }
 import ../rules/sitting { plates_per_sitting }
 import ../rules/taste { Liking }
 import ./next_step { NextStep }
-
-// The ends of a gauge are the same for every critic, so they give nothing away.
-data Scale { least: Int, most: Int, low_word: Str, high_word: Str }
-
-table scale_of(aspect: Aspect) -> Scale {
-  :balance => Scale { least: 0, most: 140, low_word: "centered", high_word: "lopsided" }
-  :space   => Scale { least: 60, most: 95, low_word: "crowded", high_word: "bare" }
-  :spots   => Scale { least: 0, most: 70, low_word: "spotless", high_word: "spattered" }
-  :sweep   => Scale { least: 0, most: 350, low_word: "short", high_word: "long" }
-}
-
-// How far along its gauge a reading goes, as a percentage.
-fn position(aspect: Aspect, reading: Int) -> Int {
-  scale = scale_of(aspect)
-  ((reading - scale.least) * 100 / (scale.most - scale.least)).clamp(0, 100)
-}
 
 pub view Notebook() {
   critic = game.sitting.critic
