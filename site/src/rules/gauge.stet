@@ -8,7 +8,7 @@ pub data Scale { least: Int, most: Int, low_word: Str, high_word: Str }
 pub table scale_of(aspect: Aspect) -> Scale {
   :balance => Scale { least: 0, most: 140, low_word: "centered", high_word: "lopsided" }
   :space   => Scale { least: 60, most: 95, low_word: "crowded", high_word: "bare" }
-  :spots   => Scale { least: 0, most: 70, low_word: "spotless", high_word: "spattered" }
+  :spots   => Scale { least: 0, most: 80, low_word: "spotless", high_word: "spattered" }
   :sweep   => Scale { least: 0, most: 350, low_word: "short", high_word: "long" }
 }
 

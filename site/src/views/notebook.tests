@@ -39,8 +39,8 @@ test "a perfect plate's pin is in the green on every gauge" {
   serve_100(tab)
   tab.click("The secret")
 
-  // The likings are centered on 35 mm of 140, 76% in 60 to 95, 1 spot of 70 and 161 mm of 350.
-  for (gauge, middle) in [("balance", 25.0), ("space", 45.7), ("spots", 1.4), ("sweep", 46.0)] {
+  // The likings are centered on 35 mm of 140, 76% in 60 to 95, 1 spot of 80 and 161 mm of 350.
+  for (gauge, middle) in [("balance", 25.0), ("space", 45.7), ("spots", 1.25), ("sweep", 46.0)] {
     expect percent_along(tab, gauge, ".wanted").is_near(middle, 1.5)
     green = tab.bounding_box(css("#gauge-{gauge} .wanted"))
     pin = tab.bounding_box(css("#gauge-{gauge} .pin"))
