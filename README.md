@@ -8,6 +8,13 @@ It's a web page written in Stet, drawn on a 2D canvas. Stet's pages are experime
     stet test           # the page's tests need Chromium
     stet prove
 
+## Questions for the owner
+
+- **Should a poor dish push a better one off a full menu?** Today it does, since the best plate of every sitting goes on: a 5 replaces one of twelve 100s, for good. The menu could instead turn the new dish away, or have no limit.
+- **Should a reload resume the sitting?** Today the browser asks first, and then the plates are lost. A phone that closes the tab by itself doesn't ask. Resuming would keep them, but a reload is also the only way to leave a critic early.
+- **Should each dish be saved by itself?** Today the menu is one value in the browser's storage, which can lose dishes in three ways. If the browser is killed just after a sitting, that dish is lost. If two tabs save within about 5 ms, one of their dishes is. And if one saved dish is damaged, the whole menu shows as empty, and the next save sets it aside under "menu.unread". `storage.records` would mend all three, but saved menus would have to be moved, and an earlier version of the page couldn't read them.
+- **Should a wipe be undoable?** Today Wipe, or the W key, clears the plate in the making at once and for good.
+
 ## How to play
 
 1. **Fling.** Choose a sauce, swipe across the plate and let go. A slow swipe lays a ribbon, a fast one spatters, and a tap drops a dollop. A plate gets six spoonfuls, and wiping it is free.
@@ -34,21 +41,21 @@ These are proved, for every critic and every plate:
 - **The largest fault is mentioned first.** Remarks are in order of the marks that they cost, and equal ones in the order of the table above.
 - **The score is exactly the sum of the listed whole-number marks,** and is from 0 to 100.
 - **There are three plates at most.** The critic refuses one only if no patch of 3 mm² was found on it, or if they've had three or a perfect one. A review demands another exactly when another is allowed.
-- **The best dish goes on the menu, once.** A dish is handed to the menu when a sitting ends, exactly once, and at no other time. It's the earliest plate with the top score, under that score and that critic's name. A menu of twelve then drops just one dish, the oldest of its lowest scores. Saving it in the browser is only tested.
+- **The best dish goes on the menu, once.** A dish is handed to the menu when a sitting ends, exactly once, and at no other time. It's the earliest plate with the top score, under that score and that critic's name. A menu of twelve then drops just one dish, the oldest of its lowest scores, even if the new dish scored less. The quote beside a dish, and saving it in the browser, are only tested.
 - **The critic plays fair.** Moving a measurement toward what they like, without overshooting, never lowers its mark in the review, whatever the other three do. If none moves away or overshoots, the score doesn't fall either. The bounds in your notes never rule out a reading that they like, and take in every complaint so far. For each critic there's a plate of at most six spoonfuls that they'd give 100.
 - **A stray spot is from 3 to 150 mm².** Of the patches that are found, exactly those are counted, and the patches' areas add up to all the sauce that's seen. Finding where one patch ends and the next begins is only tested.
 - **A plate gets six spoonfuls,** and flinging more never moves sauce that has landed.
 
 The proofs stop here:
 
-- They're about calls that finish. Measuring a plate is proved to come to an end, but not to be free of panics. That inventing a critic ends isn't proved, so slow/every_table.stet tries all 99,999, as native code. The gate doesn't run it, so run it after retuning the physics.
+- They're about calls that finish. Measuring a plate is proved to come to an end, but not to be free of panics. That inventing a critic ends isn't proved, nor that their taste fits the gauges, so slow/every_table.stet tries all 99,999, as native code. The gate doesn't run it, so run it after changing the physics, the measuring or a gauge.
 - The claims in app.stet leave the page one `Evening`, which alone can seat a critic, serve one or write on the menu. house.stet holds it, and no claim covers that short file's own steps: keeping the evening after a plate is served, never going back to a copy, and saving the menu. Page tests cover those.
 - No claim says what a view draws, or that the plate which the page serves is the one on show.
 
 These are only tested:
 
-- That the measurements are right for the shapes. The tests use plates worked out by hand, and compare empty space, spots and balance with slower ways of finding them. The figures in the table's last column are tested too.
-- That the sauce stretches, breaks and lands as described, at any frame rate. A critic's perfect plate is flung with the same physics as yours, but drops scatter at random, so you can't repeat it exactly.
+- That the measurements are right for the shapes. The tests use plates worked out by hand, and compare empty space, spots and balance with slower ways of finding them. The sweep is tried on generated ribbons that go to and fro, and on dollops at the food's edge. The figures in the table's last column are tested too.
+- That a swipe's speed sets how hard it's flung, and that the sauce stretches, breaks and lands as described, at any frame rate. A critic's perfect plate is flung with the same physics as yours, but drops scatter at random, so you can't repeat it exactly.
 - The rest of a review's words. Every barb, headline and closing is checked against the plate or score that it's true of, and so are "Slightly", "Far" and the hour on the clock.
 - That the secret is shown only once a sitting is over, and that you plate the dish that the critic ordered. Page tests check both after every event.
 - All that the page shows and does. Page tests play it by mouse, touch and keys, up to a perfect 100, and read back the reviews, the gauges, the menu and pixels of the canvas.
@@ -62,7 +69,9 @@ Nothing checks how the sounds sound, and the saved picture is checked only for i
 - "Up to three times" means three plates in all. A plate that scores 100 ends the sitting early.
 - The largest fault is the one that cost the most marks. Equal faults go in the order of the table above.
 - Of two plates with the same score, the earlier goes on the menu.
-- The menu is kept in the browser, and holds twelve dishes. After that, its lowest score makes room. A browser has no lock on its storage, so if two tabs save within a few milliseconds, one dish may be lost.
+- The menu is kept in the browser, and holds twelve dishes. After that, its lowest score makes room.
+- A critic's taste comes from measuring their perfect plate, so a change to the physics or the measuring can change the taste that an old link seats.
+- The keys have two strengths of fling, where a pointer has all those between.
 - A sitting isn't saved, so a reload starts a new one. The browser asks first if that would lose any sauce, a served plate, or a dish that couldn't be saved.
 
 ## The code

@@ -11,7 +11,9 @@ fn main() -> u8 {
   fits = parallel.map(tables, table => fits_gauges(Critic(table).taste))
   Console.print("Seated a critic at each of {fits.size.with_commas()} tables.")
   for i, table in tables {
-    if not fits[i] { Console.print("The taste at table {table} doesn't fit the gauges.") }
+    if not fits[i] {
+      Console.print("The taste at table {table} doesn't fit the gauges.")
+    }
   }
 
   if fits.has(false) { 1 } else { 0 }

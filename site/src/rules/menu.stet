@@ -63,7 +63,8 @@ pub fn Menu.add(edit self, listing: Listing) {
     }
   }
 
-  // A dish is never dropped while a worse one stays.
+  // Of the dishes that were there, none is dropped while a worse one stays. The new one may be
+  // worse.
   claim every dish in before {
     (any j in 1..@listings.size { identical(@listings[j], dish) })
       or every other in before { dish.score <= other.score }
