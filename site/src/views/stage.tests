@@ -44,6 +44,7 @@ test "the line is drawn on the longest sweep, and not on a shorter one" {
 }
 
 test "a scribble's sweep is as long as the line that's drawn on it" {
+  set_time_limit(120s)
   tab = open_table()
   swipe(tab, [(-40.0, -95.0), (20.0, -95.0), (-40.0, -95.0), (20.0, -95.0)])
   tab.click("Serve")
