@@ -106,3 +106,13 @@ pub fn serve_three_plates(tab: BrowserTab) {
   tab.click("Plate it again")
   serve_27(tab)
 }
+
+pub fn serve_25_three_times(tab: BrowserTab) {
+  for attempt in 0..3 {
+    if attempt > 0 { tab.click("Plate it again") }
+    serve_25(tab)
+  }
+}
+
+// The scores on a menu that's open, from the top down.
+pub fn menu_scores(tab: BrowserTab) -> Text { tab.texts(css(".menu-card h3 b")).join(" ") }

@@ -1,7 +1,9 @@
 import json
 import test_tabs { BrowserTab, TestColor, css, role, wait }
+import ../old_saves { old_dish, old_menu }
 import ../playing {
-  dollop, is_bare, is_beetroot, open_table, serve_100, serve_25, serve_three_plates,
+  dollop, is_bare, is_beetroot, menu_scores, open_table, serve_100, serve_25, serve_25_three_times,
+  serve_three_plates,
 }
 import ../rules/critic { Critic }
 import ../rules/helpers { pool_on }
@@ -50,11 +52,7 @@ test "a dish from another tab joins a menu that's open, with its own picture" {
   (first, second) = (open_table(), open_table())
   serve_three_plates(first)
   first.click("See the menu")
-  for attempt in 0..3 {
-    if attempt > 0 { second.click("Plate it again") }
-    serve_25(second)
-  }
-
+  serve_25_three_times(second)
   wait(200ms)
   expect first.texts(css("dialog h3 b")) == ["25", "76"]
   expect is_bare(color_in_picture(first, -100.0, 0.0))
@@ -103,6 +101,18 @@ test "a saved menu of twelve makes room by dropping its lowest score" {
   tab.click("Menu")
   expect tab.texts(css("dialog h3 b")).join(" ") == "100 50 61 72 83 94 55 66 77 88 99 40"
   expect tab.has_text(role(:dialog), "The menu is full")
+}
+
+test "a poor dish joins twelve perfect ones, and displaces none" {
+  set_time_limit(120s)
+  tab = open_table()
+  tab.store(:local, "menu", old_menu(List.filled(12, old_dish(100))))
+  serve_25_three_times(tab)
+  tab.reload()
+  tab.click("Menu")
+  expect menu_scores(tab) == "25" + " 100".repeat(12)
+  expect tab.has_text(css(".newest"), "Chef's latest") and tab.texts(css(".newest h3 b")) == ["25"]
+  expect tab.count(css(".menu-card .aside")) == 0
 }
 
 test "a damaged menu doesn't stop the game" {

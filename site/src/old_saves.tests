@@ -1,0 +1,11 @@
+// What the page saved when its whole menu was one text. It's written out by hand, since players
+// still have it, whatever becomes of the types.
+
+pub fn old_dish(score: Int, table: Int = 8) -> Text {
+  `{"plating":{"dish":"beef","splashes":[{"sauce":"beetroot","strokes":[{"dabs":[`
+    + `{"at":{"x":0,"y":-90},"radius":20}]}]}]},"score":`
+    + "{score},\"table_number\":{table},\"critic\":\"Critic {table}\",\"quote\":\"Incorrect.\"}"
+}
+
+// The newest dish is first.
+pub fn old_menu(dishes: [Text]) -> Text { `{"listings":[` + dishes.join(",") + "]}" }
