@@ -54,6 +54,9 @@ pub fn listing_for(sitting: Sitting) -> Listing? {
 pub fn Menu.add(edit self, listing: Listing) {
   spec before = old @listings
   claim identical(@listings[0], listing)
+
+  // Every dish that was there is still there, as it was.
+  claim identical(@listings[1..], before[..])
   claim if before.size < 12 {
     identical(@listings[1..], before[..])
   } else {
