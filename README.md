@@ -10,7 +10,6 @@ It's a web page written in Stet, drawn on a 2D canvas. Stet's pages are experime
 
 ## Questions for the owner
 
-- **Should a poor dish push a better one off a full menu?** Today it does, since the best plate of every sitting goes on: a 5 replaces one of twelve 100s, for good. The menu could instead turn the new dish away, or have no limit.
 - **Should a reload resume the sitting?** Today the browser asks first, and then the plates are lost. A phone that closes the tab by itself doesn't ask. Resuming would keep them, but a reload is also the only way to leave a critic early.
 - **Should each dish be saved by itself?** Today the menu is one value in the browser's storage, which can lose dishes in three ways. If the browser is killed just after a sitting, that dish is lost. If two tabs save within about 5 ms, one of their dishes is. And if one saved dish is damaged, the whole menu shows as empty, and the next save sets it aside under "menu.unread". `storage.records` would mend all three, but saved menus would have to be moved, and an earlier version of the page couldn't read them.
 - **Should a wipe be undoable?** Today Wipe, or the W key, clears the plate in the making at once and for good.
@@ -41,7 +40,7 @@ These are proved, for every critic and every plate:
 - **The largest fault is mentioned first.** Remarks are in order of the marks that they cost, and equal ones in the order of the table above.
 - **The score is exactly the sum of the listed whole-number marks,** and is from 0 to 100.
 - **There are three plates at most.** The critic refuses one only if no patch of 3 mm² was found on it, or if they've had three or a perfect one. A review demands another exactly when another is allowed.
-- **The best dish goes on the menu, once.** A dish is handed to the menu when a sitting ends, exactly once, and at no other time. It's the earliest plate with the top score, under that score and that critic's name. A menu of twelve then drops just one dish, the oldest of its lowest scores, even if the new dish scored less. The quote beside a dish, and saving it in the browser, are only tested.
+- **The best dish goes on the menu, once.** A dish is handed to the menu when a sitting ends, exactly once, and at no other time. It's the earliest plate with the top score, under that score and that critic's name. Adding it leaves every other dish as it was. The quote beside a dish, and saving it in the browser, are only tested.
 - **The critic plays fair.** Moving a measurement toward what they like, without overshooting, never lowers its mark in the review, whatever the other three do. If none moves away or overshoots, the score doesn't fall either. The bounds in your notes never rule out a reading that they like, and take in every complaint so far. For each critic there's a plate of at most six spoonfuls that they'd give 100.
 - **A stray spot is from 3 to 150 mm².** Of the patches that are found, exactly those are counted, and the patches' areas add up to all the sauce that's seen. Finding where one patch ends and the next begins is only tested.
 - **A plate gets six spoonfuls,** and flinging more never moves sauce that has landed.
@@ -69,7 +68,7 @@ Nothing checks how the sounds sound, and the saved picture is checked only for i
 - "Up to three times" means three plates in all. A plate that scores 100 ends the sitting early.
 - The largest fault is the one that cost the most marks. Equal faults go in the order of the table above.
 - Of two plates with the same score, the earlier goes on the menu.
-- The menu is kept in the browser, and holds twelve dishes. After that, its lowest score makes room.
+- The menu is kept in the browser, and has no limit. The latest dish is on top, and the others go by score, highest first, with the newer of equal scores first.
 - A critic's taste comes from measuring their perfect plate, so a change to the physics or the measuring can change the taste that an old link seats.
 - The keys have two strengths of fling, where a pointer has all those between.
 - A sitting isn't saved, so a reload starts a new one. The browser asks first if that would lose any sauce, a served plate, or a dish that couldn't be saved.

@@ -7,8 +7,6 @@ import ./sauce { Sauce }
 import ./sitting { Sitting }
 import ./write_up { write_up }
 
-pub const menu_length = 12
-
 // A listing keeps its own copy of the critic's words, so it stays as it was if the game changes.
 pub data Listing is Json {
   plating: Plating,
@@ -50,50 +48,29 @@ pub fn listing_for(sitting: Sitting) -> Listing? {
   }
 }
 
-// On a full menu, the lowest score makes room. If several share it, the oldest goes.
 pub fn Menu.add(edit self, listing: Listing) {
   spec before = old @listings
   claim identical(@listings[0], listing)
 
   // Every dish that was there is still there, as it was.
   claim identical(@listings[1..], before[..])
-  claim if before.size < 12 {
-    identical(@listings[1..], before[..])
-  } else {
-    @listings.size == before.size and any gone in 0..before.size {
-      is_oldest_of_weakest(before, gone)
-        and identical(@listings[1..], before[..gone] + before[gone + 1..])
-    }
-  }
 
-  // Of the dishes that were there, none is dropped while a worse one stays. The new one may be
-  // worse.
-  claim every dish in before {
-    (any j in 1..@listings.size { identical(@listings[j], dish) })
-      or every other in before { dish.score <= other.score }
-  }
-
-  if @listings.size >= menu_length { _ = @listings.remove(weakest(@listings)) }
   @listings.insert(0, listing)
 }
 
-spec fn is_oldest_of_weakest(listings: [Listing], at: Int) -> Bool {
-  0 <= at < listings.size and every i, other in listings {
-    listings[at].score < other.score or (listings[at].score == other.score and i <= at)
-  }
-}
+// The order that the menu is read in: the latest dish, and then the others from the highest score.
+pub fn Menu.ranked(self) -> List<Listing> {
+  claim is_permutation(result, @listings)
+  claim if not @listings.is_empty() { identical(result[0], @listings[0]) }
+  claim every i in 2..result.size { result[i - 1].score >= result[i].score }
 
-fn weakest(listings: [Listing]) -> Int {
-  require not listings.is_empty()
-  claim 0 <= result < listings.size
-  claim is_oldest_of_weakest(listings, result)
-
-  var found = 0
-  for i, listing in listings {
-    if listing.score <= listings[found].score { found = i }
+  // Dishes that have the same score stay newest first.
+  claim if not @listings.is_empty() {
+    keeps_ties(result[1..], @listings[1..], (a, b) => a.score > b.score)
   }
 
-  found
+  latest = @listings.first() else return []
+  [latest] + @listings[1..].sorted_by(it => -it.score)
 }
 
 // Names the sauces that reached the plate, as in "with basil oil and chili coulis".

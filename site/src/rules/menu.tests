@@ -18,14 +18,11 @@ test "the best plate is listed, with the words that it got, once the critic has 
   expect listing_for(sitting)?.quote == write_up(sitting.critic, sitting.served[1], 1).headline
 }
 
-test "a full menu drops the oldest of its weakest dishes, even for a worse one" {
+test "the latest dish is on top, and the rest go by score, with the newer of equals first" {
   var menu = Menu {}
-  for table in 1..=12 {
-    menu.add(listing(if table is 3 | 7 { 40 } else { 90 }, table_number: table))
-  }
-
-  menu.add(listing(5, table_number: 13))
-  expect menu.listings.map(it => it.table_number) == [13, 12, 11, 10, 9, 8, 7, 6, 5, 4, 2, 1]
+  expect menu.ranked().is_empty()
+  for i, score in [90, 30, 100, 90, 30, 50] { menu.add(listing(score, table_number: i + 1)) }
+  expect menu.ranked().map(it => it.table_number) == [6, 3, 4, 1, 5, 2]
 }
 
 fn garnish(drops: [(Sauce, F64)]) -> Text {

@@ -5,14 +5,14 @@ import widgets/dialog
 import ../game
 import ../house
 import ../paint/splash { paint_plating }
-import ../rules/menu { Listing, menu_length }
+import ../rules/menu { Listing }
 import ../sharing
 
 // A picture is this many millimeters across, which takes in the plate and its shadow.
 const picture_width = 310.0
 
 pub view MenuCard() {
-  listings = house.menu.listings
+  listings = house.menu.ranked()
 
   <dialog.Dialog class="menu-card light" aria-label="The menu" on.close={game.close_menu()}>
     <button class="ghost icon close" aria-label="Close" on.click={game.close_menu()}>
@@ -28,9 +28,6 @@ pub view MenuCard() {
     <ul>
       for i, listing in listings key i { <Entry listing={listing} is_newest={i == 0}/> }
     </ul>
-    if listings.size >= menu_length {
-      <p class="aside">"The menu is full, so the lowest score will make room for the next dish."</p>
-    }
     if game.sitting.is_over() {
       <footer>
         <button class="primary" on.click={game.seat_next_critic()}>"Seat the next critic"</button>

@@ -1,4 +1,3 @@
-import json
 import test_tabs { BrowserTab, TestColor, css, role, wait }
 import ../old_saves { old_dish, old_menu }
 import ../playing {
@@ -6,8 +5,6 @@ import ../playing {
   serve_three_plates,
 }
 import ../rules/critic { Critic }
-import ../rules/helpers { pool_on }
-import ../rules/menu { Menu }
 
 with test_tabs
 
@@ -87,20 +84,12 @@ test "a dish that the browser won't save is still shown, with a warning" {
   expect tab.texts(css("dialog h3 b")) == ["100"]
 }
 
-test "a saved menu of twelve makes room by dropping its lowest score" {
-  set_time_limit(120s)
-  scores = [50, 61, 72, 83, 30, 94, 55, 66, 77, 88, 99, 40]
-  listings = scores.map(score => {
-    Listing { plating: pool_on(:maki), score, table_number: 1, critic: "Noor Pith", quote: "No." }
-  })
-
+test "under the latest dish, the menu goes by score" {
   tab = open_table()
-  tab.store(:local, "menu", json.encode(Menu { listings }))
-  serve_100(tab)
-  tab.reload()
+  scores = [50, 61, 72, 83, 30, 94, 55, 66, 77, 88, 99, 40]
+  tab.store(:local, "menu", old_menu(scores.map(score => old_dish(score))))
   tab.click("Menu")
-  expect tab.texts(css("dialog h3 b")).join(" ") == "100 50 61 72 83 94 55 66 77 88 99 40"
-  expect tab.has_text(role(:dialog), "The menu is full")
+  expect menu_scores(tab) == "50 99 94 88 83 77 72 66 61 55 40 30"
 }
 
 test "a poor dish joins twelve perfect ones, and displaces none" {
