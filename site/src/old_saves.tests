@@ -7,5 +7,7 @@ pub fn old_dish(score: Int, table: Int = 8) -> Text {
     + "{score},\"table_number\":{table},\"critic\":\"Critic {table}\",\"quote\":\"Incorrect.\"}"
 }
 
+pub const damaged_dish = `{"score":"high"}`
+
 // The newest dish is first.
 pub fn old_menu(dishes: [Text]) -> Text { `{"listings":[` + dishes.join(",") + "]}" }
