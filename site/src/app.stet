@@ -26,7 +26,9 @@ claim never uses Sitting.serve except [Evening.serve]
 // Only the end of a sitting writes on the menu.
 claim never uses MenuBook.add except [Evening.serve]
 claim never uses Menu.add except [MenuBook.add]
-claim never uses Storage.set except [MenuBook.add, sound.toggle]
+
+// Storage's texts have no lock, and a killed browser forgets the latest. So no dish goes there.
+claim never uses Storage.set except [sound.toggle]
 
 with MenuBook = house.BrowserMenu {}
 

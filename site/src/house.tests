@@ -46,3 +46,42 @@ test "a dish outlasts the loss of the latest writes to local storage" {
   for key in tab.stored_keys(:local) { tab.store(:local, key, none) }
   expect scores_after_reload(tab) == "100"
 }
+
+// There are few of these, so that a menu often has two dishes that are just alike.
+type OldDish = poor | fair | fair_elsewhere | damaged
+type OldDishes = List<OldDish> where it.size <= 12
+
+fn OldDish.text(self) -> Text {
+  match self {
+    :poor => old_dish(30)
+    :fair => old_dish(60)
+    :fair_elsewhere => old_dish(60, table: 2)
+    :damaged => damaged_dish
+  }
+}
+
+table row_for(dish: OldDish) -> Str {
+  :poor           => "30 Critic 8"
+  :fair           => "60 Critic 8"
+  :fair_elsewhere => "60 Critic 2"
+  :damaged        => ""
+}
+
+test "any old menu shows each sound dish once, and counts the rest" (dishes: OldDishes) {
+  set_time_limit(120s)
+  sound = dishes.filter(dish => dish != :damaged)
+  (latest, others) = (sound[..min(1, sound.size)], sound[min(1, sound.size)..])
+  ranked = latest + others.filter(dish => dish != :poor) + others.filter(dish => dish == :poor)
+  damaged = dishes.size - sound.size
+
+  tab = open_with_old_menu(dishes.map(dish => dish.text()))
+  tab.reload()
+  tab.click("Menu")
+  expect tab.texts(css(".menu-card :is(h3 b, cite)")).join(" ")
+    == ranked.map(dish => row_for(dish)).join(" ")
+  if damaged > 0 {
+    expect notes(tab) == ["{damaged.with_noun("saved dish", "saved dishes")} couldn't be read."]
+  } else {
+    expect tab.has_text(css(".menu-card"), "Nothing yet") == dishes.is_empty()
+  }
+}
