@@ -8,12 +8,6 @@ It's a web page written in Stet, drawn on a 2D canvas. Stet's pages are experime
     stet test           # the page's tests need Chromium
     stet prove
 
-## Questions for the owner
-
-- **Should a reload resume the sitting?** Today the browser asks first, and then the plates are lost. A phone that closes the tab by itself doesn't ask. Resuming would keep them, but a reload is also the only way to leave a critic early.
-- **Should each dish be saved by itself?** Today the menu is one value in the browser's storage, which can lose dishes in three ways. If the browser is killed just after a sitting, that dish is lost. If two tabs save within about 5 ms, one of their dishes is. And if one saved dish is damaged, the whole menu shows as empty, and the next save sets it aside under "menu.unread". `storage.records` would mend all three, but saved menus would have to be moved, and an earlier version of the page couldn't read them.
-- **Should a wipe be undoable?** Today Wipe, or the W key, clears the plate in the making at once and for good.
-
 ## How to play
 
 1. **Fling.** Choose a sauce, swipe across the plate and let go. A slow swipe lays a ribbon, a fast one spatters, and a tap drops a dollop. A plate gets six spoonfuls, and wiping it is free.
@@ -40,7 +34,8 @@ These are proved, for every critic and every plate:
 - **The largest fault is mentioned first.** Remarks are in order of the marks that they cost, and equal ones in the order of the table above.
 - **The score is exactly the sum of the listed whole-number marks,** and is from 0 to 100.
 - **There are three plates at most.** The critic refuses one only if no patch of 3 mm² was found on it, or if they've had three or a perfect one. A review demands another exactly when another is allowed.
-- **The best dish goes on the menu, once.** A dish is handed to the menu when a sitting ends, exactly once, and at no other time. It's the earliest plate with the top score, under that score and that critic's name. Adding it leaves every other dish as it was. The quote beside a dish, and saving it in the browser, are only tested.
+- **The best dish goes on the menu, once.** A dish is handed to the menu when a sitting ends, exactly once, and at no other time. It's the earliest plate with the top score, under that score and that critic's name. The quote beside a dish, and saving it in the browser, are only tested.
+- **The menu lists every dish that it's given, once.** The latest is on top, and the others go by score, highest first, with the newer of equal scores first. A new dish counts as newer than every dish that the tab has read, whatever the clock says.
 - **The critic plays fair.** Moving a measurement toward what they like, without overshooting, never lowers its mark in the review, whatever the other three do. If none moves away or overshoots, the score doesn't fall either. The bounds in your notes never rule out a reading that they like, and take in every complaint so far. For each critic there's a plate of at most six spoonfuls that they'd give 100.
 - **A stray spot is from 3 to 150 mm².** Of the patches that are found, exactly those are counted, and the patches' areas add up to all the sauce that's seen. Finding where one patch ends and the next begins is only tested.
 - **A plate gets six spoonfuls,** and flinging more never moves sauce that has landed.
@@ -59,7 +54,7 @@ These are only tested:
 - That the secret is shown only once a sitting is over, and that you plate the dish that the critic ordered. Page tests check both after every event.
 - All that the page shows and does. Page tests play it by mouse, touch and keys, up to a perfect 100, and read back the reviews, the gauges, the menu and pixels of the canvas.
 
-These are checked as the page runs: that a critic's four marks are worth 100 in all, that a drop's radius is above 0 and at most 100 mm, and that a saved menu is well formed. One that isn't shows as empty.
+These are checked as the page runs: that a critic's four marks are worth 100 in all, that a drop's radius is above 0 and at most 100 mm, and that each saved dish is well formed.
 
 Nothing checks how the sounds sound, and the saved picture is checked only for its name and size.
 
@@ -68,10 +63,20 @@ Nothing checks how the sounds sound, and the saved picture is checked only for i
 - "Up to three times" means three plates in all. A plate that scores 100 ends the sitting early.
 - The largest fault is the one that cost the most marks. Equal faults go in the order of the table above.
 - Of two plates with the same score, the earlier goes on the menu.
-- The menu is kept in the browser, and has no limit. The latest dish is on top, and the others go by score, highest first, with the newer of equal scores first.
+- The menu is kept in the browser, and has no limit.
 - A critic's taste comes from measuring their perfect plate, so a change to the physics or the measuring can change the taste that an old link seats.
 - The keys have two strengths of fling, where a pointer has all those between.
-- A sitting isn't saved, so a reload starts a new one. The browser asks first if that would lose any sauce, a served plate, or a dish that couldn't be saved.
+- A reload doesn't resume a sitting, and starts a new one. The browser asks first if that would lose any sauce, a served plate, or a dish that couldn't be saved.
+- Wipe can't be undone.
+
+## How the menu is saved
+
+Each dish is a record of its own, which is written once, and never changed or removed. So tabs don't write over each other, and a dish outlasts a killed browser.
+
+- A damaged dish is left where it is, and the menu counts it, as in "1 saved dish couldn't be read."
+- A dish that can't be saved is shown with a warning, and is tried again along with the next one.
+- Earlier versions saved the whole menu as one text, under "menu", and put a damaged one under "menu.unread". Each visit copies the readable dishes that haven't been copied yet, and leaves both texts as they are. That includes a dish that an old tab has added since.
+- If the copying fails, those dishes are still shown, and the next visit tries again. There's no warning, since nothing is lost, though the browser still asks before leaving.
 
 ## The code
 

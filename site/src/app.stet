@@ -8,7 +8,8 @@ import ./aiming
 import ./game
 import ./house
 import ./rules/evening { Evening, MenuBook }
-import ./rules/menu { Menu }
+import ./rules/menu { SavedDish }
+import ./rules/old_menu { left_to_move, with_ids }
 import ./rules/sitting { Sitting }
 import ./sound
 import ./views/dining_room { DiningRoom }
@@ -23,12 +24,12 @@ claim never uses Evening.new except [house.evening]
 claim never uses Sitting.new except [Evening.new, Evening.seat]
 claim never uses Sitting.serve except [Evening.serve]
 
-// Only the end of a sitting writes on the menu.
+// A dish comes only from the end of a sitting, or from the old page's menu.
 claim never uses MenuBook.add except [Evening.serve]
-claim never uses Menu.add except [MenuBook.add]
+claim never uses SavedDish.new except [MenuBook.add, with_ids, left_to_move]
 
 // Storage's texts have no lock, and a killed browser forgets the latest. So no dish goes there.
-claim never uses Storage.set except [sound.toggle]
+claim never uses Storage.set except [sound.toggle, Storage.set_file]
 
 with MenuBook = house.BrowserMenu {}
 

@@ -100,10 +100,10 @@ pub fn open_menu() { @is_menu_open = true }
 
 pub fn close_menu() { @is_menu_open = false }
 
-// Nothing is saved until a sitting's best plate goes on the menu.
+// Nothing is saved until a sitting's best plate goes on the menu. From then until it's on disk,
+// `storage.records` does the asking.
 live has_unsaved_work = @bench.spoonfuls_left() < spoonfuls_per_plate
   or (not @sitting.served.is_empty() and not @sitting.is_over())
-  or house.is_menu_unsaved
 
 task ask_before_leaving {
   run while @has_unsaved_work

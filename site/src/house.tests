@@ -1,6 +1,9 @@
 import test_tabs { BrowserTab, css, open_blank_tab, wait }
 import ./old_saves { damaged_dish, old_dish, old_menu }
-import ./playing { menu_scores, open_table, serve_100, serve_25_three_times }
+import ./playing {
+  dollop, dollops, menu_scores, open_table, serve_100, serve_25, serve_25_three_times,
+  serve_three_plates,
+}
 
 with test_tabs
 
@@ -47,41 +50,67 @@ test "a dish outlasts the loss of the latest writes to local storage" {
   expect scores_after_reload(tab) == "100"
 }
 
-// There are few of these, so that a menu often has two dishes that are just alike.
-type OldDish = poor | fair | fair_elsewhere | damaged
-type OldDishes = List<OldDish> where it.size <= 12
+// Each dish's score and critic. An old dish's critic is named after their table.
+fn rows(tab: BrowserTab) -> Text { tab.texts(css(".menu-card :is(h3 b, cite)")).join(" ") }
 
-fn OldDish.text(self) -> Text {
-  match self {
-    :poor => old_dish(30)
-    :fair => old_dish(60)
-    :fair_elsewhere => old_dish(60, table: 2)
-    :damaged => damaged_dish
-  }
-}
-
-table row_for(dish: OldDish) -> Str {
-  :poor           => "30 Critic 8"
-  :fair           => "60 Critic 8"
-  :fair_elsewhere => "60 Critic 2"
-  :damaged        => ""
-}
-
-test "any old menu shows each sound dish once, and counts the rest" (dishes: OldDishes) {
+test "an old menu carries over once, in its order of age, however many tabs open it" {
   set_time_limit(120s)
-  sound = dishes.filter(dish => dish != :damaged)
-  (latest, others) = (sound[..min(1, sound.size)], sound[min(1, sound.size)..])
-  ranked = latest + others.filter(dish => dish != :poor) + others.filter(dish => dish == :poor)
-  damaged = dishes.size - sound.size
-
-  tab = open_with_old_menu(dishes.map(dish => dish.text()))
-  tab.reload()
-  tab.click("Menu")
-  expect tab.texts(css(".menu-card :is(h3 b, cite)")).join(" ")
-    == ranked.map(dish => row_for(dish)).join(" ")
-  if damaged > 0 {
-    expect notes(tab) == ["{damaged.with_noun("saved dish", "saved dishes")} couldn't be read."]
-  } else {
-    expect tab.has_text(css(".menu-card"), "Nothing yet") == dishes.is_empty()
+  first =
+    open_with_old_menu([old_dish(50), old_dish(90, table: 1), old_dish(30), old_dish(90, table: 2)])
+  first.click("Menu")
+  carried_over = "50 Critic 8 90 Critic 1 90 Critic 2 30 Critic 8"
+  expect rows(first) == carried_over
+  second = open_table()
+  for tab in [first, second] {
+    tab.reload()
+    tab.click("Menu")
+    expect rows(tab) == carried_over
   }
+
+  second.click("Close")
+  serve_three_plates(second)
+  second.click("See the menu")
+  for tab in [first, second] {
+    expect rows(tab) == "76 Ignatius Bitterling 90 Critic 1 90 Critic 2 50 Critic 8 30 Critic 8"
+  }
+}
+
+test "a move that fails loses nothing, and is made at the next visit" {
+  set_time_limit(120s)
+  tab = open_blank_tab()
+  tab.store(:local, "menu", old_menu([old_dish(90), old_dish(70)]))
+  tab.set_storage_full(true)
+  visit_table(tab)
+  tab.click("Menu")
+  expect menu_scores(tab) == "90 70"
+  expect not tab.is_visible("Your changes couldn't be saved on this device.")
+  tab.set_storage_full(false)
+  for _ in 0..2 { expect scores_after_reload(tab) == "90 70" }
+
+  // They no longer depend on the old text.
+  tab.store(:local, "menu", none)
+  expect scores_after_reload(tab) == "90 70"
+}
+
+test "two tabs that serve their third plates together each keep their dish" {
+  set_time_limit(180s)
+  tabs = [open_table(), open_table()]
+  for tab in tabs {
+    for _ in 0..2 {
+      serve_25(tab)
+      tab.click("Plate it again")
+    }
+  }
+
+  dollop(tabs[0], 0.0, -90.0)
+  tabs[1].click("beetroot purée")
+  dollops(tabs[1], [(-100.0, 0.0), (100.0, 0.0), (0.0, 99.0)])
+  for tab in tabs { tab.press("s") }
+  for tab in tabs { expect scores_after_reload(tab) == "76 25" }
+}
+
+test "a menu of damaged dishes counts them, and doesn't say that there's nothing" {
+  tab = open_with_old_menu([damaged_dish, damaged_dish])
+  tab.click("Menu")
+  expect menu_scores(tab) == "" and notes(tab) == ["2 saved dishes couldn't be read."]
 }

@@ -1,7 +1,8 @@
 import json
 import test_tabs { BrowserTab, css, open_tab, wait }
 import ./rules/helpers { pool_on }
-import ./rules/menu { Menu }
+import ./rules/menu { Listing }
+import ./rules/old_menu { OldMenu }
 
 with test_tabs
 
@@ -15,7 +16,7 @@ fn open_menu() -> BrowserTab {
   }
 
   tab = open_tab("/")
-  tab.store(:local, "menu", json.encode(Menu { listings: [listing] }))
+  tab.store(:local, "menu", json.encode(OldMenu { listings: [listing] }))
   tab.click("Menu")
   tab
 }

@@ -16,8 +16,13 @@ pub data Listing is Json {
   quote: Text,
 }
 
-// The newest listing is first.
-pub data Menu is Json { listings: List<Listing> = [] }
+// Each dish is saved by itself, under its id. A newer dish has a higher `added`.
+pub type SavedDish { pub readonly id: Text, pub readonly listing: Listing, pub readonly added: Int }
+pub SavedDish is Json
+
+pub fn SavedDish.new(id: Str, listing: Listing, added: Int) -> SavedDish {
+  SavedDish { id, listing, added }
+}
 
 // Returns none until the critic has finished.
 pub fn listing_for(sitting: Sitting) -> Listing? {
@@ -48,29 +53,30 @@ pub fn listing_for(sitting: Sitting) -> Listing? {
   }
 }
 
-pub fn Menu.add(edit self, listing: Listing) {
-  spec before = old @listings
-  claim identical(@listings[0], listing)
+// The `added` of a dish that joins these. It's the time, so that tabs agree without hearing from
+// each other, but a clock that's been set back doesn't make a new dish an old one.
+pub fn next_added(dishes: [SavedDish], now: Moment) -> Int {
+  claim result >= now.ms() and every dish in dishes { dish.added < result }
 
-  // Every dish that was there is still there, as it was.
-  claim identical(@listings[1..], before[..])
-
-  @listings.insert(0, listing)
+  max(now.ms(), last_added(dishes) + 1)
 }
 
-// The order that the menu is read in: the latest dish, and then the others from the highest score.
-pub fn Menu.ranked(self) -> List<Listing> {
-  claim is_permutation(result, @listings)
-  claim if not @listings.is_empty() { identical(result[0], @listings[0]) }
-  claim every i in 2..result.size { result[i - 1].score >= result[i].score }
+pub fn last_added(dishes: [SavedDish]) -> Int { dishes.map(dish => dish.added).max() else 0 }
 
-  // Dishes that have the same score stay newest first.
-  claim if not @listings.is_empty() {
-    keeps_ties(result[1..], @listings[1..], (a, b) => a.score > b.score)
+// The latest dish, and then the others from the highest score, with the newer of equals first.
+pub fn ranked(dishes: [SavedDish]) -> List<SavedDish> {
+  claim is_permutation(result, dishes)
+  claim every dish in result { dish.added <= result[0].added }
+  claim every i in 2..result.size {
+    (above, below) = (result[i - 1], result[i])
+    above.listing.score > below.listing.score
+      or (above.listing.score == below.listing.score and above.added >= below.added)
   }
 
-  latest = @listings.first() else return []
-  [latest] + @listings[1..].sorted_by(it => -it.score)
+  // The ids put dishes of the same age in the same order in every tab.
+  newest_first = dishes.sorted_by(dish => (-dish.added, dish.id[..]))
+  latest = newest_first.first() else return []
+  [latest] + newest_first[1..].sorted_by(dish => (-dish.listing.score, -dish.added))
 }
 
 // Names the sauces that reached the plate, as in "with basil oil and chili coulis".

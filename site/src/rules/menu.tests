@@ -3,8 +3,14 @@ import ./helpers { pool_on }
 import ./plating { Dab, Splash, Stroke }
 import ./point { point }
 
-fn listing(score: Size, table_number: TableNumber = 1) -> Listing {
-  Listing { plating: pool_on(:beef), score, table_number, critic: "Noor Pith", quote: "Incorrect." }
+fn listing(score: Size) -> Listing {
+  Listing {
+    plating: pool_on(:beef),
+    score,
+    table_number: 1,
+    critic: "Noor Pith",
+    quote: "Incorrect.",
+  }
 }
 
 test "the best plate is listed, with the words that it got, once the critic has finished" {
@@ -18,11 +24,21 @@ test "the best plate is listed, with the words that it got, once the critic has 
   expect listing_for(sitting)?.quote == write_up(sitting.critic, sitting.served[1], 1).headline
 }
 
+fn ranked_ids(dishes: [(Str, Size, Int)]) -> Text {
+  saved = dishes.map(((id, score, added)) => SavedDish(id, listing(score), added))
+  ranked(saved).map(dish => dish.id).join(" ")
+}
+
 test "the latest dish is on top, and the rest go by score, with the newer of equals first" {
-  var menu = Menu {}
-  expect menu.ranked().is_empty()
-  for i, score in [90, 30, 100, 90, 30, 50] { menu.add(listing(score, table_number: i + 1)) }
-  expect menu.ranked().map(it => it.table_number) == [6, 3, 4, 1, 5, 2]
+  expect ranked([]).is_empty()
+  expect ranked_ids([
+    ("a", 90, 1), ("b", 30, 2), ("f", 50, 6), ("c", 100, 3), ("d", 90, 4), ("e", 30, 5),
+  ]) == "f c d a e b"
+}
+
+test "dishes of the same age are in the same order, whichever was read first" {
+  expect ranked_ids([("a", 25, 7), ("b", 76, 7), ("c", 76, 7)]) == "a b c"
+  expect ranked_ids([("c", 76, 7), ("b", 76, 7), ("a", 25, 7)]) == "a b c"
 }
 
 fn garnish(drops: [(Sauce, F64)]) -> Text {

@@ -12,7 +12,7 @@ import ../sharing
 const picture_width = 310.0
 
 pub view MenuCard() {
-  listings = house.menu.ranked()
+  listings = house.menu
 
   <dialog.Dialog class="menu-card light" aria-label="The menu" on.close={game.close_menu()}>
     <button class="ghost icon close" aria-label="Close" on.click={game.close_menu()}>
@@ -22,8 +22,17 @@ pub view MenuCard() {
       <p>"Chez Splat"</p>
       <h2>"The Menu"</h2>
     </hgroup>
-    if listings.is_empty() {
+    if house.is_menu_loading {
+      <p class="aside">"Reading the saved dishes…"</p>
+    } else if house.is_menu_unavailable {
+      <p class="aside">"This browser wouldn't open the saved dishes."</p>
+    } else if listings.is_empty() and house.unreadable_count == 0 {
       <p class="aside">"Nothing yet. When a critic has finished, your best plate goes here."</p>
+    }
+    if house.unreadable_count > 0 {
+      <p class="aside">
+        "{house.unreadable_count.with_noun("saved dish", "saved dishes")} couldn't be read."
+      </p>
     }
     <ul>
       for i, listing in listings key i { <Entry listing={listing} is_newest={i == 0}/> }

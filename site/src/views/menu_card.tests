@@ -109,5 +109,5 @@ test "a damaged menu doesn't stop the game" {
   tab.store(:local, "menu", `{"listings":[{"score":"high"}]}`)
   tab.reload()
   tab.click("Menu")
-  expect tab.has_text(role(:dialog), "Nothing yet")
+  expect tab.texts(css(".menu-card .aside")) == ["1 saved dish couldn't be read."]
 }
