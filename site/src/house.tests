@@ -1,9 +1,11 @@
+import json
 import test_tabs { BrowserTab, css, open_blank_tab, wait }
 import ./old_saves { damaged_dish, old_dish, old_menu }
 import ./playing {
   dollop, dollops, menu_scores, open_table, serve_100, serve_25, serve_25_three_times,
   serve_three_plates,
 }
+import ./rules/helpers { pool_on }
 
 with test_tabs
 
@@ -113,4 +115,68 @@ test "a menu of damaged dishes counts them, and doesn't say that there's nothing
   tab = open_with_old_menu([damaged_dish, damaged_dish])
   tab.click("Menu")
   expect menu_scores(tab) == "" and notes(tab) == ["2 saved dishes couldn't be read."]
+}
+
+fn saved_dish(id: Str, score: Size, added: Int) -> Text {
+  listing = Listing { plating: pool_on(:beef), score, table_number: 1, critic: id, quote: "No." }
+  json.encode(SavedDish(id, listing, added))
+}
+
+test "a damaged record hides only itself, and is left as it is" {
+  set_time_limit(120s)
+  tab = open_table()
+  tab.store_file("dishes/a", saved_dish("a", 70, 1))
+  tab.store_file("dishes/b", damaged_dish)
+  tab.store_file("dishes/c", saved_dish("c", 90, 3))
+  serve_100(tab)
+  expect scores_after_reload(tab) == "100 90 70"
+  expect notes(tab) == ["1 saved dish couldn't be read."]
+  expect tab.stored_file("dishes/b")?.text() == damaged_dish
+}
+
+test "a dish that's damaged after its move isn't written over" {
+  tab = open_with_old_menu([old_dish(90), old_dish(70)])
+  key = "old-dishes/292655080-1"
+  expect tab.stored_file(key) is not none
+  tab.store_file(key, damaged_dish)
+  expect scores_after_reload(tab) == "90" and notes(tab) == ["1 saved dish couldn't be read."]
+  expect tab.stored_file(key)?.text() == damaged_dish
+}
+
+test "a new dish is the latest, even if the clock has been set back since the last" {
+  set_time_limit(120s)
+  tab = open_table()
+  tab.store_file("dishes/a", saved_dish("a", 70, (Clock.now() + 24h).ms()))
+  serve_100(tab)
+  expect scores_after_reload(tab) == "100 70"
+}
+
+test "a tab of the old page can still add a dish, but can't drop one" {
+  set_time_limit(120s)
+  tab = open_with_old_menu([old_dish(50), old_dish(30), old_dish(50)])
+  serve_100(tab)
+  tab.click("See the menu")
+  tab.store(:local, "menu", old_menu([old_dish(5), old_dish(50), old_dish(50)]))
+  expect menu_scores(tab) == "5 100 50 50 30" and scores_after_reload(tab) == "5 100 50 50 30"
+}
+
+test "the dishes that the old page set aside come back, as the oldest" {
+  tab = open_blank_tab()
+  tab.store(:local, "menu.unread", old_menu([old_dish(90, table: 2), damaged_dish, old_dish(70)]))
+  tab.store(:local, "menu", old_menu([old_dish(25), old_dish(90, table: 1)]))
+  visit_table(tab)
+  tab.click("Menu")
+  expect rows(tab) == "25 Critic 8 90 Critic 1 90 Critic 2 70 Critic 8"
+  expect notes(tab) == ["1 saved dish couldn't be read."]
+}
+
+test "a dish that couldn't be saved is saved with the next one" {
+  set_time_limit(120s)
+  tab = open_table()
+  tab.set_storage_full(true)
+  serve_100(tab)
+  tab.set_storage_full(false)
+  tab.click("Next critic")
+  serve_25_three_times(tab)
+  expect scores_after_reload(tab).ends_with(" 100") and tab.count(css(".menu-card li")) == 2
 }
