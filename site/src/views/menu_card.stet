@@ -67,10 +67,19 @@ view Entry(listing: Listing, is_newest: Bool) {
 
 view Picture(listing: Listing, pixels: F64) {
   var canvas: HTMLCanvasElement? = none
+  var is_in_view = false
 
-  // Another tab can add a dish, which moves a different listing into this row.
+  fn watch(element: HTMLCanvasElement) {
+    @canvas = element
+    IntersectionObserver(changes => {
+      for change in changes { @is_in_view = change.is_intersecting }
+    }).observe(element)
+  }
+
+  // A long menu has too many pictures to paint at once. Another tab can add a dish, which moves a
+  // different listing into this row.
   task paint {
-    run while @canvas is not none
+    run while @is_in_view
     restart on listing
 
     pen = @canvas?.get_context("2d") else return
@@ -86,6 +95,6 @@ view Picture(listing: Listing, pixels: F64) {
     height={pixels}
     role="img"
     aria-label="{listing.plating.dish.title} {listing.garnish()}"
-    on.mount={@canvas = element}
+    on.mount={watch(element)}
   ></canvas>
 }

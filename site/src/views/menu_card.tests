@@ -8,9 +8,9 @@ import ../rules/critic { Critic }
 
 with test_tabs
 
-fn color_in_picture(tab: BrowserTab, x: F64, y: F64) -> TestColor {
-  scale = tab.bounding_box(css(".newest canvas")).width / 310.0
-  tab.color_at(css(".newest canvas"), (x + 155.0) * scale, (y + 151.0) * scale)
+fn color_in_picture(tab: BrowserTab, x: F64, y: F64, row: Str = ".newest") -> TestColor {
+  scale = tab.bounding_box(css("{row} canvas")).width / 310.0
+  tab.color_at(css("{row} canvas"), (x + 155.0) * scale, (y + 151.0) * scale)
 }
 
 test "nothing goes on the menu until the critic has finished" {
@@ -102,6 +102,20 @@ test "a poor dish joins twelve perfect ones, and displaces none" {
   expect menu_scores(tab) == "25" + " 100".repeat(12)
   expect tab.has_text(css(".newest"), "Chef's latest") and tab.texts(css(".newest h3 b")) == ["25"]
   expect tab.count(css(".menu-card .aside")) == 0
+}
+
+test "a menu of 200 lists them all, and paints a picture only once it's scrolled to" {
+  set_time_limit(120s)
+  tab = open_table()
+  tab.store(:local, "menu", old_menu(List.filled_by(200, i => old_dish(i / 2))))
+  tab.click("Menu")
+  wait(200ms)
+  last = ".menu-card li:last-child"
+  expect tab.count(css(".menu-card li")) == 200 and is_beetroot(color_in_picture(tab, 0.0, -80.0))
+  expect color_in_picture(tab, 0.0, -80.0, row: last).a == 0
+  tab.scroll_by(css(".newest"), 0.0, 100_000.0)
+  wait(200ms)
+  expect is_beetroot(color_in_picture(tab, 0.0, -80.0, row: last))
 }
 
 test "a damaged menu doesn't stop the game" {
