@@ -1,5 +1,5 @@
 import test_tabs { BoundingBox, BrowserTab, css, wait }
-import ../playing { open_table, serve_three_plates }
+import ../playing { dollop, open_table, serve_three_plates }
 
 with test_tabs
 
@@ -43,4 +43,28 @@ test "on a laptop, the third review shows its first remark, its sum and its butt
   expect tab.texts(css("#sum")) == ["2 + 0 + 0 + 25 ="] and tab.texts(css("#score")) == ["27"]
   expect tab.texts(css(".sheet footer button")) == ["Next critic", "See the menu"]
   expect hidden_parts(tab, width, height) == []
+}
+
+// These critics have the longest names and papers, and there's one of each manner.
+test "every review opens in full view in a wide window, however the last one was scrolled" {
+  set_time_limit(180s)
+  tab = open_table(table: each(204, 103, 644))
+  tab.resize(1280, 600)
+  wait(200ms)
+  for attempt in 0..3 {
+    if attempt > 0 { tab.click("Plate it again") }
+    dollop(tab, 0.0, -110.0)
+    tab.click("Serve")
+    expect hidden_parts(tab, 1280, 600) == []
+  }
+
+  for (width, height) in [(1280, 600), (1280, 1200), (1440, 700), (2560, 600)] {
+    tab.resize(width, height)
+    for plate in 1..=3 {
+      tab.scroll_by(css(".sheet li:first-child"), 0.0, 1000.0)
+      wait(200ms)
+      tab.click(css("[role=tab]", showing: "Plate {plate}"))
+      expect hidden_parts(tab, width, height) == []
+    }
+  }
 }
