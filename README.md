@@ -52,6 +52,7 @@ These are only tested:
 - That a swipe's speed sets how hard it's flung, and that the sauce stretches, breaks and lands as described, at any frame rate. A critic's perfect plate is flung with the same physics as yours, but drops scatter at random, so you can't repeat it exactly.
 - The rest of a review's words. Every barb, headline and closing is checked against the plate or score that it's true of, and so are "Slightly", "Far" and the hour on the clock.
 - That the secret is shown only once a sitting is over, and that you plate the dish that the critic ordered. Page tests check both after every event.
+- That in a window of at least 1280 by 600, a review opens with its first remark, its sum, its total and its buttons in full view. The later remarks scroll.
 - All that the page shows and does. Page tests play it by mouse, touch and keys, up to a perfect 100, and read back the reviews, the gauges, the menu and pixels of the canvas.
 
 These are checked as the page runs: that a critic's four marks are worth 100 in all, that a drop's radius is above 0 and at most 100 mm, and that each saved dish is well formed.

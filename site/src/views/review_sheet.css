@@ -1,4 +1,4 @@
-article { display: flex; flex-direction: column; flex: 1; }
+article { display: flex; flex-direction: column; flex: 1; min-height: 0; }
 
 h3 {
   margin: 0 0 0.5rem;
@@ -7,7 +7,8 @@ h3 {
   animation: appear 0.4s backwards;
 }
 
-ol { margin: 0; padding: 0; list-style: none; }
+/* In a short window only the remarks scroll, so the total and the buttons stay in view. */
+ol { margin: 0 -0.6rem; padding: 0 0.6rem; overflow-y: auto; list-style: none; }
 li {
   --pen: var(--green-pen);
   margin: 0;
@@ -30,6 +31,7 @@ li:nth-child(4) { animation-delay: 1.05s; }
   color: inherit;
   text-align: start;
 }
+.remark:focus-visible { outline-offset: -2px; }
 .remark:hover { background: rgb(20 80 210 / 0.05); }
 .remark[aria-pressed="true"] {
   background: rgb(20 80 210 / 0.08);
@@ -56,12 +58,13 @@ small { color: var(--faded-ink); }
   justify-content: end;
   gap: 0.6rem;
   margin: 0;
-  padding-top: 0.3rem;
+  padding-block: 0.3rem;
   border-top: 3px double var(--ink);
   font: 1.15rem var(--font-heading);
   animation: appear 0.4s 1.3s backwards;
 }
 .total strong { font-size: 2.6rem; line-height: 1; }
 
-@keyframes appear { from { opacity: 0; translate: 0 0.4rem; } }
+/* From below, the last remark would give its list a scroll bar for a moment. */
+@keyframes appear { from { opacity: 0; translate: 0 -0.4rem; } }
 @media (prefers-reduced-motion: reduce) { h3, li, .total { animation: none; } }
