@@ -24,6 +24,11 @@ claim never uses Evening.new except [house.evening]
 claim never uses Sitting.new except [Evening.new, Evening.seat]
 claim never uses Sitting.serve except [Evening.serve]
 
+// The plate that's served is the whole of the one on show, with no sauce still in the air.
+claim before Evening.serve(_, plating) {
+  game.showing == :bench and game.bench.flying.is_empty() and identical(plating, game.landed)
+}
+
 // A dish comes only from the end of a sitting, or from the old page's menu.
 claim never uses MenuBook.add except [Evening.serve]
 claim never uses SavedDish.new except [MenuBook.add, with_ids, left_to_move]

@@ -61,6 +61,15 @@ pub fn wipe() {
 }
 
 pub fn serve() {
+  // The review that opens is the one of the plate that was on show.
+  claim before show(plate) {
+    any house.serve(plating) returned true {
+      plate is :served(attempt)
+        and attempt < @sitting.served.size
+        and identical(@sitting.served[attempt].plating, plating)
+    }
+  }
+
   if not @can_serve or not house.serve(@bench.plating) { return }
   wipe()
   show(:served(@sitting.served.size - 1))

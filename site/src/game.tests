@@ -1,7 +1,7 @@
 import test_tabs { BrowserTab, css, role, wait }
 import ./playing {
-  color_at, dollop, dollops, is_bare, is_beetroot, is_saffron, move_to, open_table, serve_100,
-  serve_25, serve_76, serve_three_plates, spoonfuls,
+  color_at, dollop, dollops, is_balsamic, is_bare, is_beetroot, is_saffron, move_to, open_table,
+  serve_100, serve_25, serve_76, serve_three_plates, six_places, spoonfuls,
 }
 
 with test_tabs
@@ -48,6 +48,24 @@ test "a dollop at the edge of the food isn't reviewed as a long sweep" {
   finding = tab.texts(css(".finding", showing: "of unbroken line"))[0]
   length = finding.cut(' ').0.to_int() else panic("it has no number")
   expect length <= 3
+}
+
+test "all six spoonfuls are on show, and all six are reviewed" {
+  set_time_limit(120s)
+  tab = open_table()
+  tab.click("balsamic glaze")
+  dollops(tab, six_places)
+  for (x, y) in six_places { expect is_balsamic(color_at(tab, x + 5.0, y + 5.0)) }
+  tab.click("Serve")
+  wait(200ms)
+  for (x, y) in six_places { expect is_balsamic(color_at(tab, x + 5.0, y + 5.0)) }
+  expect tab.texts(css(".finding")) == [
+    "0 mm off center.",
+    "0 mm of unbroken line.",
+    "82% of the plate is bare.",
+    "0 spots on the loose.",
+  ]
+  expect tab.texts(css("#sum")) == ["12 + 0 + 5 + 25 ="] and tab.texts(css("#score")) == ["42"]
 }
 
 test "a second plate starts clean, and is marked by the same tastes" {

@@ -60,6 +60,8 @@ pub fn is_beetroot(color: TestColor) -> Bool { color.r > 100 and color.g < 45 an
 
 pub fn is_saffron(color: TestColor) -> Bool { color.r > 210 and color.g > 130 and color.b < 90 }
 
+pub fn is_balsamic(color: TestColor) -> Bool { color.a == 255 and color.b < color.r < 90 }
+
 pub fn is_pencil(color: TestColor) -> Bool { color.b > color.r + 60 }
 
 pub fn spoonfuls(tab: BrowserTab) -> Text { tab.texts(css("#spoonfuls")).join("") }
@@ -98,6 +100,11 @@ pub fn serve_100(tab: BrowserTab) {
   swipe(tab, [(-94.0, -60.0), (94.0, -60.0)])
   tab.click("Serve")
 }
+
+// These balance each other, so the plate leans if any one is left out.
+pub const six_places = [
+  (0.0, -100.0), (0.0, 100.0), (-100.0, 0.0), (100.0, 0.0), (-70.0, -70.0), (70.0, 70.0),
+]
 
 pub fn serve_three_plates(tab: BrowserTab) {
   serve_25(tab)

@@ -1,8 +1,8 @@
 import test_tabs { BrowserTab, TestColor, css, role, wait }
 import ../old_saves { old_dish, old_menu }
 import ../playing {
-  dollop, is_bare, is_beetroot, menu_scores, open_table, serve_100, serve_25, serve_25_three_times,
-  serve_three_plates,
+  dollop, dollops, is_balsamic, is_bare, is_beetroot, menu_scores, open_table, serve_100, serve_25,
+  serve_25_three_times, serve_three_plates, six_places,
 }
 import ../rules/critic { Critic }
 
@@ -42,6 +42,23 @@ test "the best plate, and not the last, goes on the menu once and stays there" {
   expect tab.texts(css("blockquote")) == ["“A passable draft.” Ignatius Bitterling"]
   expect is_beetroot(color_in_picture(tab, -100.0, 0.0))
   expect is_bare(color_in_picture(tab, -48.0, 64.0)) and is_bare(color_in_picture(tab, 0.0, -90.0))
+}
+
+test "a dish is pictured with all six of its spoonfuls" {
+  set_time_limit(120s)
+  tab = open_table()
+  for _ in 0..2 {
+    serve_25(tab)
+    tab.click("Plate it again")
+  }
+
+  dollops(tab, six_places)
+  tab.click("Serve")
+  tab.reload()
+  tab.click("Menu")
+  wait(200ms)
+  expect menu_scores(tab) == "42"
+  for (x, y) in six_places { expect is_balsamic(color_in_picture(tab, x + 5.0, y + 5.0)) }
 }
 
 test "a dish from another tab joins a menu that's open, with its own picture" {
