@@ -64,7 +64,9 @@ fn any_table() -> TableNumber { 1 + Random.below(last_table) }
 
 // Returns false if the critic has finished, or if there's no sauce on the plate.
 pub fn serve(plating: Plating) -> Bool {
-  claim if result { identical(@sitting.served[@sitting.served.size - 1].plating, plating) }
+  claim if result {
+    identical(@sitting.served[@sitting.served.size - 1].plating, plating)
+  }
 
   // The menu can't be saved in the middle of an edit to a var, so this edits a copy.
   var next = @evening

@@ -41,6 +41,11 @@ pub fn listing_for(sitting: Sitting) -> Listing? {
       and listing.critic == sitting.critic.name
   }
 
+  // The quote is the headline of that plate's own review.
+  claim if result is some(listing) and sitting.best() is some(best) {
+    listing.quote == write_up(sitting.critic, sitting.served[best], best).headline
+  }
+
   if not sitting.is_over() { return none }
   best = try sitting.best()
   plate = sitting.served[best]

@@ -2,7 +2,7 @@ import test_tabs { BrowserTab, TestColor, css, role, wait }
 import ../old_saves { old_dish, old_menu }
 import ../playing {
   dollop, dollops, is_balsamic, is_bare, is_beetroot, menu_scores, open_table, serve_100, serve_25,
-  serve_25_three_times, serve_three_plates, six_places,
+  serve_25_three_times, serve_27, serve_76, serve_three_plates, six_places,
 }
 import ../rules/critic { Critic }
 
@@ -42,6 +42,31 @@ test "the best plate, and not the last, goes on the menu once and stays there" {
   expect tab.texts(css("blockquote")) == ["“A passable draft.” Ignatius Bitterling"]
   expect is_beetroot(color_in_picture(tab, -100.0, 0.0))
   expect is_bare(color_in_picture(tab, -48.0, 64.0)) and is_bare(color_in_picture(tab, 0.0, -90.0))
+}
+
+test "the menu quotes the best plate's own review, whichever plate that was" {
+  set_time_limit(180s)
+  (best, headline) = each(
+    (0, "“Accepted, with major revisions.”"),
+    (1, "“A passable draft.”"),
+    (2, "“Approximately dinner.”"),
+  )
+  tab = open_table()
+  for attempt in 0..3 {
+    if attempt > 0 { tab.click("Plate it again") }
+    if attempt == best {
+      serve_76(tab)
+      expect tab.texts(css("#headline")) == [headline]
+    } else if attempt == 0 {
+      serve_25(tab)
+    } else {
+      serve_27(tab)
+    }
+  }
+
+  tab.click("See the menu")
+  expect menu_scores(tab) == "76"
+  expect tab.texts(css("blockquote")) == ["{headline} Ignatius Bitterling"]
 }
 
 test "a dish is pictured with all six of its spoonfuls" {
