@@ -1,6 +1,6 @@
 #!/usr/bin/env python3
 """Tries on the built page what a page test can't: a killed browser, tabs that save at one instant,
-a slow disk, and the real time that a long menu takes.
+a slow or refusing disk, and the real time that a long menu takes.
 
     stet build && SITE=site/tmp/site test/real_browser.py
 """
@@ -109,6 +109,14 @@ def old_menu(scores):
     return f"localStorage.setItem('menu', {json.dumps(text)})"
 
 
+def await_move(browser, count):
+    """Takes the old menu away, and returns a tab that shows `count` dishes without it."""
+    tab = Tab(browser, first="localStorage.clear()")
+    tab.read_menu()
+    tab.until(f"{SCORES}.length == {count}")
+    return tab
+
+
 def a_dish_outlasts_a_killed_browser(start):
     browser = start()
     tab = Tab(browser)
@@ -139,8 +147,8 @@ def the_menu_isnt_called_empty_while_its_being_read(start):
     assert Tab(browser, first=old_menu([90])).read_menu() == [90]
 
     # A write that goes on until it's told to stop holds up every read.
-    holder = Tab(browser)
-    holder.run("""localStorage.clear(); indexedDB.databases().then(found => found.forEach(({name}) =>
+    holder = await_move(browser, 1)
+    holder.run("""indexedDB.databases().then(found => found.forEach(({name}) =>
       indexedDB.open(name).onsuccess = ({target: {result: db}}) => {
         const store = db.transaction([...db.objectStoreNames], 'readwrite')
           .objectStore(db.objectStoreNames[0])
@@ -156,14 +164,24 @@ def the_menu_isnt_called_empty_while_its_being_read(start):
     tab.until(f"{SCORES}.join() == '90' && {NOTES}.length == 0")
 
 
-def a_menu_of_200_opens_quickly(start):
+def a_browser_that_refuses_the_records_still_shows_what_it_can(start):
+    refusal = "IDBFactory.prototype.open = () => { throw new DOMException('', 'SecurityError') }"
+    tab = Tab(start(), first=f"{refusal}; {old_menu([90, 70])}")
+    tab.make_third_plate()
+    tab.click("Serve")
+    tab.until("""document.body.innerText.includes("Your changes couldn't be saved")""")
+    assert tab.read_menu()[1:] == [90, 70]
+    assert tab.run(NOTES) == ["This browser wouldn't open the saved dishes."]
+
+
+def a_menu_of_200_opens(start):
     browser = start()
     for half in range(2):  # Local storage has room for only about 140.
         tab = Tab(browser, first=old_menu(range(100)))
         assert len(tab.read_menu()) == 100 * (half + 1)
-        time.sleep(1)
-        tab.run("localStorage.clear()")
-        tab.call("Page.close")
+        witness = await_move(browser, 100 * (half + 1))
+        for finished in [tab, witness]:
+            finished.call("Page.close")
 
     began = time.time()
     tab = Tab(browser)
@@ -187,7 +205,8 @@ for check in [
     a_dish_outlasts_a_killed_browser,
     tabs_that_finish_at_one_instant_each_keep_their_dish,
     the_menu_isnt_called_empty_while_its_being_read,
-    a_menu_of_200_opens_quickly,
+    a_browser_that_refuses_the_records_still_shows_what_it_can,
+    a_menu_of_200_opens,
 ]:
     with contextlib.ExitStack() as cleanup:
         profile = cleanup.enter_context(tempfile.TemporaryDirectory(ignore_cleanup_errors=True))
