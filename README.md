@@ -5,7 +5,7 @@ Fling sauce at a plate from across the kitchen, and have a fussy critic measure 
 It's a web page written in Stet, drawn on a 2D canvas. Stet's pages are experimental, and this one has been tried only in Chromium.
 
     stet run --watch    # serves it at http://127.0.0.1:8080, and needs Node 22.15 or later
-    stet test           # the page's tests need Chromium
+    stet test           # the page's tests need Chromium, and --scripts needs Python too
     stet prove
 
 ## How to play
@@ -30,12 +30,13 @@ A smaller miss costs its share of the marks, rounded up. Sauce that's off the pl
 These are proved, for every critic and every plate:
 
 - **Every complaint points to something measured.** A review has one mark for each of the four measurements of the plate that was served. Each remark begins with its measurement, and is a complaint exactly when that's outside what the critic likes. A complaint always costs marks, and nothing else does. Its order, such as "fewer spots", points toward what the critic likes, and its barb comes from the list for that fault. What the barbs in each list mean is only tested.
+- **The plate that's reviewed is the whole plate on show.** Whatever is pressed, what's served is exactly the sauce that has landed on the plate in the making, with none still in the air, and the review that opens is of that plate. That the canvas paints all of it is only tested.
 - **A critic's preferences stay fixed.** A sitting's critic never changes, and all its plates are judged by that critic's one taste. No handler or task on the page can start another sitting until this one is over.
 - **The largest fault is mentioned first.** Remarks are in order of the marks that they cost, and equal ones in the order of the table above.
 - **The score is exactly the sum of the listed whole-number marks,** and is from 0 to 100.
 - **There are three plates at most.** The critic refuses one only if no patch of 3 mm² was found on it, or if they've had three or a perfect one. A review demands another exactly when another is allowed.
-- **The best dish goes on the menu, once.** A dish is handed to the menu when a sitting ends, exactly once, and at no other time. It's the earliest plate with the top score, under that score and that critic's name. The quote beside a dish, and saving it in the browser, are only tested.
-- **The menu lists every dish that it's given, once.** The latest is on top, and the others go by score, highest first, with the newer of equal scores first. A new dish counts as newer than every dish that the tab has read, whatever the clock says.
+- **The best dish goes on the menu, once.** A dish is handed to the menu when a sitting ends, exactly once, and at no other time. It's the earliest plate with the top score, under that score and that critic's name, and it quotes the headline of that plate's own review. Saving it in the browser is only tested, and so is that the page shows the same headline in both places.
+- **Putting the menu in order drops no dish, and repeats none.** The latest is on top, and the others go by score, highest first, with the newer of equal scores first. Gathering the dishes from the browser's storage, and giving each its age, are only tested.
 - **The critic plays fair.** Moving a measurement toward what they like, without overshooting, never lowers its mark in the review, whatever the other three do. If none moves away or overshoots, the score doesn't fall either. The bounds in your notes never rule out a reading that they like, and take in every complaint so far. For each critic there's a plate of at most six spoonfuls that they'd give 100.
 - **A stray spot is from 3 to 150 mm².** Of the patches that are found, exactly those are counted, and the patches' areas add up to all the sauce that's seen. Finding where one patch ends and the next begins is only tested.
 - **A plate gets six spoonfuls,** and flinging more never moves sauce that has landed.
@@ -43,8 +44,8 @@ These are proved, for every critic and every plate:
 The proofs stop here:
 
 - They're about calls that finish. Measuring a plate is proved to come to an end, but not to be free of panics. That inventing a critic ends isn't proved, nor that their taste fits the gauges, so slow/every_table.stet tries all 99,999, as native code. The gate doesn't run it, so run it after changing the physics, the measuring or a gauge.
-- The claims in app.stet leave the page one `Evening`, which alone can seat a critic, serve one or write on the menu. house.stet holds it, and no claim covers that short file's own steps: keeping the evening after a plate is served, never going back to a copy, and saving the menu. Page tests cover those.
-- No claim says what a view draws, or that the plate which the page serves is the one on show.
+- The claims in app.stet leave the page one `Evening`, which alone can seat a critic, serve one or write on the menu. house.stet holds it, and no claim covers that file's other steps: never going back to a copy of the evening, saving the menu, and never changing or removing a saved dish. Page tests cover those.
+- No claim says what a view draws.
 
 These are only tested:
 
@@ -52,6 +53,7 @@ These are only tested:
 - That a swipe's speed sets how hard it's flung, and that the sauce stretches, breaks and lands as described, at any frame rate. A critic's perfect plate is flung with the same physics as yours, but drops scatter at random, so you can't repeat it exactly.
 - The rest of a review's words. Every barb, headline and closing is checked against the plate or score that it's true of, and so are "Slightly", "Far" and the hour on the clock.
 - That the secret is shown only once a sitting is over, and that you plate the dish that the critic ordered. Page tests check both after every event.
+- All that's under "How the menu is saved". test/real_browser.py kills a real Chromium a second after a sitting, has two tabs finish at one instant, and holds up and refuses the reading of the dishes. It also prints how long a menu of 200 dishes takes, which was 1.1 s from opening a new tab.
 - That in a window of at least 1280 by 600, a review opens with its first remark, its sum, its total and its buttons in full view. The later remarks scroll.
 - All that the page shows and does. Page tests play it by mouse, touch and keys, up to a perfect 100, and read back the reviews, the gauges, the menu and pixels of the canvas.
 
@@ -75,8 +77,9 @@ Nothing checks how the sounds sound, and the saved picture is checked only for i
 Each dish is a record of its own, which is written once, and never changed or removed. So tabs don't write over each other, and a dish outlasts a killed browser.
 
 - A damaged dish is left where it is, and the menu counts it, as in "1 saved dish couldn't be read."
+- The menu says "Nothing yet" only if it has been read, and has no dish, sound or damaged. Otherwise it says that it's still reading, or that the browser refused.
 - A dish that can't be saved is shown with a warning, and is tried again along with the next one.
-- Earlier versions saved the whole menu as one text, under "menu", and put a damaged one under "menu.unread". Each visit copies the readable dishes that haven't been copied yet, and leaves both texts as they are. That includes a dish that an old tab has added since.
+- Earlier versions saved the whole menu as one text, under "menu", and put a damaged one under "menu.unread". Each visit copies the readable dishes that haven't been copied yet, and leaves both texts as they are. That includes a dish that an old tab has added since. A text that's no longer JSON is cut where each dish begins, and each piece that can't be read counts as one dish.
 - If the copying fails, those dishes are still shown, and the next visit tries again. There's no warning, since nothing is lost, though the browser still asks before leaving.
 
 ## The code
@@ -86,5 +89,6 @@ In site/src, rules/ has the physics, the measuring and the judging, with no vars
 The page uses Stet's look, icons, dialog, tabs, toasts, tooltips and shortcuts. It leaves these parts:
 
 - extra/data_table, since a review is four sentences in an order that mustn't be sorted, and the menu is a set of pictures.
+- `row_height` for the long menu, since it doesn't work in a grid of several columns. Every dish is listed, and its picture is painted when it's scrolled to.
 - extra/gestures, which pans and zooms, where a flick needs the whole path of a swipe and its timing.
 - extra/undo, since sauce can't be unflung. You wipe the plate instead.
