@@ -25,6 +25,17 @@ From the menu you can save a dish as a picture, or copy a link that seats the sa
 
 A smaller miss costs its share of the marks, rounded up. Sauce that's off the plate or under the food doesn't count. A speck of under 3 mm² isn't a spot, and doesn't affect the balance.
 
+## A season
+
+A season is five critics who disagree, and then a verdict. There's one at a time, and all tabs share it.
+
+- **Starting.** "Start a season" is offered before a sitting's first plate, and that critic opens it. It's also offered once a sitting is over, with a random first critic.
+- **Who comes.** Each later critic is at the next table up, going round from 99,999 to 1, who orders a dish that the season hasn't had, and would give under 50 to the previous critic's secret plate.
+- **The verdict** adds up the five best scores, and lists the marks that each measurement cost. It gives one star from 400, two from 450 and three from 480. Leaving it ends the season. The menu shows the best season, which is the earlier of equals, and can reopen its verdict.
+- **Resuming.** Opening the page resumes the season, at the seated critic's latest review or their empty plate.
+- **A lone sitting** is any other, and a dare link always opens one. A season never interrupts or counts it. While a season is under way, its "Next critic" returns to that season.
+- **Giving up** asks first, and ends the season with no verdict. Its dishes stay on the menu, and its critic stays as a lone sitting.
+
 ## The rules, and what's proved
 
 These are proved, for every critic and every plate:
@@ -69,7 +80,7 @@ Nothing checks how the sounds sound, and the saved picture is checked only for i
 - The menu is kept in the browser, and has no limit.
 - A critic's taste comes from measuring their perfect plate, so a change to the physics or the measuring can change the taste that an old link seats.
 - The keys have two strengths of fling, where a pointer has all those between.
-- A reload doesn't resume a sitting, and starts a new one. The browser asks first if that would lose any sauce, a served plate, or a dish that couldn't be saved.
+- A reload doesn't resume a lone sitting. The browser asks first if that would lose any sauce, a lone sitting's plates, or anything that hasn't been saved.
 - Wipe can't be undone.
 
 ## How the menu is saved
