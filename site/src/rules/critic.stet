@@ -44,19 +44,38 @@ const papers: List<Text> = [
 ]
 
 pub fn Critic.new(table_number: TableNumber) -> Critic {
-  claim result.table_number == table_number
+  claim result.table_number == table_number and result.dream.dish == order_at(table_number)
 
   var rng = random.new(table_number)
-  name = "{pick(first_names, edit rng)} {pick(surnames, edit rng)}"
-  paper = pick(papers, edit rng)
-  manner = pick(Manner.all, edit rng)
-  dish = pick(Dish.all, edit rng)
+  Guest { name, paper, manner, dish } = guest_from(edit rng)
   loop {
     dream = dream_of(dish, edit rng)
     found = survey(dream) else continue
     taste = taste_around(found.readings(), edit rng)
     return Critic { table_number, name, paper, manner, taste, dream }
   }
+}
+
+// The dish that's ordered at a table. It's far quicker to ask this than to invent the critic.
+pub fn order_at(table_number: TableNumber) -> Dish {
+  var rng = random.new(table_number)
+  guest_from(edit rng).dish
+}
+
+data Guest { name: Text, paper: Text, manner: Manner, dish: Dish }
+
+fn guest_from(edit rng: Rng) -> Guest {
+  name = "{pick(first_names, edit rng)} {pick(surnames, edit rng)}"
+  paper = pick(papers, edit rng)
+  manner = pick(Manner.all, edit rng)
+  Guest { name, paper, manner, dish: pick(Dish.all, edit rng) }
+}
+
+// The readings of the critic's secret plate.
+pub fn Critic.ideal(self) -> Readings {
+  claim survey(@dream) is some(found) and result == found.readings()
+
+  (survey(@dream) else panic("a dream has sauce on it")).readings()
 }
 
 fn taste_around(ideal: Readings, edit rng: Rng) -> Taste {
