@@ -8,7 +8,7 @@ import ./aiming
 import ./game
 import ./house
 import ./rules/evening { Evening, MenuBook }
-import ./rules/menu { SavedDish }
+import ./rules/menu { SavedDish, dish_for }
 import ./rules/old_menu { left_to_move, with_ids }
 import ./rules/sitting { Sitting }
 import ./sound
@@ -25,13 +25,13 @@ claim never uses Sitting.new except [Evening.new, Evening.seat]
 claim never uses Sitting.serve except [Evening.serve]
 
 // The plate that's served is the whole of the one on show, with no sauce still in the air.
-claim before Evening.serve(_, plating) {
+claim before Evening.serve(_, plating, _) {
   game.showing == :bench and game.bench.flying.is_empty() and identical(plating, game.landed)
 }
 
 // A dish comes only from the end of a sitting, or from the old page's menu.
 claim never uses MenuBook.add except [Evening.serve]
-claim never uses SavedDish.new except [MenuBook.add, with_ids, left_to_move]
+claim never uses SavedDish.new except [dish_for, with_ids, left_to_move]
 
 // Storage's texts have no lock, and a killed browser forgets the latest. So no dish goes there.
 claim never uses Storage.set except [sound.toggle, Storage.set_file]

@@ -5,9 +5,10 @@ import router
 import storage
 import ./rules/critic { Critic, TableNumber, last_table }
 import ./rules/evening { Evening, MenuBook }
-import ./rules/menu { Listing, SavedDish, next_added, ranked }
+import ./rules/menu { SavedDish, next_added, ranked }
 import ./rules/old_menu { OldMenu, left_to_move, with_ids }
 import ./rules/plating { Plating }
+import ./rules/sitting { Docket }
 
 var evening = Evening(Critic(invited_table() else any_table()))
 live new_dishes = storage.records<SavedDish>("dishes")
@@ -44,10 +45,7 @@ pub live unreadable_count = @new_dishes.unreadable.size
 pub data BrowserMenu {}
 
 pub BrowserMenu is MenuBook {
-  fn add(self, listing: Listing) {
-    dish = SavedDish(page.uuid(), listing, next_added(house.dishes, Clock.now()))
-    house.new_dishes.set(dish.id, dish)
-  }
+  fn add(self, dish: SavedDish) { house.new_dishes.set(dish.id, dish) }
 }
 
 // It waits to see what's been moved already, so that it writes over nothing.
@@ -70,7 +68,8 @@ pub fn serve(plating: Plating) -> Bool {
 
   // The menu can't be saved in the middle of an edit to a var, so this edits a copy.
   var next = @evening
-  was_served = next.serve(plating)
+  was_served =
+    next.serve(plating, Docket { id: page.uuid(), time: next_added(@dishes, Clock.now()) })
   @evening = next
   was_served
 }

@@ -6,6 +6,7 @@ import ./playing {
   serve_three_plates,
 }
 import ./rules/helpers { pool_on }
+import ./rules/menu { Listing }
 
 with test_tabs
 

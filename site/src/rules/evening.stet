@@ -1,13 +1,13 @@
 // One critic after another, each of whom stays until they've finished.
 import ./critic { Critic }
-import ./menu { Listing, listing_for }
+import ./menu { SavedDish, dish_for }
 import ./plating { Plating }
-import ./sitting { Sitting }
+import ./sitting { Docket, Sitting }
 import ./survey { survey }
 
 // Wherever the menu is kept.
 pub port MenuBook {
-  add(listing: Listing) keeps
+  add(dish: SavedDish) keeps
 }
 
 pub type Evening { pub readonly sitting: Sitting }
@@ -25,7 +25,7 @@ pub type Evening { pub readonly sitting: Sitting }
       == (if @sitting.is_over() and not old @sitting.is_over() { 1 } else { 0 })
   }
   claim every method {
-    every MenuBook.add(listing) returned _ { identical(some(listing), listing_for(@sitting)) }
+    every MenuBook.add(dish) returned _ { identical(some(dish), dish_for(@sitting)) }
   }
 
 pub fn Evening.new(critic: Critic) -> Evening {
@@ -35,15 +35,15 @@ pub fn Evening.new(critic: Critic) -> Evening {
 }
 
 // Returns false if the critic has finished, or if there's no sauce on the plate.
-pub fn Evening.serve(edit self, plating: Plating) -> Bool {
+pub fn Evening.serve(edit self, plating: Plating, docket: Docket) -> Bool {
   claim result == (not old @sitting.is_over() and survey(plating) is not none)
   claim @sitting.served.size == old @sitting.served.size + (if result { 1 } else { 0 })
   claim if result {
     identical(@sitting.served[@sitting.served.size - 1].plating, plating)
   }
 
-  if not @sitting.serve(plating) { return false }
-  if listing_for(@sitting) is some(listing) { MenuBook.add(listing) }
+  if not @sitting.serve(plating, docket) { return false }
+  if dish_for(@sitting) is some(dish) { MenuBook.add(dish) }
   true
 }
 

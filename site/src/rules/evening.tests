@@ -1,4 +1,4 @@
-import ./helpers { pool_on }
+import ./helpers { docket, pool_on }
 
 const guests = [Critic(7), Critic(8)]
 
@@ -6,7 +6,7 @@ const guests = [Critic(7), Critic(8)]
 type FakeMenuBook {}
 
 FakeMenuBook is MenuBook {
-  fn add(self, _listing: Listing) {}
+  fn add(self, _dish: SavedDish) {}
 }
 
 with MenuBook = FakeMenuBook {}
@@ -16,7 +16,7 @@ test "the next critic has to wait for the third plate" {
   for served in 0..3 {
     expect not evening.seat(guests[1])
     expect evening.sitting.critic == guests[0] and evening.sitting.served.size == served
-    expect evening.serve(pool_on(guests[0].dream.dish))
+    expect evening.serve(pool_on(guests[0].dream.dish), docket)
   }
 
   expect evening.seat(guests[1])
@@ -33,10 +33,10 @@ test "whatever the chef tries, the menu gets one dish from each finished sitting
     guest = guests[seated % 2]
     was_over = plates == 3 or is_perfect
     match move {
-      :serve_bare => expect not evening.serve(Plating { dish: guest.dream.dish })
+      :serve_bare => expect not evening.serve(Plating { dish: guest.dream.dish }, docket)
       :serve_pool | :serve_dream => {
         plating = if move == :serve_dream { guest.dream } else { pool_on(guest.dream.dish) }
-        expect evening.serve(plating) == not was_over
+        expect evening.serve(plating, docket) == not was_over
         if not was_over {
           plates += 1
           is_perfect = move == :serve_dream
@@ -49,7 +49,7 @@ test "whatever the chef tries, the menu gets one dish from each finished sitting
       }
     }
 
-    listed = MenuBook.add.calls.map(call => call.args.listing)
+    listed = MenuBook.add.calls.map(call => call.args.dish.listing)
     expect listed.map(dish => (Int(dish.table_number), dish.score == 100)) == finished
   }
 }

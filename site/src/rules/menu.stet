@@ -58,6 +58,20 @@ pub fn listing_for(sitting: Sitting) -> Listing? {
   }
 }
 
+// A dish has its plate's id, so it's the same dish in every tab and on every visit.
+pub fn dish_for(sitting: Sitting) -> SavedDish? {
+  claim (result is none) == not sitting.is_over()
+  claim if result is some(dish) { identical(some(dish.listing), listing_for(sitting)) }
+  claim if result is some(dish) and sitting.best() is some(best) {
+    dish.id == sitting.served[best].docket.id
+      and dish.added == sitting.served[sitting.served.size - 1].docket.time
+  }
+
+  listing = try listing_for(sitting)
+  (best, last) = (sitting.served[try sitting.best()], try sitting.served.last())
+  SavedDish(best.docket.id, listing, last.docket.time)
+}
+
 // The `added` of a dish that joins these. It's the time, so that tabs agree without hearing from
 // each other, but a clock that's been set back doesn't make a new dish an old one.
 pub fn next_added(dishes: [SavedDish], now: Moment) -> Int {

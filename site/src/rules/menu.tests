@@ -1,7 +1,8 @@
 import ./critic { Critic }
-import ./helpers { pool_on }
+import ./helpers { docket, pool_on }
 import ./plating { Dab, Splash, Stroke }
 import ./point { point }
+import ./sitting { Docket }
 
 fn listing(score: Size) -> Listing {
   Listing {
@@ -17,11 +18,21 @@ test "the best plate is listed, with the words that it got, once the critic has 
   var sitting = Sitting(Critic(8))
   for radius in [10.0, 45.0, 12.0] {
     expect listing_for(sitting) is none
-    expect sitting.serve(pool_on(:beef, radius: radius))
+    expect sitting.serve(pool_on(:beef, radius: radius), docket)
   }
 
   expect listing_for(sitting)?.plating == pool_on(:beef, radius: 45.0)
   expect listing_for(sitting)?.quote == write_up(sitting.critic, sitting.served[1], 1).headline
+}
+
+test "a dish has the id of the best plate, and is as new as the last" {
+  var sitting = Sitting(Critic(8))
+  for (radius, id, time) in [(10.0, "a", 5), (45.0, "b", 6), (12.0, "c", 7)] {
+    expect dish_for(sitting) is none
+    expect sitting.serve(pool_on(:beef, radius: radius), Docket { id, time })
+  }
+
+  expect dish_for(sitting)?.id == "b" and dish_for(sitting)?.added == 7
 }
 
 fn ranked_ids(dishes: [(Str, Size, Int)]) -> Text {

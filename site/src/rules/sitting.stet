@@ -1,4 +1,5 @@
 // One critic's visit, in which they're served up to three plates.
+import json { Json }
 import ./critic { Critic }
 import ./plating { Plating }
 import ./review { Review, judge }
@@ -7,7 +8,10 @@ import ./taste { full_score }
 
 pub const plates_per_sitting = 3
 
-pub data Served { plating: Plating, survey: Survey, review: Review }
+// What tells one served plate from another that's just like it. A later one has a higher `time`.
+pub data Docket is Json { id: Text, time: Int }
+
+pub data Served { docket: Docket, plating: Plating, survey: Survey, review: Review }
 
 pub type Sitting { pub readonly critic: Critic, pub readonly served: List<Served> }
   claim @served.size <= plates_per_sitting
@@ -33,15 +37,17 @@ pub fn Sitting.is_over(self) -> Bool {
 }
 
 // Returns false if the critic has finished, or if there's no sauce on the plate.
-pub fn Sitting.serve(edit self, plating: Plating) -> Bool {
+pub fn Sitting.serve(edit self, plating: Plating, docket: Docket) -> Bool {
   claim result == (not old @is_over() and survey(plating) is not none)
   claim @served.size == old @served.size + (if result { 1 } else { 0 })
   claim every i in 0..old @served.size { identical(@served[i], (old @served)[i]) }
   claim if result { identical(@served[@served.size - 1].plating, plating) }
+  claim if result { @served[@served.size - 1].docket == docket }
 
   if @is_over() { return false }
   found = survey(plating) else return false
-  @served.push(Served { plating, survey: found, review: judge(@critic.taste, found.readings()) })
+  review = judge(@critic.taste, found.readings())
+  @served.push(Served { docket, plating, survey: found, review })
   true
 }
 

@@ -1,4 +1,4 @@
-import ./helpers { pool_on }
+import ./helpers { docket, pool_on }
 import ./point { point }
 import ./sitting { Sitting }
 
@@ -38,7 +38,7 @@ test "an order says which way to go, and roughly how far" {
 
 test "the same plate three times gets the same findings in fresh words" {
   var sitting = Sitting(Critic(each(1..9)))
-  for _ in 0..3 { expect sitting.serve(pool_on(:beef)) }
+  for _ in 0..3 { expect sitting.serve(pool_on(:beef), docket) }
   write_ups = List.filled_by(3, i => write_up(sitting.critic, sitting.served[i], i))
   expect Set.of(write_ups.map(it => it.headline)).size == 3
   expect Set.of(write_ups.map(it => it.closing)).size == 3
@@ -56,7 +56,7 @@ test "the same plate three times gets the same findings in fresh words" {
 
 test "a critic who's given a perfect plate doesn't demand another" {
   var sitting = Sitting(Critic(8))
-  expect sitting.serve(Critic(8).dream)
+  expect sitting.serve(Critic(8).dream, docket)
   perfect = write_up(sitting.critic, sitting.served[0], 0)
   expect perfect.closing == farewell(sitting.critic.manner)
   expect perfect.remarks.all(remark => remark.order is none)
