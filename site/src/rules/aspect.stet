@@ -1,4 +1,5 @@
 // The four things that a critic measures on a plate.
+import json { Json }
 
 // `patience` is how far a reading can stray from a critic's liking before it earns nothing.
 pub table Aspect | label: Str      | patience: Int {
@@ -7,6 +8,8 @@ pub table Aspect | label: Str      | patience: Int {
   spots          | "Stray spots"   | 15
   sweep          | "Longest sweep" | 100
 }
+
+pub Aspect is Json
 
 // What was measured on one plate, in whole numbers.
 pub data Readings {
