@@ -39,8 +39,8 @@ body { background: var(--cream); }
   color: var(--cream);
 }
 .masthead h1 { margin: 0 auto 0 0; font-size: 1.5rem; font-weight: 600; white-space: nowrap; }
-.masthead button { color: var(--cream); }
-.masthead button:not(:hover) { background: none; }
+.masthead > button { color: var(--cream); }
+.masthead > button:not(:hover) { background: none; }
 .masthead em { color: var(--gold); font-weight: 400; }
 
 /* On a narrow screen, the dining room goes under the kitchen. */
@@ -50,4 +50,9 @@ body { background: var(--cream); }
   .kitchen { grid-template-rows: min(124vw, max(100svh - 14rem, 17rem)) auto; }
   .masthead { gap: 0; padding-inline: 0.75rem 0.25rem; }
   .masthead h1 { font-size: clamp(0.9rem, 4.6vw, 1.3rem); }
+}
+
+@media (max-width: 40rem) {
+  .masthead { flex-wrap: wrap; }
+  .masthead h1 { line-height: 2.75rem; }
 }

@@ -1,6 +1,7 @@
 // Sauce for the Critic. The rules are in rules/, the canvas is drawn by paint/, and the rest of the
 // page is in views/.
 import icons { Icon }
+import widgets/dialog
 import widgets/shortcuts
 import widgets/toasts
 import widgets/tooltips
@@ -10,27 +11,34 @@ import ./house
 import ./rules/evening { Evening, MenuBook }
 import ./rules/menu { SavedDish, dish_for }
 import ./rules/old_menu { left_to_move, with_ids }
+import ./rules/season { Season }
 import ./rules/sitting { Sitting }
 import ./sound
 import ./views/dining_room { DiningRoom }
 import ./views/help { Help }
 import ./views/menu_card { MenuCard }
+import ./views/season_bar { SeasonBar }
 import ./views/stage { Stage }
 import ./views/station { Station }
 
 // The page begins one evening, and only that seats a critic or serves one. So whatever is pressed,
 // a critic stays until they've finished.
 claim never uses Evening.new except [house.evening]
-claim never uses Sitting.new except [Evening.new, Evening.seat]
+claim never uses Sitting.new except [Evening.new, Evening.seat, Season.new, Season.seat]
 claim never uses Sitting.serve except [Evening.serve]
+claim never uses Season.new except [Evening.start_season]
 
 // The plate that's served is the whole of the one on show, with no sauce still in the air.
 claim before Evening.serve(_, plating, _) {
   game.showing == :bench and game.bench.flying.is_empty() and identical(plating, game.landed)
 }
 
+// A season is given up only on a yes.
+claim before house.give_up(_) { dialog.confirm returned true }
+
 // A dish comes only from the end of a sitting, or from the old page's menu.
 claim never uses MenuBook.add except [Evening.serve]
+claim never uses MenuBook.add_season except [Evening.serve]
 claim never uses SavedDish.new except [dish_for, with_ids, left_to_move]
 
 // Storage's texts have no lock, and a killed browser forgets the latest. So no dish goes there.
@@ -58,6 +66,7 @@ view Page() {
     </main>
     if game.is_menu_open { <MenuCard/> }
     if help.is_open { <Help/> }
+    <dialog.ConfirmDialog/>
     <toasts.ToastList/>
     <tooltips.Tooltips/>
   </div>
@@ -66,6 +75,7 @@ view Page() {
 view Masthead() {
   <header class="masthead dark">
     <h1>"Sauce " <em>"for the"</em> " Critic"</h1>
+    <SeasonBar/>
     <button class="ghost" on.click={game.open_menu()}><Icon name={icons.book_open}/>"Menu"</button>
     <button
       class="ghost icon"

@@ -1,6 +1,7 @@
 // The state of the game, and everything that a player can do to it.
 import random
 import router
+import widgets/dialog
 import ./house
 import ./rules/aspect { Aspect }
 import ./rules/bench { Bench }
@@ -98,8 +99,40 @@ pub fn toggle_pointing(aspect: Aspect) {
 pub fn seat_next_critic() {
   if not house.seat_next_critic() { return }
   @bench = Bench(@sitting.critic.dream.dish)
+  welcome_critic()
+}
+
+pub fn start_season() {
+  is_new_critic = @sitting.is_over()
+  if not house.start_season() { return }
+  if is_new_critic { @bench = Bench(@sitting.critic.dream.dish) }
+  welcome_critic()
+}
+
+pub action ask_to_give_up() {
+  skip if running
+
+  season_id = house.season?.id else return
+  is_sure = await dialog.confirm(
+    "Give up the season?",
+    detail: "There will be no verdict. Its dishes stay on the menu, and this critic stays too.",
+    accept: "Give up",
+    decline: "Keep cooking",
+    is_destructive: true,
+  )
+
+  if is_sure { house.give_up(season_id) }
+}
+
+// A critic that the chef comes back to is met at their latest review.
+fn welcome_critic() {
   close_menu()
-  return_to_bench()
+  if @sitting.served.is_empty() {
+    return_to_bench()
+  } else {
+    show(:served(@sitting.served.size - 1))
+    Window.focus("headline")
+  }
 
   // An invitation is for one sitting, and a reload shouldn't bring that critic back.
   if router.query("table") is not none { router.replace("?") }

@@ -3,11 +3,14 @@
 import page
 import router
 import storage
+import worker
 import ./rules/critic { Critic, TableNumber, last_table }
 import ./rules/evening { Evening, MenuBook }
+import ./rules/lineup { next_table }
 import ./rules/menu { SavedDish, next_added, ranked }
 import ./rules/old_menu { OldMenu, left_to_move, with_ids }
 import ./rules/plating { Plating }
+import ./rules/season { Season, critics_per_season }
 import ./rules/sitting { Docket }
 
 var evening = Evening(Critic(invited_table() else any_table()))
@@ -33,6 +36,12 @@ live unmoved = if @is_menu_loading {
 live dishes = @saved + @unmoved
 
 pub live sitting = @evening.sitting
+pub live has_season_under_way = @evening.has_season_under_way()
+pub live can_start_season = @evening.can_start_season()
+
+// The season that the sitting at the table is part of.
+pub live season = if @evening.seating == :in_season { @evening.season } else { none }
+
 pub live menu = ranked(@dishes).map(dish => dish.listing)
 pub live is_menu_loading = @new_dishes.is_loading or @moved_dishes.is_loading
 pub live is_menu_unavailable = @new_dishes.is_unavailable or @moved_dishes.is_unavailable
@@ -45,7 +54,17 @@ pub live unreadable_count = @new_dishes.unreadable.size
 pub data BrowserMenu {}
 
 pub BrowserMenu is MenuBook {
-  fn add(self, dish: SavedDish) { house.new_dishes.set(dish.id, dish) }
+  fn add(self, dish: SavedDish) { write_dish(dish) }
+
+  fn add_season(self, season: Season) {
+    for dish in season.dishes() { write_dish(dish) }
+  }
+}
+
+fn write_dish(dish: SavedDish) {
+  if not @new_dishes.all.has(dish.id) and not @new_dishes.unreadable.has(dish.id) {
+    @new_dishes.set(dish.id, dish)
+  }
 }
 
 // It waits to see what's been moved already, so that it writes over nothing.
@@ -75,4 +94,39 @@ pub fn serve(plating: Plating) -> Bool {
 }
 
 // Returns false if the present critic hasn't finished.
-pub fn seat_next_critic() -> Bool { @evening.seat(Critic(any_table())) }
+pub fn seat_next_critic() -> Bool {
+  if @season is some(season) {
+    if not season.has_vacancy() { return false }
+    table = @next_in_season else next_table(@sitting.critic, season.dishes_ordered())
+    return @evening.seat_in_season(Critic(table))
+  }
+
+  @evening.return_to_season() or @evening.seat(Critic(any_table()))
+}
+
+// The search may have to invent dozens of critics, so it's done while the player cooks.
+var lookahead: (List<TableNumber>, TableNumber)? = none
+
+live tables_so_far =
+  @season.map(season => season.sittings.map(it => it.critic.table_number)) else []
+
+live next_in_season = match @lookahead {
+  some((tables, next)) if tables == @tables_so_far => some(next)
+  else => none
+}
+
+task look_ahead {
+  run while 0 < @tables_so_far.size < critics_per_season
+  restart on @tables_so_far
+
+  (tables, critic, had) = (@tables_so_far, @sitting.critic, @season?.dishes_ordered() else return)
+  @lookahead = (tables, await worker.run(() => next_table(critic, had)) else return)
+}
+
+// Returns false if a season isn't on offer.
+pub fn start_season() -> Bool { @evening.start_season(page.uuid(), Critic(any_table())) }
+
+// A season that's complete has its verdict, and can't be given up.
+pub fn give_up(season_id: Str) {
+  if @season is some(season) and not season.is_complete() { @evening.end_season(season_id) }
+}

@@ -123,3 +123,35 @@ pub fn serve_25_three_times(tab: BrowserTab) {
 
 // The scores on a menu that's open, from the top down.
 pub fn menu_scores(tab: BrowserTab) -> Text { tab.texts(css(".menu-card h3 b")).join(" ") }
+
+pub fn start_season(table: Int = 8) -> BrowserTab {
+  tab = open_table(table: table)
+  tab.click("Start a season")
+  tab
+}
+
+// The season's plates A and B are those that earn 25 and 76 at table 8. In `plates`, such as
+// "ABA A", each space seats the next critic.
+pub fn play(tab: BrowserTab, plates: Str) {
+  for letter in plates.chars {
+    if letter == ' ' {
+      tab.click("Next critic")
+      continue
+    }
+
+    if tab.is_visible("Plate it again") { tab.click("Plate it again") }
+    if letter == 'A' { serve_25(tab) } else { serve_76(tab) }
+  }
+}
+
+// What the masthead says of the season, apart from its buttons.
+pub fn progress(tab: BrowserTab) -> Text {
+  tab.texts(css(".season-bar :is(p, .finished)")).join(", ")
+}
+
+pub fn plate_tabs(tab: BrowserTab) -> Text { tab.texts(css("[role=tab]")).join(", ") }
+
+pub fn give_up(tab: BrowserTab) {
+  tab.click("Give up the season")
+  tab.click("Give up")
+}

@@ -7,6 +7,7 @@ type FakeMenuBook {}
 
 FakeMenuBook is MenuBook {
   fn add(self, _dish: SavedDish) {}
+  fn add_season(self, _season: Season) {}
 }
 
 with MenuBook = FakeMenuBook {}
@@ -52,4 +53,19 @@ test "whatever the chef tries, the menu gets one dish from each finished sitting
     listed = MenuBook.add.calls.map(call => call.args.dish.listing)
     expect listed.map(dish => (Int(dish.table_number), dish.score == 100)) == finished
   }
+}
+
+test "a season starts before a sitting's first plate or after its last, and one at a time" {
+  var evening = Evening(guests[0])
+  for _ in 0..3 {
+    expect evening.serve(pool_on(guests[0].dream.dish), docket)
+    expect evening.can_start_season() == evening.sitting.is_over()
+  }
+
+  expect evening.start_season("a", guests[1]) and evening.sitting.critic == guests[1]
+  expect not evening.start_season("b", guests[0])
+  evening.end_season("b")
+  expect evening.has_season_under_way()
+  evening.end_season("a")
+  expect evening.start_season("c", guests[0]) and evening.sitting.critic == guests[1]
 }

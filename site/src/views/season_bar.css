@@ -1,0 +1,57 @@
+.season-bar {
+  display: flex;
+  align-items: center;
+  gap: 0.9rem;
+  min-width: 0;
+  margin-inline: 0.75rem;
+}
+
+p { margin: 0; white-space: nowrap; }
+#progress { color: var(--gold); font: italic 600 1.15rem var(--font-heading); }
+#season-total { color: #d8c8ae; font-size: 0.85rem; }
+#season-total b { color: var(--cream); font: 700 1.25rem / 1 var(--font-heading); }
+.aside { color: #d8c8ae; font: italic 0.95rem / 1.1 var(--font-heading); white-space: normal; }
+
+/* Each sitting is a little plate, which gets its score when the critic has finished. */
+ol { display: flex; gap: 0.25rem; margin: 0; padding: 0; list-style: none; }
+li {
+  display: grid;
+  place-items: center;
+  width: 1.9rem;
+  height: 1.9rem;
+  margin: 0;
+  border: 1px solid #4d635b;
+  border-radius: 50%;
+  font-size: 0.8rem;
+  font-weight: 700;
+}
+.seated { border: 2px solid var(--gold); }
+.finished { border: 0; background: var(--cream); color: var(--ink); }
+
+.start { background: var(--gold); color: var(--ink); font-weight: 700; }
+.give-up { color: #d8c8ae; font-size: 0.8rem; }
+.give-up:not(:hover) { background: none; }
+
+@media (max-width: 56rem) {
+  .season-bar { gap: 0.5rem; }
+  #progress { font-size: 1rem; }
+  #season-total { display: grid; justify-items: center; font-size: 0.7rem; line-height: 1.1; }
+  #season-total b { font-size: 1.05rem; }
+  ol { gap: 0.15rem; }
+  li { width: 1.6rem; height: 1.6rem; font-size: 0.72rem; }
+  .give-up { width: 4.2rem; padding: 0; font-size: 0.7rem; line-height: 1.15; white-space: normal; }
+}
+
+/* On an upright phone, it's the masthead's second row. */
+@media (max-width: 40rem) {
+  .season-bar {
+    flex-basis: 100%;
+    justify-content: center;
+    order: 1;
+    gap: 0.25rem min(2.5vw, 1rem);
+    margin: 0;
+    padding: 0 0.5rem 0.3rem 0;
+  }
+  .season-bar:empty { display: none; }
+  li { width: min(1.6rem, 7vw); height: min(1.6rem, 7vw); }
+}
