@@ -20,6 +20,7 @@ import ./views/menu_card { MenuCard }
 import ./views/season_bar { SeasonBar }
 import ./views/stage { Stage }
 import ./views/station { Station }
+import ./views/verdict_card { VerdictCard }
 
 // The page begins one evening, and only that seats a critic or serves one. So whatever is pressed,
 // a critic stays until they've finished.
@@ -65,6 +66,7 @@ view Page() {
       <DiningRoom/>
     </main>
     if game.is_menu_open { <MenuCard/> }
+    if game.verdict_on_show is some(verdict) { <VerdictCard verdict={verdict}/> }
     if help.is_open { <Help/> }
     <dialog.ConfirmDialog/>
     <toasts.ToastList/>

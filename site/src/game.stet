@@ -9,6 +9,7 @@ import ./rules/flick { Flick }
 import ./rules/plating { spoonfuls_per_plate }
 import ./rules/sauce { Sauce }
 import ./rules/survey { survey }
+import ./rules/verdict { SeasonVerdict, stars_for }
 import ./sound
 
 // Which plate is on the counter: the one in the making, one that has been served, or the one that
@@ -25,6 +26,7 @@ pub var showing = Showing.bench
 pub var pointed_at: Aspect? = none
 
 pub var is_menu_open = false
+pub var verdict_on_show: SeasonVerdict? = none
 
 // This changes only when sauce lands, so the plate isn't measured or painted again in every frame.
 pub live landed = @bench.plating
@@ -136,6 +138,15 @@ fn welcome_critic() {
 
   // An invitation is for one sitting, and a reload shouldn't bring that critic back.
   if router.query("table") is not none { router.replace("?") }
+}
+
+pub fn open_verdict(verdict: SeasonVerdict) {
+  @verdict_on_show = verdict
+  sound.fanfare(stars_for(verdict.total()))
+}
+
+pub fn leave_verdict() {
+  if @verdict_on_show.take() is some(verdict) { house.close_season(verdict) }
 }
 
 pub fn open_menu() { @is_menu_open = true }

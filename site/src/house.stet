@@ -12,6 +12,7 @@ import ./rules/old_menu { OldMenu, left_to_move, with_ids }
 import ./rules/plating { Plating }
 import ./rules/season { Season, critics_per_season }
 import ./rules/sitting { Docket }
+import ./rules/verdict { SeasonVerdict, best_of, verdict_on }
 
 var evening = Evening(Critic(invited_table() else any_table()))
 live new_dishes = storage.records<SavedDish>("dishes")
@@ -35,12 +36,19 @@ live unmoved = if @is_menu_loading {
 
 live dishes = @saved + @unmoved
 
+// The verdict on each season that was the best so far.
+live verdicts = storage.records<SeasonVerdict>("verdicts")
+
 pub live sitting = @evening.sitting
 pub live has_season_under_way = @evening.has_season_under_way()
 pub live can_start_season = @evening.can_start_season()
 
 // The season that the sitting at the table is part of.
 pub live season = if @evening.seating == :in_season { @evening.season } else { none }
+
+pub live verdict = verdict_on(try @season)
+pub live best_season = best_of(@verdicts.all.values())
+pub live unreadable_verdict_count = @verdicts.unreadable.size
 
 pub live menu = ranked(@dishes).map(dish => dish.listing)
 pub live is_menu_loading = @new_dishes.is_loading or @moved_dishes.is_loading
@@ -58,7 +66,14 @@ pub BrowserMenu is MenuBook {
 
   fn add_season(self, season: Season) {
     for dish in season.dishes() { write_dish(dish) }
+    if verdict_on(season) is some(latest) { write_verdict(latest) }
   }
+}
+
+fn write_verdict(latest: SeasonVerdict) {
+  id = latest.season_id
+  if @verdicts.all.has(id) or @verdicts.unreadable.has(id) { return }
+  if best_of(@verdicts.all.values() + [latest])?.season_id == id { @verdicts.set(id, latest) }
 }
 
 fn write_dish(dish: SavedDish) {
@@ -130,3 +145,6 @@ pub fn start_season() -> Bool { @evening.start_season(page.uuid(), Critic(any_ta
 pub fn give_up(season_id: Str) {
   if @season is some(season) and not season.is_complete() { @evening.end_season(season_id) }
 }
+
+// Leaving an earlier season's verdict doesn't end the one that's under way.
+pub fn close_season(left: SeasonVerdict) { @evening.end_season(left.season_id) }

@@ -33,6 +33,17 @@ pub fn bell() {
   }
 }
 
+// A rising chord, and then a chime as each star comes out.
+pub fn fanfare(stars: Int) {
+  for i, pitch in [392.0, 494.0, 587.0, 784.0, 988.0] {
+    play(Tone { from: pitch, to: pitch, seconds: 0.9, volume: 0.08, delay: 0.2 * F64(i) })
+  }
+
+  for i in 0..stars {
+    play(Tone { from: 1568.0, to: 1568.0, seconds: 1.3, volume: 0.1, delay: 1.6 + 0.3 * F64(i) })
+  }
+}
+
 fn play(tone: Tone) {
   if not @is_on.value { return }
   if @audio is none and window.supports("AudioContext") { @audio = AudioContext() }

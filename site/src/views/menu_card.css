@@ -23,6 +23,20 @@ hgroup p {
 h2 { margin: 0; font: italic 600 2.4rem var(--font-heading); }
 .aside { color: var(--faded-ink); font-size: 1.05rem; font-style: italic; text-align: center; }
 
+.best-season {
+  display: flex;
+  flex-wrap: wrap;
+  align-items: center;
+  justify-content: center;
+  gap: 0 0.75rem;
+  margin: 0;
+  padding-block: 0.4rem;
+  border-block: 1px solid var(--rule);
+  font-size: 1.3rem;
+}
+.best-season b { color: var(--red-pen); }
+.best-season button { min-height: 1.75rem; font: 0.9rem var(--font-sans); }
+
 ul {
   display: grid;
   grid-template-columns: repeat(auto-fill, minmax(min(20rem, 100%), 1fr));
@@ -38,7 +52,6 @@ li {
   gap: 0.75rem;
   margin: 0;
 }
-canvas { width: 100%; }
 
 h3 {
   display: flex;
@@ -83,5 +96,5 @@ footer button { min-height: 2.75rem; }
 @media (max-width: 44rem) {
   li { grid-template-columns: 6rem minmax(0, 1fr); }
   .newest { grid-template-columns: minmax(0, 1fr); font-size: 1.1rem; }
-  .newest canvas { max-width: 17rem; margin-inline: auto; }
+  .newest :global(canvas) { max-width: 17rem; margin-inline: auto; }
 }

@@ -1,15 +1,13 @@
 // The restaurant's menu, with a picture of each dish.
-import browser
 import icons { Icon }
 import widgets/dialog
 import ../game
 import ../house
-import ../paint/splash { paint_plating }
 import ../rules/menu { Listing }
+import ../rules/verdict { SeasonVerdict, stars_for }
 import ../sharing
-
-// A picture is this many millimeters across, which takes in the plate and its shadow.
-const picture_width = 310.0
+import ./picture { Picture }
+import ./verdict_card { Stars }
 
 pub view MenuCard() {
   listings = house.menu
@@ -22,6 +20,12 @@ pub view MenuCard() {
       <p>"Chez Splat"</p>
       <h2>"The Menu"</h2>
     </hgroup>
+    if house.best_season is some(best) { <BestSeason verdict={best}/> }
+    if house.unreadable_verdict_count > 0 {
+      <p class="aside">
+        "{house.unreadable_verdict_count.with_noun("saved verdict", "saved verdicts")} couldn't be read."
+      </p>
+    }
     if house.is_menu_loading {
       <p class="aside">"Reading the saved dishes…"</p>
     } else if house.is_menu_unavailable {
@@ -37,12 +41,32 @@ pub view MenuCard() {
     <ul>
       for i, listing in listings key i { <Entry listing={listing} is_newest={i == 0}/> }
     </ul>
-    if game.sitting.is_over() {
+    if house.verdict is some(verdict) {
+      <footer>
+        <button
+          class="primary"
+          on.click={
+            game.close_menu()
+            game.open_verdict(verdict)
+          }
+        >
+          "The verdict"
+        </button>
+      </footer>
+    } else if game.sitting.is_over() {
       <footer>
         <button class="primary" on.click={game.seat_next_critic()}>"Seat the next critic"</button>
       </footer>
     }
   </dialog.Dialog>
+}
+
+view BestSeason(verdict: SeasonVerdict) {
+  <p class="best-season">
+    <span>"Best season " <b>"{verdict.total()}"</b></span>
+    <Stars count={stars_for(verdict.total())}/>
+    <button class="link" on.click={game.open_verdict(verdict)}>"Reopen its verdict"</button>
+  </p>
 }
 
 view Entry(listing: Listing, is_newest: Bool) {
@@ -63,38 +87,4 @@ view Entry(listing: Listing, is_newest: Bool) {
       </div>
     </div>
   </li>
-}
-
-view Picture(listing: Listing, pixels: F64) {
-  var canvas: HTMLCanvasElement? = none
-  var is_in_view = false
-
-  fn watch(element: HTMLCanvasElement) {
-    @canvas = element
-    IntersectionObserver(changes => {
-      for change in changes { @is_in_view = change.is_intersecting }
-    }).observe(element)
-  }
-
-  // A long menu has too many pictures to paint at once. Another tab can add a dish, which moves a
-  // different listing into this row.
-  task paint {
-    run while @is_in_view
-    restart on listing
-
-    pen = @canvas?.get_context("2d") else return
-    pen.reset_transform()
-    pen.clear_rect(0, 0, pixels, pixels)
-    pen.scale(pixels / picture_width, pixels / picture_width)
-    pen.translate(picture_width / 2.0, picture_width / 2.0 - 4.0)
-    paint_plating(pen, listing.plating)
-  }
-
-  <canvas
-    width={pixels}
-    height={pixels}
-    role="img"
-    aria-label="{listing.plating.dish.title} {listing.garnish()}"
-    on.mount={watch(element)}
-  ></canvas>
 }
