@@ -43,6 +43,9 @@ body { background: var(--cream); }
 .masthead > button:not(:hover) { background: none; }
 .masthead em { color: var(--gold); font-weight: 400; }
 
+/* At the foot of the window, a toast would cover the buttons that go on with the game. */
+:root:not(:has(:modal)) .toasts { --toasts-inset: 5.25rem auto auto 1rem; }
+
 /* On a narrow screen, the dining room goes under the kitchen. */
 @media (max-width: 56rem) {
   .restaurant { height: auto; }

@@ -11,8 +11,10 @@ import ./house
 import ./rules/evening { Evening, MenuBook }
 import ./rules/menu { SavedDish, dish_for }
 import ./rules/old_menu { left_to_move, with_ids }
+import ./rules/saved_season { season_from }
 import ./rules/season { Season }
 import ./rules/sitting { Sitting }
+import ./saving
 import ./sound
 import ./views/dining_room { DiningRoom }
 import ./views/help { Help }
@@ -26,8 +28,8 @@ import ./views/verdict_card { VerdictCard }
 // a critic stays until they've finished.
 claim never uses Evening.new except [house.evening]
 claim never uses Sitting.new except [Evening.new, Evening.seat, Season.new, Season.seat]
-claim never uses Sitting.serve except [Evening.serve]
-claim never uses Season.new except [Evening.start_season]
+claim never uses Sitting.serve except [Evening.serve, season_from]
+claim never uses Season.new except [Evening.start_season, season_from]
 
 // The plate that's served is the whole of the one on show, with no sauce still in the air.
 claim before Evening.serve(_, plating, _) {
@@ -39,11 +41,17 @@ claim before house.give_up(_) { dialog.confirm returned true }
 
 // A dish comes only from the end of a sitting, or from the old page's menu.
 claim never uses MenuBook.add except [Evening.serve]
-claim never uses MenuBook.add_season except [Evening.serve]
+
+claim never uses MenuBook.add_season except [
+  Evening.mark_saved,
+  Evening.catch_up,
+  Evening.end_season,
+]
+
 claim never uses SavedDish.new except [dish_for, with_ids, left_to_move]
 
 // Storage's texts have no lock, and a killed browser forgets the latest. So no dish goes there.
-claim never uses Storage.set except [sound.toggle, Storage.set_file]
+claim never uses Storage.set except [sound.toggle, Storage.set_file, saving.take_turn_to_save]
 
 with MenuBook = house.BrowserMenu {}
 

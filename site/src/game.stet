@@ -2,12 +2,14 @@
 import random
 import router
 import widgets/dialog
+import widgets/toasts
 import ./house
 import ./rules/aspect { Aspect }
 import ./rules/bench { Bench }
 import ./rules/flick { Flick }
 import ./rules/plating { spoonfuls_per_plate }
 import ./rules/sauce { Sauce }
+import ./rules/season { Season }
 import ./rules/survey { survey }
 import ./rules/verdict { SeasonVerdict, stars_for }
 import ./sound
@@ -32,7 +34,7 @@ pub var verdict_on_show: SeasonVerdict? = none
 pub live landed = @bench.plating
 pub live bench_readings = survey(@landed).map(found => found.readings())
 
-pub live can_fling = @showing == :bench and @bench.spoonfuls_left() > 0
+pub live can_fling = not house.is_waiting and @showing == :bench and @bench.spoonfuls_left() > 0
 pub live can_serve = @showing == :bench and @bench.flying.is_empty() and @bench_readings is not none
 pub live can_wipe = @showing == :bench and @bench != Bench(@bench.plating.dish)
 
@@ -126,15 +128,31 @@ pub action ask_to_give_up() {
   if is_sure { house.give_up(season_id) }
 }
 
-// A critic that the chef comes back to is met at their latest review.
+// Takes in the season that has just been found in the browser.
+pub fn catch_up(found: Season?) {
+  (table, was_cooking) = (@sitting.critic.table_number, @has_sauce)
+  news = house.catch_up(found)
+  if news == :unchanged { return }
+  if news == :outserved or (news == :moved_on and was_cooking) {
+    toasts.show("Another tab served first.", kind: :warning, duration: 10s)
+  }
+
+  // A plate in the making is kept, if this critic will take another.
+  if @sitting.critic.table_number != table or @sitting.is_over() {
+    @bench = Bench(@sitting.critic.dream.dish)
+  }
+
+  show_latest()
+}
+
+fn show_latest() {
+  show(if @sitting.served.is_empty() { :bench } else { :served(@sitting.served.size - 1) })
+}
+
 fn welcome_critic() {
   close_menu()
-  if @sitting.served.is_empty() {
-    return_to_bench()
-  } else {
-    show(:served(@sitting.served.size - 1))
-    Window.focus("headline")
-  }
+  show_latest()
+  if @showing == :bench { return_to_bench() } else { Window.focus("headline") }
 
   // An invitation is for one sitting, and a reload shouldn't bring that critic back.
   if router.query("table") is not none { router.replace("?") }
@@ -153,10 +171,13 @@ pub fn open_menu() { @is_menu_open = true }
 
 pub fn close_menu() { @is_menu_open = false }
 
-// Nothing is saved until a sitting's best plate goes on the menu. From then until it's on disk,
-// `storage.records` does the asking.
-live has_unsaved_work = @bench.spoonfuls_left() < spoonfuls_per_plate
-  or (not @sitting.served.is_empty() and not @sitting.is_over())
+live has_sauce = @bench.spoonfuls_left() < spoonfuls_per_plate
+
+// Nothing of a lone sitting is saved until its best plate goes on the menu. From then until a dish
+// is on disk, `storage.records` does the asking.
+live has_unsaved_work = @has_sauce
+  or house.has_unsaved_season
+  or (house.season is none and not @sitting.served.is_empty() and not @sitting.is_over())
 
 task ask_before_leaving {
   run while @has_unsaved_work

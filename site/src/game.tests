@@ -1,7 +1,7 @@
-import test_tabs { BrowserTab, css, role, wait }
+import test_tabs { css, role, wait }
 import ./playing {
-  color_at, dollop, dollops, is_balsamic, is_bare, is_beetroot, is_saffron, move_to, open_table,
-  serve_100, serve_25, serve_76, serve_three_plates, six_places, spoonfuls,
+  asks_before_reloading, color_at, dollop, dollops, is_balsamic, is_bare, is_beetroot, is_saffron,
+  move_to, open_table, serve_100, serve_25, serve_76, serve_three_plates, six_places, spoonfuls,
 }
 
 with test_tabs
@@ -177,13 +177,6 @@ test "a chef who misses with every spoonful is told what to do" {
   tab.click("Wipe")
   expect not tab.is_visible("Not a drop on the plate, chef")
     and tab.texts(role(:tab)) == ["Plate 1"]
-}
-
-fn asks_before_reloading(tab: BrowserTab) -> Bool {
-  asked = tab.browser_messages().size
-  tab.reload()
-  wait(200ms)
-  tab.browser_messages()[asked..].has("Leave site?")
 }
 
 test "the browser asks before a reload throws away sauce or a served plate" {

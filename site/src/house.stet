@@ -5,7 +5,7 @@ import router
 import storage
 import worker
 import ./rules/critic { Critic, TableNumber, last_table }
-import ./rules/evening { Evening, MenuBook }
+import ./rules/evening { Evening, MenuBook, News }
 import ./rules/lineup { next_table }
 import ./rules/menu { SavedDish, next_added, ranked }
 import ./rules/old_menu { OldMenu, left_to_move, with_ids }
@@ -14,7 +14,7 @@ import ./rules/season { Season, critics_per_season }
 import ./rules/sitting { Docket }
 import ./rules/verdict { SeasonVerdict, best_of, verdict_on }
 
-var evening = Evening(Critic(invited_table() else any_table()))
+var evening = Evening(Critic(invited_table() else any_table()), invited_table() is not none)
 live new_dishes = storage.records<SavedDish>("dishes")
 
 // The old page's menu is copied dish by dish, and left where it was. The copies are saved apart, so
@@ -34,20 +34,33 @@ live unmoved = if @is_menu_loading {
   left_to_move(@old_dishes, @moved_dishes.all.keys() + @moved_dishes.unreadable, @saved)
 }
 
-live dishes = @saved + @unmoved
+// A season's dish is shown at once, and written when the season has been saved.
+live unwritten = (@latest_season?.dishes() else []).filter(dish => not is_written(dish))
+live dishes = @saved + @unmoved + @unwritten
 
 // The verdict on each season that was the best so far.
 live verdicts = storage.records<SeasonVerdict>("verdicts")
 
 pub live sitting = @evening.sitting
+pub live is_waiting = @evening.seating == :waiting
+pub live latest_season = @evening.season
+pub live saved_season = @evening.saved
+pub live has_unsaved_season = @evening.has_unsaved_season()
 pub live has_season_under_way = @evening.has_season_under_way()
 pub live can_start_season = @evening.can_start_season()
 
 // The season that the sitting at the table is part of.
-pub live season = if @evening.seating == :in_season { @evening.season } else { none }
+pub live season = if @evening.seating == :in_season { @latest_season } else { none }
 
-pub live verdict = verdict_on(try @season)
-pub live best_season = best_of(@verdicts.all.values())
+live latest_verdict = verdict_on(try @latest_season)
+pub live verdict = if @season is none { none } else { @latest_verdict }
+
+pub live best_season = match @latest_verdict {
+  some(latest) => best_of(@verdicts.all.values() + [latest])
+  none => best_of(@verdicts.all.values())
+}
+
+pub live has_warned = @new_dishes.has_failed or @verdicts.has_failed
 pub live unreadable_verdict_count = @verdicts.unreadable.size
 
 pub live menu = ranked(@dishes).map(dish => dish.listing)
@@ -64,10 +77,16 @@ pub data BrowserMenu {}
 pub BrowserMenu is MenuBook {
   fn add(self, dish: SavedDish) { write_dish(dish) }
 
-  fn add_season(self, season: Season) {
-    for dish in season.dishes() { write_dish(dish) }
-    if verdict_on(season) is some(latest) { write_verdict(latest) }
-  }
+  fn add_season(self, season: Season) { write_season(season) }
+}
+
+// It waits to see what's there already, so that it writes over nothing.
+action write_season(played: Season) {
+  queue if running
+
+  await until not @new_dishes.is_loading and not @verdicts.is_loading
+  for dish in played.dishes() { write_dish(dish) }
+  if verdict_on(played) is some(latest) { write_verdict(latest) }
 }
 
 fn write_verdict(latest: SeasonVerdict) {
@@ -77,9 +96,11 @@ fn write_verdict(latest: SeasonVerdict) {
 }
 
 fn write_dish(dish: SavedDish) {
-  if not @new_dishes.all.has(dish.id) and not @new_dishes.unreadable.has(dish.id) {
-    @new_dishes.set(dish.id, dish)
-  }
+  if not is_written(dish) { @new_dishes.set(dish.id, dish) }
+}
+
+fn is_written(dish: SavedDish) -> Bool {
+  @new_dishes.all.has(dish.id) or @new_dishes.unreadable.has(dish.id)
 }
 
 // It waits to see what's been moved already, so that it writes over nothing.
@@ -143,8 +164,27 @@ pub fn start_season() -> Bool { @evening.start_season(page.uuid(), Critic(any_ta
 
 // A season that's complete has its verdict, and can't be given up.
 pub fn give_up(season_id: Str) {
-  if @season is some(season) and not season.is_complete() { @evening.end_season(season_id) }
+  if @season is some(season) and not season.is_complete() { end_season(season_id) }
 }
 
 // Leaving an earlier season's verdict doesn't end the one that's under way.
-pub fn close_season(left: SeasonVerdict) { @evening.end_season(left.season_id) }
+pub fn close_season(left: SeasonVerdict) { end_season(left.season_id) }
+
+fn end_season(id: Str) {
+  var next = @evening
+  next.end_season(id)
+  @evening = next
+}
+
+pub fn mark_saved(written: Season) {
+  var next = @evening
+  next.mark_saved(written)
+  @evening = next
+}
+
+pub fn catch_up(found: Season?) -> News {
+  var next = @evening
+  news = next.catch_up(found)
+  @evening = next
+  news
+}

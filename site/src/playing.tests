@@ -155,3 +155,10 @@ pub fn give_up(tab: BrowserTab) {
   tab.click("Give up the season")
   tab.click("Give up")
 }
+
+pub fn asks_before_reloading(tab: BrowserTab) -> Bool {
+  asked = tab.browser_messages().size
+  tab.reload()
+  wait(200ms)
+  tab.browser_messages()[asked..].has("Leave site?")
+}

@@ -2,6 +2,7 @@
 import ./critic { Critic }
 import ./menu { SavedDish, dish_for }
 import ./plating { Plating }
+import ./saved_season { continues, has_all_of, settled }
 import ./season { Season }
 import ./sitting { Docket, Sitting }
 import ./survey { survey }
@@ -12,25 +13,34 @@ pub port MenuBook {
   add_season(season: Season) keeps
 }
 
-// What the sitting at the table is part of.
-pub type Seating = lone | in_season
+// What the sitting at the table is part of. While it's `waiting` to hear of a saved season, the
+// critic isn't shown, and can't be served.
+pub type Seating = waiting | lone | in_season
+
+// What catching up did to the sitting at the table. It `moved_on` if another tab had played
+// further, and was `outserved` if that tab's plate took the place of this one's.
+pub type News = unchanged | joined | moved_on | outserved
 
 pub type Evening {
   pub readonly sitting: Sitting,
   pub readonly seating: Seating,
   // The latest season, which may have ended.
   pub readonly season: Season?,
+  // The season as this tab last found it in the browser, or saved it there.
+  pub readonly saved: Season?,
 }
   claim if @seating == :in_season {
     @season is some(season) and not season.is_ended and identical(@sitting, season.sitting())
   }
-  // Until a sitting is over, its critic stays, and no plate is taken back.
+  claim if @seating == :waiting { @sitting.served.is_empty() and @season is none }
+  // Until a sitting is over, its critic stays, and no plate is taken back. Only a season's sitting
+  // can give way, and only to the one that's saved.
   claim every method {
-    if not old @sitting.is_over() {
-      identical(@sitting.critic, old @sitting.critic)
-        and old @sitting.served.size <= @sitting.served.size
-        and every i, plate in old @sitting.served { identical(@sitting.served[i], plate) }
-    }
+    spec stays = identical(@sitting.critic, old @sitting.critic)
+      and old @sitting.served.size <= @sitting.served.size
+      and every i, plate in old @sitting.served { identical(@sitting.served[i], plate) }
+    spec is_as_saved = @saved is some(saved) and identical(@sitting, saved.sitting())
+    if not old @sitting.is_over() { stays or (old @seating != :lone and is_as_saved) }
   }
   // A lone sitting's dish goes on the menu as it ends, once, and at no other time.
   claim every method {
@@ -41,19 +51,29 @@ pub type Evening {
     every MenuBook.add(dish) returned _ { identical(some(dish), dish_for(@sitting)) }
   }
 
-pub fn Evening.new(critic: Critic) -> Evening {
+// A critic who was invited stays, and any other gives way to a saved season.
+pub fn Evening.new(critic: Critic, is_invited: Bool) -> Evening {
   claim identical(result.sitting.critic, critic) and result.sitting.served.is_empty()
+  claim (result.seating == :lone) == is_invited
 
-  Evening { sitting: Sitting(critic), seating: :lone, season: none }
+  seating: Seating = if is_invited { :lone } else { :waiting }
+  Evening { sitting: Sitting(critic), seating, season: none, saved: none }
 }
 
 pub fn Evening.has_season_under_way(self) -> Bool {
   @season is some(season) and not season.is_ended
 }
 
-// Returns false if the critic has finished, or if there's no sauce on the plate.
+pub fn Evening.has_unsaved_season(self) -> Bool {
+  season = @season else return false
+  saved = @saved else return true
+  not continues(saved, season) or saved.is_ended != season.is_ended
+}
+
+// Returns false if the critic has finished or is waiting, or if there's no sauce on the plate.
 pub fn Evening.serve(edit self, plating: Plating, docket: Docket) -> Bool {
-  claim result == (not old @sitting.is_over() and survey(plating) is not none)
+  claim result
+    == (@seating != :waiting and not old @sitting.is_over() and survey(plating) is not none)
   claim @sitting.served.size == old @sitting.served.size + (if result { 1 } else { 0 })
   claim if result {
     identical(@sitting.served[@sitting.served.size - 1].plating, plating)
@@ -63,10 +83,13 @@ pub fn Evening.serve(edit self, plating: Plating, docket: Docket) -> Bool {
   claim @seating == old @seating
   claim if @seating == :lone { identical(@season, old @season) }
 
+  // A season's dish waits until its plate is saved, since another tab may have served first.
+  claim MenuBook.add_season never called
+
+  if @seating == :waiting { return false }
   if @seating == :in_season and edit @season is some(season) {
     if not season.serve(plating, docket) { return false }
     @sitting = season.sitting()
-    MenuBook.add_season(season)
   } else {
     if not @sitting.serve(plating, docket) { return false }
     if dish_for(@sitting) is some(dish) { MenuBook.add(dish) }
@@ -91,7 +114,9 @@ pub fn Evening.seat(edit self, critic: Critic) -> Bool {
 }
 
 pub fn Evening.can_start_season(self) -> Bool {
-  not @has_season_under_way() and (@sitting.served.is_empty() or @sitting.is_over())
+  @seating != :waiting
+    and not @has_season_under_way()
+    and (@sitting.served.is_empty() or @sitting.is_over())
 }
 
 // The seated critic opens it, or the newcomer if that one has finished.
@@ -140,11 +165,62 @@ pub fn Evening.end_season(edit self, id: Str) {
   claim identical(@sitting, old @sitting)
   claim if old @season?.id == id { not @has_season_under_way() } else { identical(self, old self) }
 
-  if edit @season is some(season) and season.id == id {
+  if edit @season is some(season) and season.id == id and not season.is_ended {
     @seating = :lone
     season.end()
+    MenuBook.add_season(season)
   }
 }
+
+pub fn Evening.mark_saved(edit self, season: Season) {
+  claim MenuBook.add_season.calls.size == 1
+  claim every MenuBook.add_season(added) returned _ { identical(added, season) }
+
+  @saved = season
+  MenuBook.add_season(season)
+}
+
+// Takes in the season that has just been found in the browser.
+pub fn Evening.catch_up(edit self, found: Season?) -> News {
+  claim identical(@season, settled(old @season, old @saved, found)) and identical(@saved, found)
+  claim if result == :unchanged { identical(@sitting, old @sitting) }
+
+  // A lone sitting is never interrupted, and a page that has just opened resumes the season.
+  claim if old @seating == :lone { @seating == :lone and result == :unchanged }
+  claim if old @seating == :waiting {
+    @seating == (if found is some(saved) and not saved.is_ended { :in_season } else { :lone })
+  }
+
+  mine = @season
+  @season = settled(mine, @saved, found)
+  @saved = found
+  if found is some(saved) { MenuBook.add_season(saved) }
+  if @seating == :lone { return :unchanged }
+
+  if @season is some(next) {
+    if mine is some(ours) and ours.id == next.id {
+      if not continues(ours, next) {
+        @sitting = next.sitting()
+        if next.is_ended { @seating = :lone }
+        return if continues(next, ours) { :moved_on } else { :outserved }
+      }
+
+      if not next.is_ended { return :unchanged }
+    } else if not next.is_ended and is_unplayed(mine) {
+      // The page has just opened, or another tab started a season at the same moment.
+      @sitting = next.sitting()
+      @seating = :in_season
+      return :joined
+    }
+  }
+
+  // There's no season to go on with, so the critic stays, and so do its dishes.
+  @seating = :lone
+  if mine is some(ours) { MenuBook.add_season(ours) }
+  :unchanged
+}
+
+fn is_unplayed(season: Season?) -> Bool { (season else return true).sittings[0].served.is_empty() }
 
 fn Evening.join(edit self, take season: Season) {
   @sitting = season.sitting()

@@ -13,7 +13,7 @@ FakeMenuBook is MenuBook {
 with MenuBook = FakeMenuBook {}
 
 test "the next critic has to wait for the third plate" {
-  var evening = Evening(guests[0])
+  var evening = Evening(guests[0], true)
   for served in 0..3 {
     expect not evening.seat(guests[1])
     expect evening.sitting.critic == guests[0] and evening.sitting.served.size == served
@@ -28,7 +28,7 @@ type Move = serve_bare | serve_pool | serve_dream | seat_next
 type Moves = List<Move> where it.size <= 12
 
 test "whatever the chef tries, the menu gets one dish from each finished sitting" (moves: Moves) {
-  var evening = Evening(guests[0]), seated = 0, plates = 0, is_perfect = false
+  var evening = Evening(guests[0], true), seated = 0, plates = 0, is_perfect = false
   var finished = List<(Int, Bool)>()
   for move in moves {
     guest = guests[seated % 2]
@@ -56,7 +56,7 @@ test "whatever the chef tries, the menu gets one dish from each finished sitting
 }
 
 test "a season starts before a sitting's first plate or after its last, and one at a time" {
-  var evening = Evening(guests[0])
+  var evening = Evening(guests[0], true)
   for _ in 0..3 {
     expect evening.serve(pool_on(guests[0].dream.dish), docket)
     expect evening.can_start_season() == evening.sitting.is_over()

@@ -8,6 +8,8 @@
   z-index: 1;
 }
 
+.waiting { margin: auto; color: var(--faded-ink); font: italic 1.2rem var(--font-heading); }
+
 header { display: flex; align-items: center; gap: 1rem; padding: 0.9rem 1.5rem 0.25rem; }
 hgroup { display: grid; gap: 0.1rem; margin: 0; }
 hgroup small {

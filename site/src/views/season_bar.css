@@ -28,7 +28,7 @@ li {
 .seated { border: 2px solid var(--gold); }
 .finished { border: 0; background: var(--cream); color: var(--ink); }
 
-.start { background: var(--gold); color: var(--ink); font-weight: 700; }
+.start { flex: none; background: var(--gold); color: var(--ink); font-weight: 700; }
 .give-up { color: #d8c8ae; font-size: 0.8rem; }
 .give-up:not(:hover) { background: none; }
 

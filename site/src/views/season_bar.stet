@@ -3,6 +3,7 @@
 import ../game
 import ../house
 import ../rules/season { Season, critics_per_season }
+import ../saving
 
 pub view SeasonBar() {
   <section class="season-bar" aria-label="The season">
@@ -10,8 +11,13 @@ pub view SeasonBar() {
       <Progress season={season}/>
     } else if house.has_season_under_way {
       <p class="aside">"Your season is waiting."</p>
-    } else if house.can_start_season {
-      <button class="start" on.click={game.start_season()}>"Start a season"</button>
+    } else {
+      if saving.is_unreadable {
+        <p class="aside" role="alert">"The saved season couldn't be read."</p>
+      }
+      if house.can_start_season {
+        <button class="start" on.click={game.start_season()}>"Start a season"</button>
+      }
     }
   </section>
 }

@@ -3,6 +3,7 @@
 import browser
 import ../aiming
 import ../game
+import ../house
 import ../paint/air { paint_aim, paint_cursor }
 import ../paint/camera { Camera }
 import ../paint/evidence { paint_evidence }
@@ -20,7 +21,7 @@ const example_flick = Flick {
 
 var camera = Camera.fitting(0.0, 0.0)
 
-live is_hinting = not game.has_flung and aiming.aim is none
+live is_hinting = game.can_fling and not game.has_flung and aiming.aim is none
 
 pub view Stage() {
   task paint_room {
@@ -31,10 +32,11 @@ pub view Stage() {
   }
 
   task paint_plate {
-    restart on @camera, game.showing, game.pointed_at, game.landed
+    restart on @camera, game.showing, game.pointed_at, game.landed, game.sitting, house.is_waiting
 
     await next_draw()
     pen = fresh_pen(document.element("canvas#plate"), @camera) else return
+    if house.is_waiting { return }
     match game.showing {
       :bench => paint_plating(pen, game.landed)
       :served(attempt) => paint_evidence(pen, game.sitting.served[attempt], game.pointed_at)
@@ -43,7 +45,7 @@ pub view Stage() {
   }
 
   task paint_air {
-    restart on @camera, game.showing, game.bench, game.sauce, aiming.aim, aiming.cursor
+    restart on @camera, game.showing, game.bench, game.sauce, aiming.aim, aiming.cursor, @is_hinting
 
     await next_draw()
     pen = fresh_pen(document.element("canvas#air"), @camera) else return

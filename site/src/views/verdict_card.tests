@@ -22,6 +22,9 @@ test "two seasons from table 8 get their verdicts, and the better stays on the m
   play(tab, "A")
   expect progress(tab) == "Critic 5 of 5, 76, 29, 62, 44, 26, Total 237"
   expect not tab.is_visible("Next critic") and not tab.is_visible("Give up the season")
+  tab.reload()
+  wait(200ms)
+  expect tab.is_visible("The verdict")
   tab.click("See the menu")
   expect menu_scores(tab) == "26 76 62 44 29" and best_season(tab) == "237"
   tab.click(css(".menu-card footer button", text: "The verdict"))

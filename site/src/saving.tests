@@ -1,0 +1,150 @@
+import json
+import test_tabs { BrowserTab, css, wait }
+import ./playing {
+  asks_before_reloading, dollop, give_up, menu_scores, open_table, plate_tabs, play, progress,
+  serve_100, start_season,
+}
+import ./rules/helpers { season_of }
+import ./rules/verdict { verdict_on }
+
+with test_tabs
+
+const warning = "Your changes couldn't be saved on this device."
+
+fn read_menu(tab: BrowserTab) -> Text {
+  tab.click("Menu")
+  scores = menu_scores(tab)
+  tab.click("Close")
+  scores
+}
+
+fn visit(tab: BrowserTab, address: Str) {
+  tab.visit(address)
+  tab.set_frame_rate(10)
+  wait(200ms)
+}
+
+// The season has been saved, and the browser was killed before any of its dishes were.
+fn resume(plates: Str) -> BrowserTab {
+  tab = open_table()
+  tab.store_file("season", text_of(season_of(plates)))
+  visit(tab, "/")
+  tab
+}
+
+test "a reload resumes the season, with its plates and notes, and lists its dish once" {
+  set_time_limit(120s)
+  tab = start_season()
+  play(tab, "AB")
+  expect not asks_before_reloading(tab)
+  expect progress(tab) == "Critic 1 of 5, Total 0" and tab.texts(css("#score")) == ["76"]
+  expect plate_tabs(tab) == "Plate 1 25, Plate 2 76, Plate 3" and tab.count(css(".hint")) == 0
+  tab.click("Plate it again")
+  expect tab.texts(css("#gauge-space .note")) == ["Wants under 79%"]
+  play(tab, "A")
+  for _ in 0..2 { expect not asks_before_reloading(tab) }
+  expect tab.is_visible("Plate 2 goes on the menu.") and read_menu(tab) == "76"
+  tab.click("Next critic")
+  for _ in 0..2 {
+    expect tab.texts(css("h2")) == ["Octavia Marrow"] and tab.is_visible("Table 9")
+    expect progress(tab) == "Critic 2 of 5, 76, Total 76" and plate_tabs(tab) == "Plate 1"
+    expect not asks_before_reloading(tab)
+  }
+
+  dollop(tab, 0.0, -90.0)
+  expect asks_before_reloading(tab)
+}
+
+test "a dare link opens a lone sitting, which doesn't count, and then returns to the season" {
+  set_time_limit(120s)
+  tab = start_season()
+  play(tab, "A")
+  visit(tab, "/?table=10")
+  expect progress(tab) == "Your season is waiting." and not tab.is_visible("Start a season")
+  play(tab, "AAA")
+  expect read_menu(tab) == "62" and not tab.is_visible("Start a season")
+  tab.click("Next critic")
+  expect tab.is_visible("Table 8") and progress(tab) == "Critic 1 of 5, Total 0"
+  expect plate_tabs(tab) == "Plate 1 25, Plate 2" and not tab.address().contains("table")
+  tab.click("Plate it again")
+  expect tab.has_text(css(".lead"), "2 plates left")
+}
+
+test "the dishes and the verdict that a crash kept from being written are written on resuming" {
+  set_time_limit(120s)
+  tab = resume("ABA AAA S S AAA")
+  tab.reload()
+  expect read_menu(tab) == "26 100 100 76 2"
+  tab.store_file("season", none)
+  tab.reload()
+  tab.click("Menu")
+  expect menu_scores(tab) == "26 100 100 76 2" and tab.texts(css(".best-season b")) == ["304"]
+}
+
+test "a later season with the same total doesn't take the best one's place" {
+  set_time_limit(120s)
+  tab = open_table()
+  earlier = verdict_on(season_of("S S S S AAA", id: "winter")) else panic("it isn't complete")
+  tab.store_file("verdicts/winter", json.encode(earlier).replace("Casimir Sloe", "The earlier"))
+  tab.store_file("season", text_of(season_of("S S S S AA")))
+  visit(tab, "/")
+  play(tab, "A")
+  expect progress(tab).ends_with("Total 426")
+  tab.click("Menu")
+  tab.click("Reopen its verdict")
+  expect tab.is_visible("The earlier")
+}
+
+test "a damaged season seats a lone critic, and harms neither the dishes nor the best season" {
+  set_time_limit(120s)
+  tab = resume("ABA S S S S")
+  tab.store_file(
+    "season",
+    each("", `{"id":"spring"}`, text_of(season_of("A")).replace("beef", "maki")),
+  )
+  tab.reload()
+  wait(200ms)
+  expect progress(tab) == "The saved season couldn't be read." and plate_tabs(tab) == "Plate 1"
+  tab.click("Menu")
+  expect menu_scores(tab) == "100 100 100 100 76" and tab.texts(css(".best-season b")) == ["476"]
+  tab.click("Close")
+  tab.click("Start a season")
+  tab.reload()
+  wait(200ms)
+  expect progress(tab) == "Critic 1 of 5, Total 0"
+}
+
+test "if saving fails, play goes on with a warning, and the next save has it all" {
+  set_time_limit(120s)
+  tab = start_season()
+  tab.set_storage_full(true)
+  serve_100(tab)
+  expect tab.is_visible(warning) and read_menu(tab) == "100"
+  play(tab, " A")
+  expect progress(tab) == "Critic 2 of 5, 100, Total 100"
+  tab.set_storage_full(false)
+  play(tab, "B")
+  expect not tab.is_visible(warning) and not asks_before_reloading(tab)
+  expect plate_tabs(tab) == "Plate 1 2, Plate 2 29, Plate 3" and read_menu(tab) == "100"
+}
+
+test "the browser asks before an unsaved plate is lost, and the saved ones come back" {
+  set_time_limit(120s)
+  tab = start_season()
+  play(tab, "A")
+  tab.set_storage_full(true)
+  play(tab, "B")
+  expect asks_before_reloading(tab) and plate_tabs(tab) == "Plate 1 25, Plate 2"
+}
+
+test "the dishes of a season that was never saved stay on the menu after it" {
+  set_time_limit(120s)
+  tab = open_table()
+  tab.set_storage_full(true)
+  tab.click("Start a season")
+  serve_100(tab)
+  give_up(tab)
+  tab.click("Start a season")
+  expect read_menu(tab) == "100"
+  expect tab.screen().split_text(warning).size == 2
+}
