@@ -1,8 +1,8 @@
 import json
-import test_tabs { BrowserTab, css, wait }
+import test_tabs { BrowserTab, css, open_tab, wait }
 import ./playing {
-  asks_before_reloading, dollop, give_up, menu_scores, open_table, plate_tabs, play, progress,
-  serve_100, start_season,
+  asks_before_reloading, dollop, dollops, give_up, menu_scores, open_table, plate_tabs, play,
+  progress, serve_100, spoonfuls, start_season,
 }
 import ./rules/helpers { season_of }
 import ./rules/verdict { verdict_on }
@@ -147,4 +147,92 @@ test "the dishes of a season that was never saved stay on the menu after it" {
   tab.click("Start a season")
   expect read_menu(tab) == "100"
   expect tab.screen().split_text(warning).size == 2
+}
+
+const beaten = "Another tab served first."
+
+fn open_second_tab() -> BrowserTab {
+  tab = open_tab("/")
+  tab.set_frame_rate(10)
+  wait(200ms)
+  tab
+}
+
+// test/real_browser.py has them serve at the very same instant.
+test "if two tabs serve the same attempt, one plate counts, and the other tab says so" {
+  set_time_limit(180s)
+  first = start_season()
+  play(first, "AA")
+  tabs = [first, open_second_tab()]
+  for tab in tabs { tab.click("Plate it again") }
+  dollop(tabs[0], 0.0, -90.0)
+  dollops(tabs[1], [(-100.0, 0.0), (100.0, 0.0), (0.0, 99.0)])
+  (winner, score) = each((0, "25"), (1, "76"))
+  for i in [winner, 1 - winner] { tabs[i].press("s") }
+  expect tabs[1 - winner].is_visible(beaten) and not tabs[winner].is_visible(beaten)
+  for tab in tabs {
+    for _ in 0..2 {
+      expect plate_tabs(tab) == "Plate 1 25, Plate 2 25, Plate 3 {score}, The secret"
+      expect read_menu(tab) == score and not asks_before_reloading(tab)
+    }
+  }
+}
+
+test "a plate that wasn't saved gives way to another tab's, and so does its dish" {
+  set_time_limit(180s)
+  tab = resume("AA")
+  tab.set_storage_full(true)
+  play(tab, "B")
+  expect read_menu(tab) == "76"
+  tab.set_storage_full(false)
+  tab.store_file("season", text_of(season_of("AAA")))
+  expect tab.is_visible(beaten) and plate_tabs(tab).ends_with("Plate 3 25, The secret")
+  expect read_menu(tab) == "25" and not asks_before_reloading(tab) and read_menu(tab) == "25"
+}
+
+test "a tab that's behind catches up, and keeps its sauce if there's a plate left" {
+  set_time_limit(180s)
+  (first, second) = (start_season(), open_second_tab())
+  dollop(second, 0.0, 90.0)
+  play(first, "A")
+  expect second.is_visible(beaten) and second.texts(css("#score")) == ["25"]
+  second.click("Dismiss")
+  second.click("Plate it again")
+  expect spoonfuls(second) == "5 spoonfuls left"
+  second.click("Wipe")
+  play(first, "BA ")
+  expect progress(second) == "Critic 2 of 5, 76, Total 76" and plate_tabs(second) == "Plate 1"
+  expect read_menu(second) == "76" and not second.is_visible(beaten)
+}
+
+test "a season in another tab doesn't interrupt a lone sitting" {
+  set_time_limit(180s)
+  lone = open_second_tab()
+  critic = lone.texts(css("h2"))
+  expect lone.is_visible("Start a season")
+  other = start_season()
+  play(other, "A")
+  expect lone.texts(css("h2")) == critic and plate_tabs(lone) == "Plate 1"
+  expect progress(lone) == "Your season is waiting." and not lone.is_visible("Start a season")
+}
+
+test "giving up leaves the critic in both tabs, and a plate that they share is listed once" {
+  set_time_limit(180s)
+  tabs = [resume("BA"), open_second_tab()]
+  give_up(tabs[0])
+  for tab in tabs {
+    expect progress(tab) == "" and plate_tabs(tab) == "Plate 1 76, Plate 2 25, Plate 3"
+  }
+
+  for tab in tabs { play(tab, "A") }
+  for tab in tabs { expect read_menu(tab) == "76" }
+}
+
+test "a yes to giving up doesn't end a season that has since taken that one's place" {
+  set_time_limit(120s)
+  tab = resume("")
+  tab.click("Give up the season")
+  tab.store_file("season", text_of(season_of("A", id: "summer")))
+  tab.click("Give up")
+  expect progress(tab) == "Critic 1 of 5, Total 0"
 }

@@ -1,4 +1,4 @@
-import ./helpers { docket, pool_on }
+import ./helpers { docket, pool_on, tables_from_8 }
 
 const guests = [Critic(7), Critic(8)]
 
@@ -68,4 +68,69 @@ test "a season starts before a sitting's first plate or after its last, and one 
   expect evening.has_season_under_way()
   evening.end_season("a")
   expect evening.start_season("c", guests[0]) and evening.sitting.critic == guests[1]
+}
+
+type Deed = start | serve_poor | serve_perfect | next | give_up | save | hear | crash
+type TabNumber = Int where 0 <= it <= 2
+type Deeds = List<(TabNumber, Deed)> where it.size <= 40
+
+fn open_page(disk: Season?) -> Evening {
+  var evening = Evening(guests[1], false)
+  _ = evening.catch_up(disk)
+  evening
+}
+
+fn plate_ids(season: Season) -> List<Text> {
+  season.sittings.flat_map(sitting => sitting.served.map(plate => plate.docket.id))
+}
+
+// A tab may go any length of time without hearing of the others, or without managing to save.
+test "whatever three tabs do, a saved plate stays saved, and has its dish" (deeds: Deeds) {
+  set_time_limit(120s)
+  var disk: Season? = Season("first", guests[1])
+  var tabs = List.filled(3, open_page(disk))
+  for time, (number, deed) in deeds {
+    edit tab = tabs[number]
+    before = disk else panic("a season is never removed")
+    match deed {
+      :start => _ = tab.start_season("{time}", guests[1])
+      :serve_poor | :serve_perfect => {
+        dream = tab.sitting.critic.dream
+        plating = if deed == :serve_poor { pool_on(dream.dish) } else { dream }
+        _ = tab.serve(plating, Docket { id: "{time}", time })
+      }
+      :next => {
+        table = tables_from_8.get(tab.season?.sittings.size else 0) else continue
+        _ = tab.seat_in_season(Critic(table)) or tab.return_to_season()
+      }
+      :give_up => tab.end_season(tab.season?.id else "")
+      :hear => _ = tab.catch_up(disk)
+      :crash => tab = open_page(disk)
+      :save => {
+        _ = tab.catch_up(disk)
+        if tab.has_unsaved_season() and copy tab.season is some(season) {
+          disk = season
+          tab.mark_saved(season)
+        }
+
+        expect tab.season == disk and not tab.has_unsaved_season()
+      }
+    }
+
+    after = disk else panic("a season is never removed")
+    if after.id == before.id {
+      expect plate_ids(after).starts_with(plate_ids(before))
+      expect after.is_ended or not before.is_ended
+    } else {
+      expect before.is_ended or deeds[..time].has((number, :give_up))
+    }
+
+    listed = MenuBook.add_season.calls.flat_map(call => call.args.season.dishes().map(it => it.id))
+    expect after.dishes().all(dish => listed.has(dish.id))
+
+    // Until somebody gives up, no plate that lost to another tab's is on the menu.
+    if deeds[..=time].all(it => it.1 != :give_up) {
+      expect Set.of(listed).size == after.dishes().size
+    }
+  }
 }

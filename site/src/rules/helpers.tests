@@ -37,7 +37,7 @@ pub fn plate_for(critic: Critic, letter: Char) -> Plating {
   }
 }
 
-const tables_from_8: List<TableNumber> = [8, 9, 10, 17, 33]
+pub const tables_from_8: List<TableNumber> = [8, 9, 10, 17, 33]
 
 // A season from table 8. In `plates`, such as "ABA S A", each space seats the next critic.
 pub fn season_of(plates: Str, id: Str = "spring") -> Season {
