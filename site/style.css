@@ -46,16 +46,24 @@ body { background: var(--cream); }
 /* At the foot of the window, a toast would cover the buttons that go on with the game. */
 :root:not(:has(:modal)) .toasts { --toasts-inset: 5.25rem auto auto 1rem; }
 
-/* On a narrow screen, the dining room goes under the kitchen. */
+/* On a narrow screen, the dining room goes under the kitchen, which fits in the first screenful. */
 @media (max-width: 56rem) {
-  .restaurant { height: auto; }
+  .restaurant { --masthead: 3.25rem; height: auto; }
   .restaurant > main { grid-template: auto auto / minmax(0, 1fr); }
-  .kitchen { grid-template-rows: min(124vw, max(100svh - 14rem, 17rem)) auto; }
-  .masthead { gap: 0; padding-inline: 0.75rem 0.25rem; }
+  .kitchen { grid-template-rows: min(124vw, max(100svh - var(--masthead) - 13rem, 14rem)) auto; }
+  .masthead { gap: 0; min-height: var(--masthead); padding-inline: 0.75rem 0.25rem; }
   .masthead h1 { font-size: clamp(0.9rem, 4.6vw, 1.3rem); }
 }
 
-@media (max-width: 40rem) {
+/* The season takes a second row of the masthead. */
+@media (max-width: 46rem) {
+  .restaurant:has(.season-bar > *) { --masthead: 5.25rem; }
   .masthead { flex-wrap: wrap; }
-  .masthead h1 { line-height: 2.75rem; }
+}
+
+/* On a phone that's on its side, the station is beside the plate. */
+@media (max-width: 56rem) and (max-height: 32rem) and (orientation: landscape) {
+  .kitchen {
+    grid-template: max(100svh - var(--masthead), 13rem) / minmax(0, 1fr) 23rem;
+  }
 }

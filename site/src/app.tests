@@ -1,5 +1,5 @@
-import test_tabs { css, open_tab }
-import ./playing { open_table, serve_three_plates }
+import test_tabs { BoundingBox, BrowserTab, css, open_blank_tab, open_tab, wait }
+import ./playing { dollop, is_inside, open_table, play, resume, serve_three_plates, visit }
 
 with test_tabs
 
@@ -21,4 +21,63 @@ test "clicking and typing at random breaks nothing" {
   tab = open_tab("/")
   tab.set_frame_rate(10)
   tab.run_random_steps(60)
+}
+
+// The parts that a chef needs while flinging, but that are off the screen or over the plate.
+fn out_of_view(tab: BrowserTab, width: Int, height: Int) -> List<Text> {
+  window = BoundingBox { x: 0.0, y: 0.0, width: F64(width), height: F64(height) }
+  plate = tab.bounding_box(css("#plate"))
+  var hidden = List<Text>()
+  if not is_inside(plate, window) or min(plate.width, plate.height) < 300.0 { hidden.push("plate") }
+  for part in [
+    ".readings dt",
+    ".readings dd",
+    ".pot",
+    ".actions button",
+    ".masthead :is(p, button)",
+  ] {
+    for box in tab.bounding_boxes(css(part)) {
+      if not is_inside(box, window) or box.overlaps(plate) { hidden.push(part) }
+    }
+  }
+
+  hidden
+}
+
+test "on a phone, the readings and the buttons are in view with the plate and the sauces" {
+  set_time_limit(180s)
+  (width, height) = each((375, 667), (844, 390))
+  tab = open_blank_tab()
+  tab.add_touch_screen()
+  tab.resize(width, height)
+  visit(tab, "/?table=8")
+  if each(false, true) { tab.click("Start a season") }
+  expect tab.texts(css(".readings dd")) == List.filled(4, "–")
+  expect out_of_view(tab, width, height) == []
+  tab.click("balsamic glaze")
+  dollop(tab, 0.0, -90.0)
+  expect tab.texts(css(".readings div"))
+    == ["Balance 90 mm", "Empty space 89%", "Stray spots 0 spots", "Longest sweep 0 mm"]
+  expect out_of_view(tab, width, height) == []
+
+  // The review is further down the page.
+  tab.click("Serve")
+  tab.click("Plate it again")
+  expect out_of_view(tab, width, height) == []
+  play(tab, "AA ")
+  expect out_of_view(tab, width, height) == []
+}
+
+test "a season's widest progress fits the masthead in any window" {
+  set_time_limit(120s)
+  tab = resume("S S S S ")
+  for width in [340, 375, 736, 737, 844, 896, 897, 1280] {
+    tab.resize(width, 700)
+    expect not tab.overflows_horizontally(css("html, .masthead, .season-bar"))
+  }
+
+  for (width, height) in [(375, 667), (844, 390)] {
+    tab.resize(width, height)
+    expect out_of_view(tab, width, height) == []
+  }
 }

@@ -85,6 +85,9 @@ pub fn serve() {
 pub fn return_to_bench() {
   show(:bench)
   Window.focus("plate")
+
+  // On a phone, the whole kitchen is in view only from the top of the page.
+  Window.scroll("html", 0, 0)
 }
 
 // A review opens with the critic pointing at the largest fault.

@@ -1,7 +1,9 @@
 // Helpers that play the game as a person does, in the kitchen's own millimeters.
-import test_tabs { BrowserTab, TestColor, css, open_tab, wait }
+import test_tabs { BoundingBox, BrowserTab, TestColor, css, open_tab, wait }
 import ./paint/camera { Camera }
+import ./rules/helpers { season_of }
 import ./rules/point { Point, point }
+import ./rules/saved_season { text_of }
 
 pub const canvas = "#plate"
 
@@ -161,4 +163,25 @@ pub fn asks_before_reloading(tab: BrowserTab) -> Bool {
   tab.reload()
   wait(200ms)
   tab.browser_messages()[asked..].has("Leave site?")
+}
+
+pub fn is_inside(inner: BoundingBox, outer: BoundingBox) -> Bool {
+  outer.x <= inner.x
+    and inner.x + inner.width <= outer.x + outer.width
+    and outer.y <= inner.y
+    and inner.y + inner.height <= outer.y + outer.height
+}
+
+pub fn visit(tab: BrowserTab, address: Str) {
+  tab.visit(address)
+  tab.set_frame_rate(10)
+  wait(200ms)
+}
+
+// The season has been saved, and the browser was killed before any of its dishes were.
+pub fn resume(plates: Str) -> BrowserTab {
+  tab = open_table()
+  tab.store_file("season", text_of(season_of(plates)))
+  visit(tab, "/")
+  tab
 }

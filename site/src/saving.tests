@@ -2,7 +2,7 @@ import json
 import test_tabs { BrowserTab, css, open_tab, wait }
 import ./playing {
   asks_before_reloading, dollop, dollops, give_up, menu_scores, open_table, plate_tabs, play,
-  progress, serve_100, spoonfuls, start_season,
+  progress, serve_100, resume, spoonfuls, start_season, visit,
 }
 import ./rules/helpers { season_of }
 import ./rules/verdict { verdict_on }
@@ -16,20 +16,6 @@ fn read_menu(tab: BrowserTab) -> Text {
   scores = menu_scores(tab)
   tab.click("Close")
   scores
-}
-
-fn visit(tab: BrowserTab, address: Str) {
-  tab.visit(address)
-  tab.set_frame_rate(10)
-  wait(200ms)
-}
-
-// The season has been saved, and the browser was killed before any of its dishes were.
-fn resume(plates: Str) -> BrowserTab {
-  tab = open_table()
-  tab.store_file("season", text_of(season_of(plates)))
-  visit(tab, "/")
-  tab
 }
 
 test "a reload resumes the season, with its plates and notes, and lists its dish once" {

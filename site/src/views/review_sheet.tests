@@ -1,14 +1,7 @@
 import test_tabs { BoundingBox, BrowserTab, css, wait }
-import ../playing { dollop, open_table, serve_three_plates }
+import ../playing { dollop, is_inside, open_table, play, resume, serve_three_plates }
 
 with test_tabs
-
-fn is_inside(inner: BoundingBox, outer: BoundingBox) -> Bool {
-  outer.x <= inner.x
-    and inner.x + inner.width <= outer.x + outer.width
-    and outer.y <= inner.y
-    and inner.y + inner.height <= outer.y + outer.height
-}
 
 // The parts of a review that are wanted at a glance, but are cut off or covered.
 fn hidden_parts(tab: BrowserTab, width: Int, height: Int) -> List<Text> {
@@ -66,5 +59,19 @@ test "every review opens in full view in a wide window, however the last one was
       tab.click(css("[role=tab]", showing: "Plate {plate}"))
       expect hidden_parts(tab, width, height) == []
     }
+  }
+}
+
+test "on a laptop, a season takes no room from a review" {
+  set_time_limit(120s)
+  lone = open_table(table: 33)
+  lone.resize(1280, 600)
+  wait(200ms)
+  play(lone, "AAA")
+  tab = resume("S S S S AAA")
+  tab.resize(1280, 600)
+  expect tab.is_visible("The verdict") and hidden_parts(tab, 1280, 600) == []
+  for part in [".sheet ol", ".stage", ".station"] {
+    expect tab.bounding_box(css(part)) == lone.bounding_box(css(part))
   }
 }

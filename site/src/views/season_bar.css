@@ -43,14 +43,14 @@ li {
 }
 
 /* On an upright phone, it's the masthead's second row. */
-@media (max-width: 40rem) {
+@media (max-width: 46rem) {
   .season-bar {
     flex-basis: 100%;
     justify-content: center;
     order: 1;
     gap: 0.25rem min(2.5vw, 1rem);
     margin: 0;
-    padding: 0 0.5rem 0.3rem 0;
+    padding-right: 0.5rem;
   }
   .season-bar:empty { display: none; }
   li { width: min(1.6rem, 7vw); height: min(1.6rem, 7vw); }

@@ -27,7 +27,7 @@ canvas:focus-visible { outline: 2px solid var(--gold); outline-offset: -3px; }
 }
 .hint b { color: var(--gold); font: italic 600 1.2rem var(--font-heading); }
 
-@media (max-width: 30rem) {
+@media (max-width: 30rem) or (max-height: 32rem) {
   .hint { padding: 0.3rem 0.6rem 0.4rem; font-size: 0.75rem; }
   .hint b { font-size: 1.05rem; }
 }

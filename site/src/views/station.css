@@ -11,6 +11,19 @@
   color: var(--cream);
 }
 
+.readings {
+  display: none;
+  flex-basis: 100%;
+  grid-template-columns: repeat(4, minmax(0, 5.5rem));
+  justify-content: center;
+  gap: 0;
+  min-width: 0;
+  margin: 0;
+}
+.readings div { display: block; text-align: center; white-space: nowrap; }
+dt { color: #c4b195; font-size: 0.7rem; line-height: 1.2; }
+dd { margin: 0; color: #b9d0ff; font-size: 1rem; font-weight: 700; line-height: 1.2; }
+
 .pots { display: flex; gap: 0.25rem; }
 
 .pot {
@@ -80,9 +93,20 @@
 }
 
 @media (max-width: 56rem) {
-  .station { justify-content: center; min-height: 4.5rem; padding-inline: 0.75rem; }
+  .station {
+    align-content: space-evenly;
+    justify-content: center;
+    gap: 0.3rem;
+    min-height: 4.5rem;
+    padding: 0.4rem 0.75rem;
+  }
   .caption { font-size: 1rem; }
+  .readings { display: grid; }
   .pots { flex-basis: 100%; justify-content: center; min-width: 0; }
   .pot { flex: 0 1 4.4rem; min-width: 0; }
   .actions { flex-wrap: wrap; justify-content: center; }
+}
+
+@media (max-width: 56rem) and (max-height: 32rem) and (orientation: landscape) {
+  .station { border-top: 0; border-left: 2px solid #6d5020; }
 }

@@ -32,7 +32,20 @@ table pencil_marks(aspect: Aspect) -> Str {
   :sweep   => "The longest unbroken strand, traced in blue"
 }
 
+// On a small screen the notes are out of sight, so their readings are repeated here.
+view LiveReadings() {
+  <dl class="readings">
+    for aspect in Aspect.all {
+      <div>
+        <dt>{aspect.label}</dt>
+        <dd>{game.bench_readings.map(readings => aspect.amount(readings.get(aspect))) else "–"}</dd>
+      </div>
+    }
+  </dl>
+}
+
 view Tools() {
+  <LiveReadings/>
   <div class="pots" role="group" aria-label="Sauce">
     for sauce in Sauce.all { <Pot sauce={sauce}/> }
   </div>
