@@ -44,7 +44,7 @@ body { background: var(--cream); }
 .masthead em { color: var(--gold); font-weight: 400; }
 
 /* At the foot of the window, a toast would cover the buttons that go on with the game. */
-:root:not(:has(:modal)) .toasts { --toasts-inset: 5.25rem auto auto 1rem; }
+.toasts.over-kitchen { --toasts-inset: 5.25rem auto auto 1rem; }
 
 /* On a narrow screen, the dining room goes under the kitchen, which fits in the first screenful. */
 @media (max-width: 56rem) {
@@ -57,7 +57,7 @@ body { background: var(--cream); }
 
 /* The season takes a second row of the masthead. */
 @media (max-width: 46rem) {
-  .restaurant:has(.season-bar > *) { --masthead: 5.25rem; }
+  .masthead:has(.season-bar > *), .masthead:has(.season-bar > *) + main { --masthead: 5.25rem; }
   .masthead { flex-wrap: wrap; }
 }
 

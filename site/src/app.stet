@@ -77,7 +77,7 @@ view Page() {
     if game.verdict_on_show is some(verdict) { <VerdictCard verdict={verdict}/> }
     if help.is_open { <Help/> }
     <dialog.ConfirmDialog/>
-    <toasts.ToastList/>
+    <toasts.ToastList class={if game.is_menu_open { "" } else { "over-kitchen" }}/>
     <tooltips.Tooltips/>
   </div>
 }

@@ -94,5 +94,7 @@ task warn {
   run while @has_failed and house.has_unsaved_season and not house.has_warned
 
   warning = "Your changes couldn't be saved on this device."
-  _ = await toasts.show_with_button(warning, "Dismiss", kind: :error, duration: 0s)
+  while await toasts.show_with_button(warning, "Try again", kind: :error, duration: 0s) {
+    synchronize()
+  }
 }

@@ -123,6 +123,19 @@ test "the browser asks before an unsaved plate is lost, and the saved ones come 
   expect asks_before_reloading(tab) and plate_tabs(tab) == "Plate 1 25, Plate 2"
 }
 
+test "the warning stays until trying again has saved the plate" {
+  set_time_limit(120s)
+  tab = start_season()
+  tab.set_storage_full(true)
+  play(tab, "A")
+  tab.click("Try again")
+  expect tab.is_visible(warning)
+  tab.set_storage_full(false)
+  tab.click("Try again")
+  expect not tab.is_visible(warning) and not asks_before_reloading(tab)
+  expect plate_tabs(tab) == "Plate 1 25, Plate 2"
+}
+
 test "the dishes of a season that was never saved stay on the menu after it" {
   set_time_limit(120s)
   tab = open_table()
