@@ -4,93 +4,9 @@ a slow or refusing disk, and the real time that a long menu takes.
 
     stet build && SITE=site/tmp/site test/real_browser.py
 """
-import contextlib, functools, http.server, json, math, os, random, shutil, signal, subprocess
-import tempfile, threading, time
+import json, math, random, time
 
-SCORES = "[...document.querySelectorAll('.menu-card h3 b')].map(b => +b.textContent)"
-NOTES = "[...document.querySelectorAll('.menu-card .aside')].map(p => p.textContent)"
-
-
-class Browser:
-    """A headless Chromium, driven over the pipes of its DevTools protocol."""
-
-    def __init__(self, profile):
-        program = os.environ.get("CHROME_PATH") or shutil.which("chromium")
-        self.process = subprocess.Popen(
-            ["sh", "-c", 'exec "$@" 3<&0 4>&1 >/dev/null 2>&1', "sh", program, "--headless",
-             "--no-sandbox", "--remote-debugging-pipe", f"--user-data-dir={profile}"],
-            stdin=subprocess.PIPE, stdout=subprocess.PIPE, start_new_session=True)
-        self.unread, self.last_id = b"", 0
-
-    def call(self, method, session=None, **params):
-        self.last_id += 1
-        request = {"id": self.last_id, "method": method, "params": params}
-        if session:
-            request["sessionId"] = session
-        self.process.stdin.write(json.dumps(request).encode() + b"\0")
-        self.process.stdin.flush()
-        while True:
-            while b"\0" not in self.unread:
-                more = self.process.stdout.read1()
-                assert more, "the browser has gone"
-                self.unread += more
-            text, self.unread = self.unread.split(b"\0", 1)
-            reply = json.loads(text)
-            if reply.get("id") == self.last_id:
-                assert "result" in reply, reply
-                return reply["result"]
-
-    def kill(self):
-        if self.process.returncode is None:
-            os.killpg(self.process.pid, signal.SIGKILL)
-            self.process.wait()
-
-
-class Tab:
-    """A window at table 8. `first` is JavaScript to run before the page's own."""
-
-    def __init__(self, browser, first=""):
-        target = browser.call("Target.createTarget", url="about:blank", newWindow=True)["targetId"]
-        session = browser.call("Target.attachToTarget", targetId=target, flatten=True)["sessionId"]
-        self.call = functools.partial(browser.call, session=session)
-        self.call("Emulation.setDeviceMetricsOverride",
-                  width=1280, height=800, deviceScaleFactor=1, mobile=False)
-        self.call("Page.enable")
-        self.call("Page.addScriptToEvaluateOnNewDocument", source=first)
-        self.call("Page.navigate", url=f"http://127.0.0.1:{server.server_port}/?table=8")
-        self.until("document.querySelector('#plate')")
-
-    def run(self, code):
-        reply = self.call("Runtime.evaluate", expression=code, returnByValue=True)
-        assert "exceptionDetails" not in reply, reply
-        return reply["result"].get("value")
-
-    def until(self, condition):
-        deadline = time.time() + 30
-        while not self.run(f"!!({condition})"):
-            assert time.time() < deadline, f"never true: {condition}"
-            time.sleep(0.02)
-
-    def click(self, label, at=0):
-        """Clicks once the button is enabled, and not before the Unix time `at`."""
-        button = f"[...document.querySelectorAll('button')].find(b => b.innerText == '{label}')"
-        self.until(f"{button}?.disabled === false")
-        self.run(f"setTimeout(() => {button}.click(), {max(at - time.time(), 0) * 1000})")
-
-    def make_third_plate(self):
-        for attempt in range(3):
-            if attempt > 0:
-                self.click("Serve")
-                self.click("Plate it again")
-            self.until("document.querySelector('#plate.armed')")
-            for kind in ["mousePressed", "mouseReleased"]:
-                self.call("Input.dispatchMouseEvent", type=kind, x=420, y=160, button="left")
-        self.until("!document.querySelector('.serve').disabled")
-
-    def read_menu(self):
-        self.click("Menu")
-        self.until(f"document.querySelector('.menu-card') && !{NOTES}.join().includes('Reading')")
-        return self.run(SCORES)
+from chromium import NOTES, SCORES, Tab, run_checks
 
 
 def old_menu(scores):
@@ -146,16 +62,8 @@ def the_menu_isnt_called_empty_while_its_being_read(start):
     browser = start()
     assert Tab(browser, first=old_menu([90])).read_menu() == [90]
 
-    # A write that goes on until it's told to stop holds up every read.
     holder = await_move(browser, 1)
-    holder.run("""indexedDB.databases().then(found => found.forEach(({name}) =>
-      indexedDB.open(name).onsuccess = ({target: {result: db}}) => {
-        const store = db.transaction([...db.objectStoreNames], 'readwrite')
-          .objectStore(db.objectStoreNames[0])
-        const hold = () => { store.count().onsuccess = () => { window.held = true; window.done || hold() } }
-        hold()
-      }))""")
-    holder.until("window.held")
+    holder.hold_disk()
     tab = Tab(browser)
     tab.click("Menu")
     tab.until("document.querySelector('.menu-card')")
@@ -192,29 +100,11 @@ def a_menu_of_200_opens(start):
     print(f"From a new tab to a menu of 200 with its first picture took {seconds:.2f} s.")
 
 
-class Files(http.server.SimpleHTTPRequestHandler):
-    def log_message(self, *_):
-        pass
-
-
-server = http.server.ThreadingHTTPServer(
-    ("127.0.0.1", 0), functools.partial(Files, directory=os.environ["SITE"]))
-threading.Thread(target=server.serve_forever, daemon=True).start()
 random.seed(1)
-for check in [
+run_checks(
     a_dish_outlasts_a_killed_browser,
     tabs_that_finish_at_one_instant_each_keep_their_dish,
     the_menu_isnt_called_empty_while_its_being_read,
     a_browser_that_refuses_the_records_still_shows_what_it_can,
     a_menu_of_200_opens,
-]:
-    with contextlib.ExitStack() as cleanup:
-        profile = cleanup.enter_context(tempfile.TemporaryDirectory(ignore_cleanup_errors=True))
-
-        def start():
-            browser = Browser(profile)
-            cleanup.callback(browser.kill)
-            return browser
-
-        check(start)
-    print("ok:", check.__name__)
+)

@@ -10,6 +10,7 @@ import ./rules/season { Season }
 
 const key = "season"
 
+pub var is_loading = true
 pub var is_unreadable = false
 var has_failed = false
 
@@ -26,6 +27,7 @@ action synchronize() {
   queue if running
 
   if house.has_unsaved_season { await take_turn_to_save() } else { _ = await catch_up() }
+  @is_loading = false
 }
 
 // Tabs take turns, so that none saves between another's reading and its writing. A browser has

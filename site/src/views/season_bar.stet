@@ -11,7 +11,7 @@ pub view SeasonBar() {
       <Progress season={season}/>
     } else if house.has_season_under_way {
       <p class="aside">"Your season is waiting."</p>
-    } else {
+    } else if not saving.is_loading {
       if saving.is_unreadable {
         <p class="aside" role="alert">"The saved season couldn't be read."</p>
       }

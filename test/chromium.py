@@ -1,0 +1,125 @@
+"""What the scripts beside this one share: a real Chromium, with the built page in its tabs."""
+import contextlib, functools, http.server, json, os, shutil, signal, subprocess, tempfile
+import threading, time
+
+SCORES = "[...document.querySelectorAll('.menu-card h3 b')].map(b => +b.textContent)"
+NOTES = "[...document.querySelectorAll('.menu-card .aside')].map(p => p.textContent)"
+
+
+class Browser:
+    """A headless Chromium, driven over the pipes of its DevTools protocol."""
+
+    def __init__(self, profile):
+        program = os.environ.get("CHROME_PATH") or shutil.which("chromium")
+        self.process = subprocess.Popen(
+            ["sh", "-c", 'exec "$@" 3<&0 4>&1 >/dev/null 2>&1', "sh", program, "--headless",
+             "--no-sandbox", "--remote-debugging-pipe", f"--user-data-dir={profile}"],
+            stdin=subprocess.PIPE, stdout=subprocess.PIPE, start_new_session=True)
+        self.unread, self.last_id = b"", 0
+
+    def call(self, method, session=None, **params):
+        self.last_id += 1
+        request = {"id": self.last_id, "method": method, "params": params}
+        if session:
+            request["sessionId"] = session
+        self.process.stdin.write(json.dumps(request).encode() + b"\0")
+        self.process.stdin.flush()
+        while True:
+            while b"\0" not in self.unread:
+                more = self.process.stdout.read1()
+                assert more, "the browser has gone"
+                self.unread += more
+            text, self.unread = self.unread.split(b"\0", 1)
+            reply = json.loads(text)
+            if reply.get("id") == self.last_id:
+                assert "result" in reply, reply
+                return reply["result"]
+
+    def kill(self):
+        if self.process.returncode is None:
+            os.killpg(self.process.pid, signal.SIGKILL)
+            self.process.wait()
+
+
+class Tab:
+    """A window on the page. `first` is JavaScript to run before the page's own."""
+
+    def __init__(self, browser, first="", address="/?table=8"):
+        target = browser.call("Target.createTarget", url="about:blank", newWindow=True)["targetId"]
+        session = browser.call("Target.attachToTarget", targetId=target, flatten=True)["sessionId"]
+        self.call = functools.partial(browser.call, session=session)
+        self.call("Emulation.setDeviceMetricsOverride",
+                  width=1280, height=800, deviceScaleFactor=1, mobile=False)
+        self.call("Page.enable")
+        self.call("Page.addScriptToEvaluateOnNewDocument", source=first)
+        self.call("Page.navigate", url=f"http://127.0.0.1:{server.server_port}{address}")
+        self.until("document.querySelector('#plate')")
+
+    def run(self, code):
+        reply = self.call("Runtime.evaluate", expression=code, returnByValue=True)
+        assert "exceptionDetails" not in reply, reply
+        return reply["result"].get("value")
+
+    def until(self, condition):
+        deadline = time.time() + 30
+        while not self.run(f"!!({condition})"):
+            assert time.time() < deadline, f"never true: {condition}"
+            time.sleep(0.02)
+
+    def click(self, label, at=0):
+        """Clicks once the button is enabled, and not before the Unix time `at`."""
+        button = f"[...document.querySelectorAll('button')].find(b => b.innerText == '{label}')"
+        self.until(f"{button}?.disabled === false")
+        self.run(f"setTimeout(() => {button}.click(), {max(at - time.time(), 0) * 1000})")
+
+    def make_third_plate(self):
+        for attempt in range(3):
+            if attempt > 0:
+                self.click("Serve")
+                self.click("Plate it again")
+            self.until("document.querySelector('#plate.armed')")
+            for kind in ["mousePressed", "mouseReleased"]:
+                self.call("Input.dispatchMouseEvent", type=kind, x=420, y=160, button="left")
+        self.until("!document.querySelector('.serve').disabled")
+
+    def hold_disk(self):
+        """Holds up every read until `window.done`, with a write that goes on and on."""
+        self.run("""window.held = window.done = false;
+          indexedDB.databases().then(found => found.forEach(({name}) =>
+          indexedDB.open(name).onsuccess = ({target: {result: db}}) => {
+            const store = db.transaction([...db.objectStoreNames], 'readwrite')
+              .objectStore(db.objectStoreNames[0])
+            const hold = () => { store.count().onsuccess = () => { window.held = true; window.done || hold() } }
+            hold()
+          }))""")
+        self.until("window.held")
+
+    def read_menu(self):
+        self.click("Menu")
+        self.until(f"document.querySelector('.menu-card') && !{NOTES}.join().includes('Reading')")
+        return self.run(SCORES)
+
+
+class Files(http.server.SimpleHTTPRequestHandler):
+    def log_message(self, *_):
+        pass
+
+
+server = http.server.ThreadingHTTPServer(
+    ("127.0.0.1", 0), functools.partial(Files, directory=os.environ["SITE"]))
+threading.Thread(target=server.serve_forever, daemon=True).start()
+
+
+def run_checks(*checks):
+    """Gives each check a function that starts a browser, always on one profile of its own."""
+    for check in checks:
+        with contextlib.ExitStack() as cleanup:
+            profile = cleanup.enter_context(tempfile.TemporaryDirectory(ignore_cleanup_errors=True))
+
+            def start():
+                browser = Browser(profile)
+                cleanup.callback(browser.kill)
+                return browser
+
+            check(start)
+        print("ok:", check.__name__)
