@@ -36,8 +36,9 @@ claim before Evening.serve(_, plating, _) {
   game.showing == :bench and game.bench.flying.is_empty() and identical(plating, game.landed)
 }
 
-// A season is given up only on a yes.
+// A season ends only on a yes to giving up, or by leaving its verdict.
 claim before house.give_up(_) { dialog.confirm returned true }
+claim never uses Evening.end_season except [house.give_up, house.close_season]
 
 // A dish comes only from the end of a sitting, or from the old page's menu.
 claim never uses MenuBook.add except [Evening.serve]

@@ -50,6 +50,13 @@ pub type Evening {
   claim every method {
     every MenuBook.add(dish) returned _ { identical(some(dish), dish_for(@sitting)) }
   }
+  // A season's dishes go on the menu only once it's saved, or once this tab has left it. Until then
+  // another tab's plate could take the place of this one's.
+  claim every method {
+    every MenuBook.add_season(season) returned _ {
+      identical(some(season), @saved) or (@seating == :lone and old @season?.id == season.id)
+    }
+  }
 
 // A critic who was invited stays, and any other gives way to a saved season.
 pub fn Evening.new(critic: Critic, is_invited: Bool) -> Evening {
@@ -82,9 +89,6 @@ pub fn Evening.serve(edit self, plating: Plating, docket: Docket) -> Bool {
   // A lone sitting never counts toward a season.
   claim @seating == old @seating
   claim if @seating == :lone { identical(@season, old @season) }
-
-  // A season's dish waits until its plate is saved, since another tab may have served first.
-  claim MenuBook.add_season never called
 
   if @seating == :waiting { return false }
   if @seating == :in_season and edit @season is some(season) {
@@ -185,6 +189,11 @@ pub fn Evening.catch_up(edit self, found: Season?) -> News {
   claim identical(@season, settled(old @season, old @saved, found)) and identical(@saved, found)
   claim if result == :unchanged { identical(@sitting, old @sitting) }
 
+  // A crash may have kept the saved season's dishes off the menu.
+  claim if found is some(saved) {
+    any MenuBook.add_season(added) returned _ { identical(added, saved) }
+  }
+
   // A lone sitting is never interrupted, and a page that has just opened resumes the season.
   claim if old @seating == :lone { @seating == :lone and result == :unchanged }
   claim if old @seating == :waiting {
@@ -223,6 +232,9 @@ pub fn Evening.catch_up(edit self, found: Season?) -> News {
 fn is_unplayed(season: Season?) -> Bool { (season else return true).sittings[0].served.is_empty() }
 
 fn Evening.join(edit self, take season: Season) {
+  proved require not season.is_ended
+  proved require @sitting.is_over() or identical(season.sitting(), @sitting)
+
   @sitting = season.sitting()
   @season = season
   @seating = :in_season

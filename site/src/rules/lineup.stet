@@ -23,7 +23,7 @@ pub fn next_table(previous: Critic, had: [Dish]) -> TableNumber {
   // Nobody who could have come is passed over.
   claim every table: TableNumber {
     if 0 < steps_up(previous.table_number, table) < steps_up(previous.table_number, result) {
-      not may_follow(Critic(table), previous, had)
+      is_unsuitable(table, previous, had)
     }
   }
 
@@ -31,7 +31,7 @@ pub fn next_table(previous: Critic, had: [Dish]) -> TableNumber {
   for steps in 1..last_table {
     invariant every passed: TableNumber {
       if 0 < steps_up(previous.table_number, passed) < steps {
-        not may_follow(Critic(passed), previous, had)
+        is_unsuitable(passed, previous, had)
       }
     }
 
@@ -40,6 +40,12 @@ pub fn next_table(previous: Critic, had: [Dish]) -> TableNumber {
   }
 
   panic("slow/every_table.stet finds five critics for every season")
+}
+
+spec fn is_unsuitable(table: TableNumber, previous: Critic, had: [Dish]) -> Bool {
+  if Critic(table) returns critic {
+    if may_follow(critic, previous, had) returns may { not may }
+  }
 }
 
 spec fn steps_up(from: TableNumber, to: TableNumber) -> Int {

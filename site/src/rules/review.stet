@@ -25,6 +25,7 @@ pub type Review { pub readonly marks: List<Mark>, pub readonly score: Int }
   claim @marks.size == 4
   claim @score == @marks.sum(mark => mark.points)
   claim 0 <= @score <= full_score
+  claim @marks.sum(mark => mark.worth) == full_score
   // The largest fault comes first, and so on down.
   claim every later in 0..@marks.size {
     every earlier in 0..later { @marks[earlier].lost() >= @marks[later].lost() }
@@ -37,6 +38,41 @@ pub fn Review.complaints(self) -> List<Mark> {
   claim result == @marks.filter(mark => mark.points < mark.worth)
 
   @marks.filter(mark => mark.is_complaint())
+}
+
+pub fn Review.lost_on(self, aspect: Aspect) -> Int {
+  claim result >= 0
+  claim every mark in @marks {
+    if mark.aspect == aspect { result >= mark.worth - mark.points }
+  }
+
+  @marks.sum(mark => mark.lost_on(aspect))
+}
+
+fn Mark.lost_on(self, aspect: Aspect) -> Int {
+  if @aspect == aspect { @lost() } else { 0 }
+}
+
+pub proof fn every_mark_is_won_or_lost(review: Review) {
+  claim review.score
+      + review.lost_on(:balance)
+      + review.lost_on(:space)
+      + review.lost_on(:spots)
+      + review.lost_on(:sweep)
+    == 100
+
+  each_loss_has_one_aspect(review.marks)
+}
+
+proof fn each_loss_has_one_aspect(marks: [Mark]) {
+  claim marks.sum(mark => mark.points)
+      + marks.sum(mark => mark.lost_on(:balance))
+      + marks.sum(mark => mark.lost_on(:space))
+      + marks.sum(mark => mark.lost_on(:spots))
+      + marks.sum(mark => mark.lost_on(:sweep))
+    == marks.sum(mark => mark.worth)
+
+  if marks.size > 0 { each_loss_has_one_aspect(marks[1..]) }
 }
 
 pub fn judge(taste: Taste, readings: Readings) -> Review {

@@ -1,4 +1,5 @@
 // A season as the browser keeps it, and how a tab squares its own with the one that it finds there.
+import crc { crc32 }
 import json { Json }
 import ./critic { Critic, TableNumber }
 import ./plating { Plating, spoonfuls_per_plate }
@@ -23,12 +24,17 @@ pub fn text_of(season: Season) -> Text {
     }
   })
 
-  json.encode(SavedSeason { id: season.id, sittings, is_ended: season.is_ended })
+  sealed(json.encode(SavedSeason { id: season.id, sittings, is_ended: season.is_ended }))
 }
 
-// Plays the season through again, and returns none if it isn't one that could have been played.
+// Without a checksum, a changed digit could pass for another critic, or another plate.
+fn sealed(body: Str) -> Text { "{crc32(0, body)} {body}" }
+
+// Plays the season through again, and returns none if it's damaged or couldn't have been played.
 pub fn season_from(text: Str) -> Season? {
-  saved = try json.try_decode<SavedSeason>(text)
+  body = try text.cut(' ').1
+  if sealed(body) != text { return none }
+  saved = try json.try_decode<SavedSeason>(body)
   var season = Season(saved.id, Critic((try saved.sittings.first()).table_number))
   for i, sitting in saved.sittings {
     if i > 0 and not season.seat(Critic(sitting.table_number)) { return none }

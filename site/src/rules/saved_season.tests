@@ -5,6 +5,8 @@ fn ended(take season: Season) -> Season {
   season
 }
 
+fn body_of(season: Season) -> Text { text_of(season).cut(' ').1 else panic("it has no checksum") }
+
 test "a season is read back just as it was" {
   season = season_of(each("", "AB", "ABA ", "ABA AS S BBB S"))
   expect season_from(text_of(season)) == season
@@ -21,17 +23,22 @@ test "a season that couldn't have been played isn't read" {
     (`"y":-`, `"y":-9`),
   )
 
-  text = text_of(season_of("ABA "))
-  expect text.contains(sound) and season_from(text.replace(sound, damaged)) is none
+  body = body_of(season_of("ABA "))
+  expect body.contains(sound) and season_from(sealed(body.replace(sound, damaged))) is none
 }
 
 test "nor is one with a plate too many or too few, or one that's cut short" {
   text = text_of(season_of("ABA A"))
-  var saved = json.decode<SavedSeason>(text)
+  var saved = json.decode<SavedSeason>(body_of(season_of("ABA A")))
   edit plates = saved.sittings[0].plates
   if each(true, false) { plates.push(copy plates[0]) } else { plates.truncate(2) }
-  expect season_from(json.encode(saved)) is none
+  expect season_from(sealed(json.encode(saved))) is none
   expect season_from(text[..text.size - 1]) is none and season_from("") is none
+}
+
+test "nor is one that could have been played, but has had a digit changed" {
+  text = text_of(season_of("A"))
+  expect text.contains(`"y":-9`) and season_from(text.replace(`"y":-9`, `"y":-8`)) is none
 }
 
 test "a tab that's ahead keeps its plates, and one that's behind or beaten takes what's saved" {

@@ -2,8 +2,8 @@
 import json { Json }
 import ./aspect { Aspect }
 import ./menu { Listing }
+import ./review { Review, every_mark_is_won_or_lost }
 import ./season { Season }
-import ./sitting { Sitting }
 
 pub const most_stars = 3
 
@@ -41,31 +41,66 @@ pub fn verdict_on(season: Season) -> SeasonVerdict? {
       and identical(verdict.listings, season.dishes().map(dish => dish.listing))
   }
 
+  // Each measurement that cost the best plates anything is listed, with all that it cost them.
   claim if result is some(verdict) {
-    every loss in verdict.losses {
-      loss.marks == season.sittings.sum(sitting => lost_by_best(sitting, loss.aspect))
-    }
+    (every loss in verdict.losses { loss.marks == lost_on(best_reviews(season), loss.aspect) })
+      and every aspect: Aspect {
+        lost_on(best_reviews(season), aspect) == 0
+          or any loss in verdict.losses { loss.aspect == aspect }
+      }
   }
 
   if not season.is_complete() { return none }
-  dishes = season.dishes()
+  (dishes, reviews) = (season.dishes(), best_reviews(season))
+  prove every i in 0..5 { dishes[i].listing.score == reviews[i].score }
   SeasonVerdict {
     season_id: season.id,
     added: dishes[dishes.size - 1].added,
     listings: dishes.map(dish => dish.listing),
-    losses: largest_first(Aspect.all.map(aspect => {
-      Loss { aspect, marks: season.sittings.sum(sitting => lost_by_best(sitting, aspect)) }
-    })),
+    losses: losses_in(reviews),
   }
 }
 
-// The marks that one measurement cost a finished sitting's best plate.
-fn lost_by_best(sitting: Sitting, aspect: Aspect) -> Int {
-  best = sitting.best() else panic("a finished sitting has a best plate")
-  sitting.served[best].review.marks.sum(mark => if mark.aspect == aspect { mark.lost() } else { 0 })
+fn best_reviews(season: Season) -> List<Review> {
+  season.sittings.map(sitting => {
+    sitting.served[sitting.best() else panic("a finished sitting has a best plate")].review
+  })
+}
+
+fn lost_on(reviews: [Review], aspect: Aspect) -> Int {
+  reviews.sum(review => review.lost_on(aspect))
+}
+
+fn losses_in(reviews: [Review]) -> List<Loss> {
+  claim reviews.sum(review => review.score) + result.sum(loss => loss.marks) == 100 * reviews.size
+
+  proof all_marks_are_won_or_lost(reviews)
+  largest_first([
+    Loss { aspect: :balance, marks: lost_on(reviews, :balance) },
+    Loss { aspect: :space, marks: lost_on(reviews, :space) },
+    Loss { aspect: :spots, marks: lost_on(reviews, :spots) },
+    Loss { aspect: :sweep, marks: lost_on(reviews, :sweep) },
+  ])
+}
+
+proof fn all_marks_are_won_or_lost(reviews: [Review]) {
+  claim reviews.sum(review => review.score)
+      + lost_on(reviews, :balance)
+      + lost_on(reviews, :space)
+      + lost_on(reviews, :spots)
+      + lost_on(reviews, :sweep)
+    == 100 * reviews.size
+
+  if reviews.size > 0 {
+    all_marks_are_won_or_lost(reviews[1..])
+    every_mark_is_won_or_lost(reviews[0])
+  }
 }
 
 fn largest_first(losses: [Loss]) -> List<Loss> {
+  proved require every loss in losses { loss.marks >= 0 }
+  claim result.sum(loss => loss.marks) == losses.sum(loss => loss.marks)
+
   losses.filter(loss => loss.marks > 0).sorted_by(loss => -loss.marks)
 }
 
