@@ -60,7 +60,6 @@ pub live best_season = match @latest_verdict {
   none => best_of(@verdicts.all.values())
 }
 
-pub live has_warned = @new_dishes.has_failed or @verdicts.has_failed
 pub live unreadable_verdict_count = @verdicts.unreadable.size
 
 pub live menu = ranked(@dishes).map(dish => dish.listing)

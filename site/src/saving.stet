@@ -1,5 +1,6 @@
 // Keeping the season in the browser, where it outlasts a crash and every tab shares it.
 import browser
+import notices
 import storage
 import tab
 import widgets/toasts
@@ -9,6 +10,7 @@ import ./rules/saved_season { season_from, text_of }
 import ./rules/season { Season }
 
 const key = "season"
+const warning = "Your changes couldn't be saved on this device."
 
 pub var is_loading = true
 pub var is_unreadable = false
@@ -28,6 +30,7 @@ action synchronize() {
 
   if house.has_unsaved_season { await take_turn_to_save() } else { _ = await catch_up() }
   @is_loading = false
+  if not house.has_unsaved_season { @has_failed = false }
 }
 
 // Tabs take turns, so that none saves between another's reading and its writing. A browser has
@@ -93,9 +96,9 @@ fn season_in(text: Str) -> Season? {
 
 // `storage.records` gives the same warning for a dish, and once is enough.
 task warn {
-  run while @has_failed and house.has_unsaved_season and not house.has_warned
+  run while @has_failed and notices.all.all(notice => notice.text != warning)
+  restart on house.latest_season
 
-  warning = "Your changes couldn't be saved on this device."
   while await toasts.show_with_button(warning, "Try again", kind: :error, duration: 0s) {
     synchronize()
   }

@@ -9,7 +9,7 @@ import ./rules/verdict { verdict_on }
 
 with test_tabs
 
-const warning = "Your changes couldn't be saved on this device."
+const todays_warning = "Your changes couldn't be saved on this device."
 
 fn read_menu(tab: BrowserTab) -> Text {
   tab.click("Menu")
@@ -105,12 +105,12 @@ test "if saving fails, play goes on with a warning, and the next save has it all
   tab = start_season()
   tab.set_storage_full(true)
   serve_100(tab)
-  expect tab.is_visible(warning) and read_menu(tab) == "100"
+  expect tab.is_visible(todays_warning) and read_menu(tab) == "100"
   play(tab, " A")
   expect progress(tab) == "Critic 2 of 5, 100, Total 100"
   tab.set_storage_full(false)
   play(tab, "B")
-  expect not tab.is_visible(warning) and not asks_before_reloading(tab)
+  expect not tab.is_visible(todays_warning) and not asks_before_reloading(tab)
   expect plate_tabs(tab) == "Plate 1 2, Plate 2 29, Plate 3" and read_menu(tab) == "100"
 }
 
@@ -129,11 +129,26 @@ test "the warning stays until trying again has saved the plate" {
   tab.set_storage_full(true)
   play(tab, "A")
   tab.click("Try again")
-  expect tab.is_visible(warning)
+  expect tab.is_visible(todays_warning)
   tab.set_storage_full(false)
   tab.click("Try again")
-  expect not tab.is_visible(warning) and not asks_before_reloading(tab)
+  expect not tab.is_visible(todays_warning) and not asks_before_reloading(tab)
   expect plate_tabs(tab) == "Plate 1 25, Plate 2"
+}
+
+test "a warning that's been dismissed comes back with the next plate that can't be saved" {
+  set_time_limit(120s)
+  tab = open_table()
+  tab.set_storage_full(true)
+  serve_100(tab)
+  tab.click("Dismiss")
+  expect not tab.is_visible(todays_warning)
+  tab.click("Start a season")
+  expect tab.is_visible(todays_warning)
+  tab.click("Dismiss")
+  expect not tab.is_visible(todays_warning)
+  play(tab, "A")
+  expect tab.is_visible(todays_warning)
 }
 
 test "the dishes of a season that was never saved stay on the menu after it" {
@@ -145,7 +160,7 @@ test "the dishes of a season that was never saved stay on the menu after it" {
   give_up(tab)
   tab.click("Start a season")
   expect read_menu(tab) == "100"
-  expect tab.screen().split_text(warning).size == 2
+  expect tab.screen().split_text(todays_warning).size == 2
 }
 
 const beaten = "Another tab served first."
