@@ -128,7 +128,9 @@ pub action ask_to_give_up() {
     is_destructive: true,
   )
 
-  if is_sure { house.give_up(season_id) }
+  if not is_sure { return }
+  house.give_up(season_id)
+  Window.focus("plate")
 }
 
 // Takes in the season that has just been found in the browser.
@@ -168,6 +170,7 @@ pub fn open_verdict(verdict: SeasonVerdict) {
 
 pub fn leave_verdict() {
   if @verdict_on_show.take() is some(verdict) { house.close_season(verdict) }
+  if not @is_menu_open { Window.focus("headline") }
 }
 
 pub fn open_menu() { @is_menu_open = true }

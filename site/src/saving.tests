@@ -242,11 +242,12 @@ test "giving up leaves the critic in both tabs, and a plate that they share is l
   for tab in tabs { expect read_menu(tab) == "76" }
 }
 
-test "a yes to giving up doesn't end a season that has since taken that one's place" {
+test "a yes to giving up doesn't end a season that's since been replaced, or earned its verdict" {
   set_time_limit(120s)
+  (plates, id, critic) = each(("A", "summer", 1), ("S S S S S", "spring", 5))
   tab = resume("")
   tab.click("Give up the season")
-  tab.store_file("season", text_of(season_of("A", id: "summer")))
+  tab.store_file("season", text_of(season_of(plates, id: id)))
   tab.click("Give up")
-  expect progress(tab) == "Critic 1 of 5, Total 0"
+  expect progress(tab).starts_with("Critic {critic} of 5")
 }

@@ -53,6 +53,11 @@ pub view Help() {
         "Every critic wants something different, and never has a change of heart. You get three "
         "plates, and the best goes on the menu. A perfect 100 is always possible."
       </li>
+      <li>
+        <b>"Cook a season. "</b>
+        "Five critics who disagree, and then a verdict on your five best plates, with up to three "
+        "stars. A season is saved as you go."
+      </li>
     </ol>
     <h3>"With a keyboard"</h3>
     <p>

@@ -51,7 +51,7 @@ test "giving up asks first, and leaves the critic as a lone sitting" {
   expect progress(tab) == "Critic 1 of 5, Total 0"
   give_up(tab)
   expect progress(tab) == "" and tab.texts(css("h2")) == ["Ignatius Bitterling"]
-  expect plate_tabs(tab) == "Plate 1 76, Plate 2"
+  expect plate_tabs(tab) == "Plate 1 76, Plate 2" and tab.is_focused(css("#plate"))
   tab.click("Plate it again")
   expect tab.has_text(css(".lead"), "2 plates left")
   play(tab, "AA")

@@ -34,6 +34,7 @@ test "two seasons from table 8 get their verdicts, and the better stays on the m
   expect tab.texts(css(".courses cite"))[..2] == ["Ignatius Bitterling", "Octavia Marrow"]
   tab.click("Leave the verdict")
   expect progress(tab) == "" and tab.is_visible("Start a season") and tab.is_visible("Next critic")
+  expect tab.is_focused(css("#headline"))
 
   tab.visit("/?table=8")
   tab.set_frame_rate(10)
