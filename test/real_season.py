@@ -130,6 +130,23 @@ def nobody_is_seated_until_the_season_has_been_read(start):
     tab.until(f"{PLATES} == 'Plate 1 25, Plate 2'")
 
 
+def a_read_that_fails_once_doesnt_end_the_season(start):
+    browser = start()
+    tab = start_season(browser)
+    resume(browser).until(shows("Critic 1 of 5"))
+
+    # If a blob of one byte couldn't be read either, the page would wait for the browser to recover.
+    tab.run("""window.read = Blob.prototype.arrayBuffer
+      Blob.prototype.arrayBuffer = function () {
+        return this.size > 1 ? Promise.reject(new DOMException('', 'NotReadableError')) : read.call(this)
+      }""")
+    serve(tab, PLATE_A)
+    tab.until(shows("Your changes couldn't be saved on this device."))
+    tab.run("Blob.prototype.arrayBuffer = window.read")
+    tab.click("Try again")
+    resume(browser).until(f"{PLATES} == 'Plate 1 25, Plate 2'")
+
+
 def a_season_is_played_without_storage_or_without_locks(start):
     browser = start()
     refusal = "IDBFactory.prototype.open = () => { throw new DOMException('', 'SecurityError') }"
@@ -161,6 +178,7 @@ run_checks(
     of_two_plates_at_one_instant_one_counts,
     two_seasons_that_start_at_one_instant_become_one,
     nobody_is_seated_until_the_season_has_been_read,
+    a_read_that_fails_once_doesnt_end_the_season,
     a_season_is_played_without_storage_or_without_locks,
     the_longest_search_takes_about_a_second_at_most,
 )

@@ -64,7 +64,10 @@ fn write(season: Season) -> Bool {
 fn catch_up() -> Bool {
   match await Storage.get_file(key) {
     :found(file) => {
-      found = season_in(await Files.read_text(file) else "")
+      // A read that fails isn't damage, if this tab has read the season before.
+      bytes = await Files.read_bytes(file)
+      if bytes is none and house.saved_season is not none { return false }
+      found = season_in((bytes else []).utf8_lossy())
       @is_unreadable = found is none
       game.catch_up(found)
     }
