@@ -1,56 +1,16 @@
 #!/usr/bin/env python3
 """Tries a season on the built page with what a page test can't: a killed browser, tabs that act at
-one instant, a slow or refusing disk, and the real time that the longest search takes.
+one instant, and a slow or refusing disk.
 
     stet build && SITE=site/tmp/site test/real_season.py
 """
 import time
 
 from chromium import Tab, run_checks
+from cooking import PLATE_A, PLATE_B, make, resume, serve, shows, start_season
 
 BEATEN = "document.body.innerText.includes('Another tab served first.')"
 PLATES = "[...document.querySelectorAll('[role=tab]')].map(tab => tab.textContent).join(', ')"
-PLATE_A = ("balsamic glaze", [(0, -90)])
-PLATE_B = ("beetroot purée", [(-100, 0), (100, 0), (0, 99)])
-
-
-def shows(text):
-    return f"document.body.textContent.includes({text!r})"
-
-
-def make(tab, plate):
-    sauce, places = plate
-    if tab.run(shows("Plate it again")):
-        tab.click("Plate it again")
-    tab.until("document.querySelector('#plate.armed')")
-    tab.run(f"document.querySelector('[aria-label=\"{sauce}\"]').click()")
-    box = tab.run("document.querySelector('#plate').getBoundingClientRect().toJSON()")
-    scale = box["height"] / 386  # As in paint/camera.stet.
-    for x, y in places:
-        for kind in ["mousePressed", "mouseReleased"]:
-            tab.call("Input.dispatchMouseEvent", type=kind, button="left",
-                     x=box["width"] / 2 + x * scale, y=box["bottom"] + (y - 228) * scale)
-    tab.until("!document.querySelector('.serve').disabled")
-
-
-def serve(tab, *plates):
-    for plate in plates:
-        make(tab, plate)
-        tab.click("Serve")
-        tab.until("document.querySelector('#score')")
-
-
-def start_season(browser, table=8, first=""):
-    tab = Tab(browser, first=first, address=f"/?table={table}")
-    tab.click("Start a season")
-    tab.until(shows("Critic 1 of 5"))
-    return tab
-
-
-def resume(browser):
-    tab = Tab(browser, address="/")
-    tab.until(shows("Table "))
-    return tab
 
 
 def a_season_outlasts_a_killed_browser(start):
@@ -159,20 +119,6 @@ def a_season_is_played_without_storage_or_without_locks(start):
     resume(browser).until(f"{PLATES} == 'Plate 1 25, Plate 2'")
 
 
-def the_longest_search_takes_about_a_second_at_most(start):
-    """slow/every_table.stet finds that it's the last one of the season from table 47061."""
-    browser = start()
-    tab = start_season(browser, table=47061)
-    for table in [47071, 47074, 47116, 47353]:
-        serve(tab, PLATE_A, PLATE_A, PLATE_A)
-        began = time.time()
-        tab.click("Next critic")
-        tab.until(shows(f"Table {table}"))
-    seconds = time.time() - began
-    print(f"Next critic took {seconds:.2f} s.")
-    assert seconds < 1
-
-
 run_checks(
     a_season_outlasts_a_killed_browser,
     of_two_plates_at_one_instant_one_counts,
@@ -180,5 +126,4 @@ run_checks(
     nobody_is_seated_until_the_season_has_been_read,
     a_read_that_fails_once_doesnt_end_the_season,
     a_season_is_played_without_storage_or_without_locks,
-    the_longest_search_takes_about_a_second_at_most,
 )
