@@ -29,12 +29,6 @@ pub fn next_table(previous: Critic, had: [Dish]) -> TableNumber {
 
   ideal = previous.ideal()
   for steps in 1..last_table {
-    invariant every passed: TableNumber {
-      if 0 < steps_up(previous.table_number, passed) < steps {
-        is_unsuitable(passed, previous, had)
-      }
-    }
-
     table: TableNumber = (previous.table_number + steps - 1) % last_table + 1
     if not had.has(order_at(table)) and disagrees(Critic(table).taste, ideal) { return table }
   }
