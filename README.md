@@ -1,6 +1,6 @@
 # Sauce for the Critic
 
-Fling sauce at a plate from across the kitchen, and have a fussy critic measure what landed. You get three plates to learn that critic's tastes, and the best goes on your menu.
+Fling sauce at a plate from across the kitchen, and have a fussy critic measure what landed. You get three plates to learn that critic's tastes, and the best goes on your menu. Cook a season of five critics for the stars.
 
 It's a web page written in Stet, drawn on a 2D canvas. Stet's pages are experimental, and this one has been tried only in Chromium.
 
@@ -42,20 +42,24 @@ These are proved, for every critic and every plate:
 
 - **Every complaint points to something measured.** A review has one mark for each of the four measurements of the plate that was served. Each remark begins with its measurement, and is a complaint exactly when that's outside what the critic likes. A complaint always costs marks, and nothing else does. Its order, such as "fewer spots", points toward what the critic likes, and its barb comes from the list for that fault. What the barbs in each list mean is only tested.
 - **The plate that's reviewed is the whole plate on show.** Whatever is pressed, what's served is exactly the sauce that has landed on the plate in the making, with none still in the air, and the review that opens is of that plate. That the canvas paints all of it is only tested.
-- **A critic's preferences stay fixed.** A sitting's critic never changes, and all its plates are judged by that critic's one taste. No handler or task on the page can start another sitting until this one is over.
+- **A critic's preferences stay fixed.** A sitting's critic never changes, and all its plates are judged by that critic's one taste. No handler or task on the page can put another sitting in the place of a lone one that isn't over. A season's can give way only to the one that's saved.
 - **The largest fault is mentioned first.** Remarks are in order of the marks that they cost, and equal ones in the order of the table above.
 - **The score is exactly the sum of the listed whole-number marks,** and is from 0 to 100.
 - **There are three plates at most.** The critic refuses one only if no patch of 3 mm² was found on it, or if they've had three or a perfect one. A review demands another exactly when another is allowed.
-- **The best dish goes on the menu, once.** A dish is handed to the menu when a sitting ends, exactly once, and at no other time. It's the earliest plate with the top score, under that score and that critic's name, and it quotes the headline of that plate's own review. Saving it in the browser is only tested, and so is that the page shows the same headline in both places.
+- **The best dish goes on the menu, once.** A lone sitting's dish is handed to the menu when it ends, exactly once, and at no other time. A season has one dish for each finished sitting, and hands them over each time that it's saved or read back, so skipping those that are there already is only tested. A dish is the earliest plate with the top score, under that score and that critic's name, and it quotes the headline of that plate's own review. Saving it in the browser is only tested, and so is that the page shows the same headline in both places.
 - **Putting the menu in order drops no dish, and repeats none.** The latest is on top, and the others go by score, highest first, with the newer of equal scores first. Gathering the dishes from the browser's storage, and giving each its age, are only tested.
 - **The critic plays fair.** Moving a measurement toward what they like, without overshooting, never lowers its mark in the review, whatever the other three do. If none moves away or overshoots, the score doesn't fall either. The bounds in your notes never rule out a reading that they like, and take in every complaint so far. For each critic there's a plate of at most six spoonfuls that they'd give 100.
+- **A season's critics disagree.** Each orders a dish that the season hasn't had, and would give under 50 to the previous critic's secret plate. The search passes over no table whose critic could have come. That the page seats the one that the search found is only tested.
+- **A season's total is exactly the sum of its five best scores, and with the marks lost it makes 500.** The verdict lists just the measurements that cost those plates something, with what each cost, largest first and ties in a review's order. The stars begin at 400, 450 and 480. Of the verdicts that are compared, the best has the highest total, and is the earliest of equals. Gathering them, and giving each its age, are only tested.
+- **A season only moves forward.** Playing it never changes a critic, takes back a plate or serves a fourth. When a tab squares its season with a saved one that's under way, the outcome has all the saved critics and plates, unless that tab had seen them all and has begun another season. One that's saved as ended stays ended. Plates are told apart by a random id. That tabs take turns to save, and that a season is read back as it was written, are only tested.
+- **A lone sitting never counts toward a season,** and catching up with one never interrupts it. A tab starts no season while it knows of one under way. Giving up takes a yes, and leaves the same critic and plates.
 - **A stray spot is from 3 to 150 mm².** Of the patches that are found, exactly those are counted, and the patches' areas add up to all the sauce that's seen. Finding where one patch ends and the next begins is only tested.
 - **A plate gets six spoonfuls,** and flinging more never moves sauce that has landed.
 
 The proofs stop here:
 
-- They're about calls that finish. Measuring a plate is proved to come to an end, but not to be free of panics. That inventing a critic ends isn't proved, nor that their taste fits the gauges, so slow/every_table.stet tries all 99,999, as native code. The gate doesn't run it, so run it after changing the physics, the measuring or a gauge.
-- The claims in app.stet leave the page one `Evening`, which alone can seat a critic, serve one or write on the menu. house.stet holds it, and no claim covers that file's other steps: never going back to a copy of the evening, saving the menu, and never changing or removing a saved dish. Page tests cover those.
+- They're about calls that finish. Measuring a plate is proved to come to an end, but not to be free of panics. That inventing a critic ends isn't proved, nor that their taste fits the gauges, nor that a season can always find five, so slow/every_table.stet tries all 99,999, as native code. The gate doesn't run it, so run it after changing the physics, the measuring or a gauge.
+- The claims in app.stet leave the page one `Evening`, which alone can seat a critic, serve one or write on the menu. house.stet holds it, and no claim covers that file's other steps: never going back to a copy of the evening, saving the menu, and never changing or removing a saved dish. Nor does one say that saving.stet tells the evening what's really saved. Page tests cover those.
 - No claim says what a view draws.
 
 These are only tested:
@@ -64,11 +68,14 @@ These are only tested:
 - That a swipe's speed sets how hard it's flung, and that the sauce stretches, breaks and lands as described, at any frame rate. A critic's perfect plate is flung with the same physics as yours, but drops scatter at random, so you can't repeat it exactly.
 - The rest of a review's words. Every barb, headline and closing is checked against the plate or score that it's true of, and so are "Slightly", "Far" and the hour on the clock.
 - That the secret is shown only once a sitting is over, and that you plate the dish that the critic ordered. Page tests check both after every event.
-- All that's under "How the menu is saved". test/real_browser.py kills a real Chromium a second after a sitting, has two tabs finish at one instant, and holds up and refuses the reading of the dishes. It also prints how long a menu of 200 dishes takes, which was 1.1 s from opening a new tab.
-- That in a window of at least 1280 by 600, a review opens with its first remark, its sum, its total and its buttons in full view. The later remarks scroll.
+- All that's under "How the menu is saved". test/real_browser.py kills a real Chromium a second after a sitting, has two tabs finish at one instant, and holds up and refuses the reading of the dishes. It also prints how long a menu of 200 dishes takes, which was 1.4 to 1.9 s from opening a new tab.
+- All that's under "How a season is saved". A generated test has three tabs serve, give up, crash and save in any order. test/real_season.py kills a real Chromium a second after a plate, has two tabs serve or start at one instant, and holds up and refuses the reading.
+- That "Next critic" takes about a second at most. The search runs in a worker while you cook. slow/longest_search.py times the longest of all, which was 0.05 s in play, and 0.8 s straight after a reload.
+- That in a window of at least 1280 by 600, a review opens with its first remark, its sum, its total and its buttons in full view. The later remarks scroll. A season's progress is in the masthead, and takes no room from it.
+- That at 375 by 667 and at 844 by 390, the plate, the four readings, the sauces, Serve and Wipe are all in view, in or out of a season.
 - All that the page shows and does. Page tests play it by mouse, touch and keys, up to a perfect 100, and read back the reviews, the gauges, the menu and pixels of the canvas.
 
-These are checked as the page runs: that a critic's four marks are worth 100 in all, that a drop's radius is above 0 and at most 100 mm, and that each saved dish is well formed.
+These are checked as the page runs: that a critic's four marks are worth 100 in all, that a drop's radius is above 0 and at most 100 mm, and that each saved dish, season and verdict is well formed.
 
 Nothing checks how the sounds sound, and the saved picture is checked only for its name and size.
 
@@ -82,6 +89,10 @@ Nothing checks how the sounds sound, and the saved picture is checked only for i
 - The keys have two strengths of fling, where a pointer has all those between.
 - A reload doesn't resume a lone sitting. The browser asks first if that would lose any sauce, a lone sitting's plates, or anything that hasn't been saved.
 - Wipe can't be undone.
+- Once a season has its last plate, it can't be given up. It's under way until its verdict is left, by the button or by Escape, and even if it was opened from the menu. Its last critic then stays, as a lone sitting that's over.
+- A tab that catches up opens the latest review. If it had sauce on the plate, it says "Another tab served first.", and keeps that sauce if the critic will take another plate. A plate that was served and lost is gone.
+- If two tabs start a season at once, the later one joins the other's.
+- When a season ends, its critic stays in every tab that was playing it. If two of them finish that sitting with the same best plate, it goes on the menu once.
 
 ## How the menu is saved
 
@@ -93,13 +104,26 @@ Each dish is a record of its own, which is written once, and never changed or re
 - Earlier versions saved the whole menu as one text, under "menu", and put a damaged one under "menu.unread". Each visit copies the readable dishes that haven't been copied yet, and leaves both texts as they are. That includes a dish that an old tab has added since. A text that's no longer JSON is cut where each dish begins, and each piece that can't be read counts as one dish.
 - If the copying fails, those dishes are still shown, and the next visit tries again. There's no warning, since nothing is lost, though the browser still asks before leaving.
 
+## How a season is saved
+
+The season is one file in the browser, with its tables, its plates and a checksum. The reviews are worked out again on resuming, so a change to the physics or the measuring can change a saved season's scores, or make it unreadable.
+
+- Each change shows at once, and is on disk a moment later. A tab takes a lock, reads the file, and writes only if it loses nothing that's there. So the first plate to be saved is the one that counts.
+- A browser has locks only on https or localhost. Elsewhere a season still works, but of two tabs that save within a few milliseconds, the later can replace the earlier's plate, and both may list a dish.
+- Without a dare link, nobody is seated until the file has been read. No season is offered until then.
+- A season's dish is written after the plate that ends its sitting, under the id of its best plate. Resuming writes any that a crash kept back, and never a second copy.
+- A verdict that's the best so far is a record of its own, like a dish. A damaged one is counted on the menu, and the next best is shown.
+- If saving fails, the warning has "Try again", and each later change tries too.
+- A damaged season is left where it is, and is mentioned on each visit, until a new one takes its place. The page says the same if the browser refuses its storage.
+
 ## The code
 
-In site/src, rules/ has the physics, the measuring and the judging, with no vars or views. paint/ draws on the canvas, views/ has the markup, house.stet has the sitting and the menu, and game.stet has the rest of the state. rules/review.stet and rules/sitting.stet are the places to start.
+In site/src, rules/ has the physics, the measuring and the judging, with no vars or views. paint/ draws on the canvas, views/ has the markup, house.stet has the sitting, the season and the menu, saving.stet keeps the season in the browser, and game.stet has the rest of the state. rules/review.stet, rules/sitting.stet and rules/season.stet are the places to start.
 
 The page uses Stet's look, icons, dialog, tabs, toasts, tooltips and shortcuts. It leaves these parts:
 
-- extra/data_table, since a review is four sentences in an order that mustn't be sorted, and the menu is a set of pictures.
+- extra/data_table, since a review is four sentences in an order that mustn't be sorted, the marks lost are the same, and the menu is a set of pictures.
 - `row_height` for the long menu, since it doesn't work in a grid of several columns. Every dish is listed, and its picture is painted when it's scrolled to.
+- `storage.records` for the season, since the later of two tabs' saves wins there, and here the earlier has to.
 - extra/gestures, which pans and zooms, where a flick needs the whole path of a swipe and its timing.
 - extra/undo, since sauce can't be unflung. You wipe the plate instead.
