@@ -25,6 +25,15 @@ From the menu you can save a dish as a picture, or copy a link that seats the sa
 
 A smaller miss costs its share of the marks, rounded up. Sauce that's off the plate or under the food doesn't count. A speck of under 3 mm² isn't a spot, and doesn't affect the balance.
 
+## Going backward
+
+On a sitting's second and third plates, each mark is compared with the same mark on the plate just before. If any has fallen, even though the total rose, the review gains one line, such as "You've gone backward on balance, from 40 marks to 2."
+
+- It names the mark that fell by the most, and of equal falls, the earliest in the table above.
+- A critic's first plate has no line, even in a season.
+- It belongs to that plate's review, so it's the same on going back to that plate, or on resuming a season.
+- It stands in red under the total, where it doesn't scroll with the remarks. It isn't above them, since the largest fault is mentioned first, and that may not be the mark that fell.
+
 ## A season
 
 A season is five critics who disagree, and then a verdict. There's one at a time, and all tabs share it.
@@ -89,6 +98,7 @@ Nothing checks how the sounds sound, and the saved picture is checked only for i
 - The keys have two strengths of fling, where a pointer has all those between.
 - A reload doesn't resume a lone sitting. The browser asks first if that would lose any sauce, a lone sitting's plates, or anything that hasn't been saved.
 - Wipe can't be undone.
+- A window that's wider than it's tall, and at most 960 by 512, is laid out as a phone on its side. That takes in 915 by 412 and 932 by 430.
 - Once a season has its last plate, it can't be given up. It's under way until its verdict is left, by the button or by Escape, and even if it was opened from the menu. Its last critic then stays, as a lone sitting that's over.
 - A tab that catches up opens the latest review. If it had sauce on the plate, it says "Another tab served first.", and keeps that sauce if the critic will take another plate. A plate that was served and lost is gone.
 - If two tabs start a season at once, the later one joins the other's.
