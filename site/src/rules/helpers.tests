@@ -28,11 +28,12 @@ fn tapped(dish: Dish, sauce: Sauce, places: [(F64, F64)]) -> Plating {
   plating
 }
 
-// The letters are the plates A and B of the season's ticket, and S for the critic's secret plate.
+// The letters are the tickets' plates A, B and C, and S for the critic's secret plate.
 pub fn plate_for(critic: Critic, letter: Char) -> Plating {
   match letter {
     'A' => tapped(critic.dream.dish, :balsamic, [(0.0, -90.0)])
     'B' => tapped(critic.dream.dish, :beetroot, [(-100.0, 0.0), (100.0, 0.0), (0.0, 99.0)])
+    'C' => tapped(critic.dream.dish, :saffron, [(-48.0, 64.0)])
     else => critic.dream
   }
 }

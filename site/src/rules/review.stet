@@ -23,6 +23,7 @@ pub fn Mark.is_complaint(self) -> Bool {
 // The marks are in the order that the critic mentions them. Only `judge` can make a Review.
 pub type Review { pub readonly marks: List<Mark>, pub readonly score: Int }
   claim @marks.size == 4
+  claim every aspect: Aspect { @marks.count(mark => mark.aspect == aspect) == 1 }
   claim @score == @marks.sum(mark => mark.points)
   claim 0 <= @score <= full_score
   claim @marks.sum(mark => mark.worth) == full_score
@@ -38,6 +39,15 @@ pub fn Review.complaints(self) -> List<Mark> {
   claim result == @marks.filter(mark => mark.points < mark.worth)
 
   @marks.filter(mark => mark.is_complaint())
+}
+
+pub fn Review.points_for(self, aspect: Aspect) -> Size {
+  claim any mark in @marks { mark.aspect == aspect and mark.points == result }
+  claim every mark in @marks {
+    if mark.aspect == aspect { mark.points == result }
+  }
+
+  (@marks.first_where(mark => mark.aspect == aspect) else panic("every aspect has a mark")).points
 }
 
 pub fn Review.lost_on(self, aspect: Aspect) -> Int {
