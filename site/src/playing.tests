@@ -132,7 +132,7 @@ pub fn start_season(table: Int = 8) -> BrowserTab {
   tab
 }
 
-// The season's plates A and B are those that earn 25 and 76 at table 8. In `plates`, such as
+// The plates A, B and C are those that earn 25, 76 and 27 at table 8. In `plates`, such as
 // "ABA A", each space seats the next critic.
 pub fn play(tab: BrowserTab, plates: Str) {
   for letter in plates.chars {
@@ -142,7 +142,11 @@ pub fn play(tab: BrowserTab, plates: Str) {
     }
 
     if tab.is_visible("Plate it again") { tab.click("Plate it again") }
-    if letter == 'A' { serve_25(tab) } else { serve_76(tab) }
+    match letter {
+      'A' => serve_25(tab)
+      'C' => serve_27(tab)
+      else => serve_76(tab)
+    }
   }
 }
 

@@ -65,6 +65,19 @@ small { color: var(--faded-ink); }
 }
 .total strong { font-size: 2.6rem; line-height: 1; }
 
+/* The critic pounces: this arrives with the first remark, and doesn't wait for the total. */
+#setback {
+  margin: 0.1rem -0.6rem 0;
+  padding: 0.45rem 0.6rem;
+  border-radius: 0.25rem;
+  background: var(--red-pen);
+  color: white;
+  font: 700 1.05rem / 1.2 var(--font-heading);
+  text-align: center;
+  text-wrap: balance;
+  animation: appear 0.4s 0.3s backwards;
+}
+
 /* From below, the last remark would give its list a scroll bar for a moment. */
 @keyframes appear { from { opacity: 0; translate: 0 -0.4rem; } }
-@media (prefers-reduced-motion: reduce) { h3, li, .total { animation: none; } }
+@media (prefers-reduced-motion: reduce) { h3, li, .total, #setback { animation: none; } }

@@ -1,5 +1,6 @@
 // The review of one plate.
 import ../game
+import ../rules/setback { setback_on }
 import ../rules/taste { full_score }
 import ../rules/write_up { Remark, write_up }
 import ./next_step { NextStep }
@@ -17,6 +18,10 @@ pub view ReviewSheet(attempt: Size) {
       <span id="sum">"{plate.review.marks.map(mark => "{mark.points}").join(" + ")} ="</span>
       <span><strong id="score">"{plate.review.score}"</strong> <small>"/{full_score}"</small></span>
     </p>
+    // This comes after the remarks, so that the largest fault is still mentioned first.
+    if setback_on(game.sitting, attempt) is some(setback) {
+      <p id="setback">{setback.describe()}</p>
+    }
     <NextStep closing={words.closing}/>
   </article>
 }

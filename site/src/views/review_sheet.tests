@@ -1,5 +1,5 @@
 import test_tabs { BoundingBox, BrowserTab, css, wait }
-import ../playing { dollop, is_inside, open_table, play, resume, serve_three_plates }
+import ../playing { dollop, is_inside, open_table, play, resume, serve_three_plates, start_season }
 
 with test_tabs
 
@@ -8,7 +8,15 @@ fn hidden_parts(tab: BrowserTab, width: Int, height: Int) -> List<Text> {
   window = BoundingBox { x: 0.0, y: 0.0, width: F64(width), height: F64(height) }
   (sheet, footer) = (tab.bounding_box(css(".sheet")), tab.bounding_box(css(".sheet footer")))
   var hidden = List<Text>()
-  for part in ["#headline", ".sheet li:first-child", "#sum", "#score", ".sheet footer button"] {
+  var parts: List<Text> = [
+    "#headline",
+    ".sheet li:first-child",
+    "#sum",
+    "#score",
+    ".sheet footer button",
+  ]
+  if tab.count(css("#setback")) > 0 { parts.push("#setback") }
+  for part in parts {
     for box in tab.bounding_boxes(css(part)) {
       is_covered = box.overlaps(footer) and not part.contains("footer")
       if is_covered or not is_inside(box, sheet) or not is_inside(box, window) { hidden.push(part) }
@@ -73,5 +81,69 @@ test "on a laptop, a season takes no room from a review" {
   expect tab.is_visible("The verdict") and hidden_parts(tab, 1280, 600) == []
   for part in [".sheet ol", ".stage", ".station"] {
     expect tab.bounding_box(css(part)) == lone.bounding_box(css(part))
+  }
+}
+
+// The score on show, and then its line on going backward if it has one.
+fn told(tab: BrowserTab) -> Text { tab.texts(css("#score, #setback")).join(" ") }
+
+test "each review says if a mark fell since the plate before, and says the same when reopened" {
+  set_time_limit(120s)
+  (table, plates, reviews): (Int, Text, List<Text>) = each(
+    (8, "ABC", ["25", "76", "27 You've gone backward on balance, from 40 marks to 2."]),
+    (8, "BAC", ["76", "25 You've gone backward on balance, from 40 marks to 0.", "27"]),
+    (51, "AB", ["44", "54 You've gone backward on empty space, from 25 marks to 15."]),
+    (12, "BA", ["61", "22 You've gone backward on empty space, from 25 marks to 0."]),
+    (2075, "BA", ["54", "14 You've gone backward on balance, from 20 marks to 0."]),
+    (1083, "CAA", ["20", "19 You've gone backward on balance, from 1 mark to 0.", "19"]),
+  )
+
+  tab = open_table(table: table)
+  for i, review in reviews {
+    play(tab, plates[i..i + 1])
+    expect told(tab) == review
+  }
+
+  for i, review in reviews {
+    tab.click(css("[role=tab]", showing: "Plate {i + 1}"))
+    expect told(tab) == review
+  }
+}
+
+test "the largest fault is still mentioned first, when it isn't the mark that fell" {
+  set_time_limit(120s)
+  tab = open_table(table: 204)
+  play(tab, "BA")
+  expect tab.texts(css(".sheet :is(li:first-child .aspect, #setback)"))
+    == ["Stray spots", "You've gone backward on balance, from 25 marks to 0."]
+  expect tab.bounding_box(css(".sheet li:first-child")).y < tab.bounding_box(css("#setback")).y
+}
+
+test "the line is in full view on resuming a season, and the next critic starts afresh" {
+  set_time_limit(120s)
+  tab = start_season()
+  tab.resize(1280, 600)
+  wait(200ms)
+  play(tab, "BC")
+  tab.reload()
+  wait(200ms)
+  expect told(tab) == "27 You've gone backward on balance, from 40 marks to 2."
+  expect hidden_parts(tab, 1280, 600) == []
+  play(tab, "A")
+  expect told(tab) == "25 You've gone backward on balance, from 2 marks to 0."
+  expect hidden_parts(tab, 1280, 600) == []
+  play(tab, " A")
+  expect told(tab) == "2"
+}
+
+// These are the critics with the longest names, and a third review has the tallest footer.
+test "the line leaves the rest of a review in full view, in any wide window" {
+  set_time_limit(180s)
+  tab = open_table(table: each(204, 103, 644))
+  play(tab, "ABA")
+  expect tab.count(css("#setback")) == 1
+  for (width, height) in [(1280, 600), (1280, 1200), (1440, 700), (2560, 600)] {
+    tab.resize(width, height)
+    expect hidden_parts(tab, width, height) == []
   }
 }
