@@ -46,8 +46,9 @@ body { background: var(--cream); }
 /* At the foot of the window, a toast would cover the buttons that go on with the game. */
 .toasts.over-kitchen { --toasts-inset: 5.25rem auto auto 1rem; }
 
-/* On a narrow screen, the dining room goes under the kitchen, which fits in the first screenful. */
-@media (max-width: 56rem) {
+/* On a narrow screen, or a large phone on its side, the dining room goes under the kitchen, which
+   fits in the first screenful. The views' style sheets repeat this query. */
+@media (max-width: 56rem), (max-width: 60rem) and (max-height: 32rem) {
   .restaurant { --masthead: 3.25rem; height: auto; }
   .restaurant > main { grid-template: auto auto / minmax(0, 1fr); }
   .kitchen { grid-template-rows: min(124vw, max(100svh - var(--masthead) - 13rem, 14rem)) auto; }
@@ -62,7 +63,7 @@ body { background: var(--cream); }
 }
 
 /* On a phone that's on its side, the station is beside the plate. */
-@media (max-width: 56rem) and (max-height: 32rem) and (orientation: landscape) {
+@media (max-width: 60rem) and (max-height: 32rem) and (orientation: landscape) {
   .kitchen {
     grid-template: max(100svh - var(--masthead), 13rem) / minmax(0, 1fr) 23rem;
   }

@@ -1,5 +1,5 @@
 import test_tabs { BoundingBox, BrowserTab, css, open_blank_tab, open_tab, wait }
-import ./playing { dollop, is_inside, open_table, play, resume, serve_three_plates, visit }
+import ./playing { dollop, dollops, is_inside, open_table, play, resume, serve_three_plates, visit }
 
 with test_tabs
 
@@ -46,7 +46,7 @@ fn out_of_view(tab: BrowserTab, width: Int, height: Int) -> List<Text> {
 
 test "on a phone, the readings and the buttons are in view with the plate and the sauces" {
   set_time_limit(180s)
-  (width, height) = each((375, 667), (844, 390))
+  (width, height) = each((375, 667), (844, 390), (915, 412), (932, 430))
   tab = open_blank_tab()
   tab.add_touch_screen()
   tab.resize(width, height)
@@ -68,6 +68,18 @@ test "on a phone, the readings and the buttons are in view with the plate and th
   expect out_of_view(tab, width, height) == []
 }
 
+test "a larger phone on its side shows the readings of three spoonfuls, and the buttons" {
+  set_time_limit(120s)
+  (width, height) = each((915, 412), (932, 430))
+  tab = open_table()
+  tab.resize(width, height)
+  wait(200ms)
+  if each(false, true) { tab.click("Start a season") }
+  dollops(tab, [(-100.0, 0.0), (100.0, 0.0), (0.0, 99.0)])
+  expect tab.texts(css(".readings dd")) == ["33 mm", "79%", "0 spots", "0 mm"]
+  expect out_of_view(tab, width, height) == []
+}
+
 test "a season's widest progress fits the masthead in any window" {
   set_time_limit(120s)
   tab = resume("S S S S ")
@@ -76,7 +88,7 @@ test "a season's widest progress fits the masthead in any window" {
     expect not tab.overflows_horizontally(css("html, .masthead, .season-bar"))
   }
 
-  for (width, height) in [(375, 667), (844, 390)] {
+  for (width, height) in [(375, 667), (844, 390), (915, 412), (932, 430), (960, 512)] {
     tab.resize(width, height)
     expect out_of_view(tab, width, height) == []
   }

@@ -42,7 +42,7 @@ hgroup p { margin: 0; color: var(--faded-ink); font: 0.95rem var(--font-heading)
   overflow-y: auto;
 }
 
-@media (max-width: 56rem) {
+@media (max-width: 56rem), (max-width: 60rem) and (max-height: 32rem) {
   header, .sheet { padding-inline: 1rem; }
   .sheet { overflow-y: visible; }
   .dining-room :global([role="tablist"]) { margin-inline: 1rem; }

@@ -32,7 +32,7 @@ li {
 .give-up { color: #d8c8ae; font-size: 0.8rem; }
 .give-up:not(:hover) { background: none; }
 
-@media (max-width: 56rem) {
+@media (max-width: 56rem), (max-width: 60rem) and (max-height: 32rem) {
   .season-bar { gap: 0.5rem; }
   #progress { font-size: 1rem; }
   #season-total { display: grid; justify-items: center; font-size: 0.7rem; line-height: 1.1; }

@@ -84,7 +84,7 @@ dd { margin: 0; color: #b9d0ff; font-size: 1rem; font-weight: 700; line-height: 
 .pips .spent { background: #58452f; }
 
 /* Beside the dining room in a small window, the station has to fit in less width. */
-@media (56rem < width < 76rem) {
+@media (56rem < width < 76rem) and (height > 32rem), (60rem < width < 76rem) {
   .station { flex-wrap: nowrap; gap: 0.5rem; padding-inline: 0.6rem; }
   .pots { gap: 0; }
   .pot { width: 3.9rem; font-size: 0.8rem; }
@@ -92,7 +92,7 @@ dd { margin: 0; color: #b9d0ff; font-size: 1rem; font-weight: 700; line-height: 
   .spoonfuls { grid-column: span 2; grid-auto-flow: column; align-items: center; }
 }
 
-@media (max-width: 56rem) {
+@media (max-width: 56rem), (max-width: 60rem) and (max-height: 32rem) {
   .station {
     align-content: space-evenly;
     justify-content: center;
@@ -107,6 +107,6 @@ dd { margin: 0; color: #b9d0ff; font-size: 1rem; font-weight: 700; line-height: 
   .actions { flex-wrap: wrap; justify-content: center; }
 }
 
-@media (max-width: 56rem) and (max-height: 32rem) and (orientation: landscape) {
+@media (max-width: 60rem) and (max-height: 32rem) and (orientation: landscape) {
   .station { border-top: 0; border-left: 2px solid #6d5020; }
 }
