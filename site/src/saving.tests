@@ -1,5 +1,6 @@
 import json
 import test_tabs { BrowserTab, css, open_tab, wait }
+import ./old_saves { old_season }
 import ./playing {
   asks_before_reloading, dollop, dollops, give_up, menu_scores, open_table, plate_tabs, play,
   progress, serve_100, resume, spoonfuls, start_season, visit,
@@ -39,6 +40,15 @@ test "a reload resumes the season, with its plates and notes, and lists its dish
 
   dollop(tab, 0.0, -90.0)
   expect asks_before_reloading(tab)
+}
+
+test "a season from before the line on going backward resumes, and its review has the line" {
+  set_time_limit(120s)
+  tab = open_table()
+  tab.store_file("season", old_season)
+  visit(tab, "/")
+  expect plate_tabs(tab) == "Plate 1 37, Plate 2 25, Plate 3"
+  expect tab.texts(css("#setback")) == ["You've gone backward on balance, from 12 marks to 0."]
 }
 
 test "a dare link opens a lone sitting, which doesn't count, and then returns to the season" {
@@ -190,6 +200,20 @@ test "if two tabs serve the same attempt, one plate counts, and the other tab sa
       expect read_menu(tab) == score and not asks_before_reloading(tab)
     }
   }
+}
+
+test "the line on going backward follows the plates that count, when another tab's are saved" {
+  set_time_limit(120s)
+  tab = resume("B")
+  tab.set_storage_full(true)
+  play(tab, "A")
+  expect tab.texts(css("#setback")) == ["You've gone backward on balance, from 40 marks to 0."]
+  tab.set_storage_full(false)
+  (saved, lines): (Text, List<Text>) =
+    each(("BC", ["You've gone backward on balance, from 40 marks to 2."]), ("BB", []), ("BCA ", []))
+
+  tab.store_file("season", text_of(season_of(saved)))
+  expect tab.is_visible(beaten) and tab.texts(css("#setback")) == lines
 }
 
 test "a plate that wasn't saved gives way to another tab's, and so does its dish" {
