@@ -72,6 +72,9 @@ pub proof fn every_mark_is_won_or_lost(review: Review) {
     == 100
 
   each_loss_has_one_aspect(review.marks)
+  prove every aspect: Aspect {
+    review.lost_on(aspect) == review.marks.sum(mark => mark.lost_on(aspect))
+  }
 }
 
 proof fn each_loss_has_one_aspect(marks: [Mark]) {
@@ -86,7 +89,6 @@ proof fn each_loss_has_one_aspect(marks: [Mark]) {
 }
 
 pub fn judge(taste: Taste, readings: Readings) -> Review {
-  claim every aspect: Aspect { result.marks.count(mark => mark.aspect == aspect) == 1 }
   claim every mark in result.marks { is_fair(mark, taste, readings) }
   claim every mark in result.marks { mark.points == points_due(mark.aspect, taste, readings) }
   claim result.score == Aspect.all.sum(aspect => points_due(aspect, taste, readings))
