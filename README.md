@@ -53,6 +53,7 @@ These are proved, for every critic and every plate:
 - **The plate that's reviewed is the whole plate on show.** Whatever is pressed, what's served is exactly the sauce that has landed on the plate in the making, with none still in the air, and the review that opens is of that plate. That the canvas paints all of it is only tested.
 - **A critic's preferences stay fixed.** A sitting's critic never changes, and all its plates are judged by that critic's one taste. No handler or task on the page can put another sitting in the place of a lone one that isn't over. A season's can give way only to the one that's saved.
 - **The largest fault is mentioned first.** Remarks are in order of the marks that they cost, and equal ones in the order of the table above.
+- **Going backward is noticed exactly when a mark has fallen** since the plate just before, and never on a critic's first plate. The fall that's named is the largest, and the earliest of equals, and the line ends with the two numbers that those reviews list for it. A lower score is always noticed, and a plate with the same readings never is. The line's other words, and that the page shows it with that plate's review, are only tested.
 - **The score is exactly the sum of the listed whole-number marks,** and is from 0 to 100.
 - **There are three plates at most.** The critic refuses one only if no patch of 3 mm² was found on it, or if they've had three or a perfect one. A review demands another exactly when another is allowed.
 - **The best dish goes on the menu, once.** A lone sitting's dish is handed to the menu when it ends, exactly once, and at no other time. A season has one dish for each finished sitting, and hands them over each time that it's saved or read back, so skipping those that are there already is only tested. A dish is the earliest plate with the top score, under that score and that critic's name, and it quotes the headline of that plate's own review. Saving it in the browser is only tested, and so is that the page shows the same headline in both places.
@@ -80,8 +81,8 @@ These are only tested:
 - All that's under "How the menu is saved". test/real_browser.py kills a real Chromium a second after a sitting, has two tabs finish at one instant, and holds up and refuses the reading of the dishes. It also prints how long a menu of 200 dishes takes, which was 1.4 to 1.9 s from opening a new tab.
 - All that's under "How a season is saved". A generated test has three tabs serve, give up, crash and save in any order. test/real_season.py kills a real Chromium a second after a plate, has two tabs serve or start at one instant, and holds up and refuses the reading.
 - That "Next critic" takes about a second at most. The search runs in a worker while you cook. slow/longest_search.py times the longest of all, which was 0.05 s in play, and 0.8 s straight after a reload.
-- That in a window of at least 1280 by 600, a review opens with its first remark, its sum, its total and its buttons in full view. The later remarks scroll. A season's progress is in the masthead, and takes no room from it.
-- That at 375 by 667 and at 844 by 390, the plate, the four readings, the sauces, Serve and Wipe are all in view, in or out of a season.
+- That in a window of at least 1280 by 600, a review opens with its first remark, its sum, its total, any line on going backward and its buttons in full view. The later remarks scroll. A season's progress is in the masthead, and takes no room from it.
+- That at 375 by 667, 844 by 390, 915 by 412 and 932 by 430, the plate, the four readings, the sauces, Serve and Wipe are all in view, in or out of a season.
 - All that the page shows and does. Page tests play it by mouse, touch and keys, up to a perfect 100, and read back the reviews, the gauges, the menu and pixels of the canvas.
 
 These are checked as the page runs: that a critic's four marks are worth 100 in all, that a drop's radius is above 0 and at most 100 mm, and that each saved dish, season and verdict is well formed.
