@@ -47,30 +47,50 @@ A season is five critics who disagree, and then a verdict. There's one at a time
 
 ## The rules, and what's proved
 
-These are proved, for every critic and every plate:
+These rules are proved for every critic and every plate, apart from the parts that say otherwise. Three things are only tested in all of them:
 
-- **Every complaint points to something measured.** A review has one mark for each of the four measurements of the plate that was served. Each remark begins with its measurement, and is a complaint exactly when that's outside what the critic likes. A complaint always costs marks, and nothing else does. Its order, such as "fewer spots", points toward what the critic likes, and its barb comes from the list for that fault. What the barbs in each list mean is only tested.
-- **The plate that's reviewed is the whole plate on show.** Whatever is pressed, what's served is exactly the sauce that has landed on the plate in the making, with none still in the air, and the review that opens is of that plate. That the canvas paints all of it is only tested.
-- **A critic's preferences stay fixed.** A sitting's critic never changes, and all its plates are judged by that critic's one taste. No handler or task on the page can put another sitting in the place of a lone one that isn't over. A season's can give way only to the one that's saved.
+- **Measuring.** The proofs start from a plate's four readings, and don't say that those are right for its shapes.
+- **Showing.** No proof says what the page draws, or that a button works when it should.
+- **Saving.** No proof covers writing to the browser or reading back, tabs taking turns to save, or the age that a dish or a verdict is given.
+
+### A review
+
+- **Every complaint points to something measured.** A review has one remark for each of the four measurements, which begins with its reading. It's a complaint exactly when that's outside what the critic likes. A complaint always costs marks, and nothing else does. Its advice, such as "fewer spots", points toward what the critic likes, and its barb comes from the list for that fault.
 - **The largest fault is mentioned first.** Remarks are in order of the marks that they cost, and equal ones in the order of the table above.
-- **Going backward is noticed exactly when a mark has fallen** since the plate just before, and never on a critic's first plate. The fall that's named is the largest, and the earliest of equals, and the line ends with the two numbers that those reviews list for it. A lower score is always noticed, and a plate with the same readings never is. The line's other words, and that the page shows it with that plate's review, are only tested.
 - **The score is exactly the sum of the listed whole-number marks,** and is from 0 to 100.
-- **There are three plates at most.** The critic refuses one only if no patch of 3 mm² was found on it, or if they've had three or a perfect one. A review demands another exactly when another is allowed.
-- **The best dish goes on the menu, once.** A lone sitting's dish is handed to the menu when it ends, exactly once, and at no other time. A season has one dish for each finished sitting, and hands them over each time that it's saved or read back, so skipping those that are there already is only tested. A dish is the earliest plate with the top score, under that score and that critic's name, and it quotes the headline of that plate's own review. Saving it in the browser is only tested, and so is that the page shows the same headline in both places.
-- **Putting the menu in order drops no dish, and repeats none.** The latest is on top, and the others go by score, highest first, with the newer of equal scores first. Gathering the dishes from the browser's storage, and giving each its age, are only tested.
-- **The critic plays fair.** Moving a measurement toward what they like, without overshooting, never lowers its mark in the review, whatever the other three do. If none moves away or overshoots, the score doesn't fall either. The bounds in your notes never rule out a reading that they like, and take in every complaint so far. For each critic there's a plate of at most six spoonfuls that they'd give 100.
-- **A season's critics disagree.** Each orders a dish that the season hasn't had, and would give under 50 to the previous critic's secret plate. The search passes over no table whose critic could have come. That the page seats the one that the search found is only tested.
-- **A season's total is exactly the sum of its five best scores, and with the marks lost it makes 500.** The verdict lists just the measurements that cost those plates something, with what each cost, largest first and ties in a review's order. The stars begin at 400, 450 and 480. Of the verdicts that are compared, the best has the highest total, and is the earliest of equals. Gathering them, and giving each its age, are only tested.
-- **A season only moves forward.** Playing it never changes a critic, takes back a plate or serves a fourth. When a tab squares its season with a saved one that's under way, the outcome has all the saved critics and plates, unless that tab had seen them all and has begun another season. One that's saved as ended stays ended. Plates are told apart by a random id. That tabs take turns to save, and that a season is read back as it was written, are only tested.
-- **A lone sitting never counts toward a season,** and catching up with one never interrupts it. A tab starts no season while it knows of one under way. Giving up takes a yes, and leaves the same critic and plates.
-- **A stray spot is from 3 to 150 mm².** Of the patches that are found, exactly those are counted, and the patches' areas add up to all the sauce that's seen. Finding where one patch ends and the next begins is only tested.
+- **Going backward is noticed exactly when a mark has fallen** since the plate just before, and never on a critic's first plate. The largest fall is chosen, or the earliest of equals, and the line ends with the two numbers that those reviews list for it. So a lower score is always noticed, and the same readings never are. The line's other words, including the measurement's name, are only tested.
+- **The critic plays fair.** Moving a reading toward what they like, without overshooting, never lowers its mark, whatever the other three do. If no reading moves away or overshoots, the score doesn't fall either.
+- **Your notes never rule out a reading that the critic likes,** and take in every complaint so far. Their wording is only tested.
+- **Each critic has a plate of at most six spoonfuls that they'd give 100.** That a player could fling one as good isn't proved.
+- **A stray spot is a patch of 3 to 150 mm².** Of the patches that are found, exactly those are counted, and no sauce that's found is left out of the patches or counted twice. Finding where one patch ends and the next begins is only tested.
+
+### A sitting
+
 - **A plate gets six spoonfuls,** and flinging more never moves sauce that has landed.
+- **The whole plate is reviewed.** What's served is exactly the sauce that has landed, with none still in the air, and the review that opens is of that plate.
+- **A critic's preferences stay fixed.** A sitting has one critic, who judges all its plates by one taste.
+- **A critic stays until they've finished.** In a season, though, a tab may change to the sitting that's saved. That the page never goes back to an earlier state of the game is only tested.
+- **There are three plates at most.** The critic refuses one only if no patch of at least 3 mm² was found on it, or if they've had three or a perfect one. A review demands another exactly when another is allowed.
 
-The proofs stop here:
+### The menu
 
-- They're about calls that finish. Measuring a plate is proved to come to an end, but not to be free of panics. That inventing a critic ends isn't proved, nor that their taste fits the gauges, nor that a season can always find five, so slow/every_table.stet tries all 99,999, as native code. The gate doesn't run it, so run it after changing the physics, the measuring or a gauge.
-- The claims in app.stet leave the page one `Evening`, which alone can seat a critic, serve one or write on the menu. house.stet holds it, and no claim covers that file's other steps: never going back to a copy of the evening, saving the menu, and never changing or removing a saved dish. Nor does one say that saving.stet tells the evening what's really saved. Page tests cover those.
-- No claim says what a view draws.
+- **The best plate goes on the menu.** It's the sitting's earliest plate with the top score. It's listed with that score, that critic's name and the headline of its own review.
+- **Each finished sitting gives one dish.** A lone sitting sends it to the menu once, as it ends. A season sends its dishes each time that it's saved or read back, and it's only tested that the menu skips those that it has already.
+- **Sorting the menu drops no dish, and repeats none.** The latest is on top, and the others go by score, highest first, with the newer of equals first.
+
+### A season
+
+- **Its critics disagree.** Each orders a dish that the season hasn't had, and would give under 50 to the previous critic's secret plate. The search for the next critic skips nobody who could have come. That the page seats the one that it found is only tested.
+- **Its total is exactly the sum of each sitting's best score, and with the marks lost it makes 500.** The losses are listed largest first, and equal ones in the order of the table above. How they divide among the four measurements is only tested.
+- **The stars begin at 400, 450 and 480.** The best season has the highest total, and is the earliest of equals.
+- **Playing only moves it forward.** It never changes a critic, takes back a plate or serves a fourth.
+- **Catching up with another tab loses nothing that's saved.** A tab takes on every critic and plate of a saved season that's under way, unless it had seen them all and has begun another season. Plates are told apart by a random id. A season that's saved as ended stays ended. This doesn't protect a plate that isn't saved yet, or a season whose saved copy is damaged or removed, which the tab drops.
+- **A lone sitting never counts toward a season,** and is never interrupted by one.
+- **A tab starts no season while it knows of one under way.** Giving up takes a yes, and leaves the same critic and plates.
+
+### What isn't proved
+
+The proofs are about code that finishes. Measuring a plate is proved to come to an end, but not to be free of panics. It isn't proved that inventing a critic ends, that their taste fits the gauges, or that a season can always find five critics. So slow/every_table.stet tries all 99,999 tables, as native code. The gate doesn't run it, so run it after changing the physics, the measuring or a gauge.
 
 These are only tested:
 
