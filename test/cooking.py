@@ -3,6 +3,7 @@ from chromium import Tab
 
 PLATE_A = ("balsamic glaze", [(0, -90)])
 PLATE_B = ("beetroot purée", [(-100, 0), (100, 0), (0, 99)])
+PLATE_C = ("saffron cream", [(-48, 64)])
 
 
 def shows(text):

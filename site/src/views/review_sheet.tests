@@ -147,3 +147,41 @@ test "the line leaves the rest of a review in full view, in any wide window" {
     expect hidden_parts(tab, width, height) == []
   }
 }
+
+// Turns the wheel a notch at a time, from the top of the review, until nothing cuts the part off.
+fn can_scroll_to(tab: BrowserTab, part: Str, window: BoundingBox) -> Bool {
+  for notch in List.filled(3, -1000.0) + List.filled(40, 20.0) {
+    (box, sheet) = (tab.bounding_box(css(part)), tab.bounding_box(css(".sheet")))
+    frame = if part.contains("li:") { tab.bounding_box(css(".sheet ol")) } else { sheet }
+    is_covered =
+      box.overlaps(tab.bounding_box(css(".sheet footer"))) and not part.contains("footer")
+    if [frame, sheet, window].all(outer => is_inside(box, outer)) and not is_covered { return true }
+    tab.scroll_by(css(".sheet"), 0.0, notch)
+    wait(200ms)
+  }
+
+  false
+}
+
+test "in a short window, all of a review can be scrolled into view, and each remark chosen" {
+  set_time_limit(180s)
+  tab = open_table(table: 17)
+  play(tab, "ABC")
+  expect tab.texts(css(".tab-score")) == ["0", "44", "3"]
+  expect tab.texts(css("#sum")) == ["0 + 0 + 0 + 3 ="]
+  expect told(tab) == "3 You've gone backward on empty space, from 30 marks to 0."
+  for (width, height) in [(1093, 500), (961, 500), (897, 513), (1097, 540)] {
+    tab.resize(width, height)
+    window = BoundingBox { x: 0.0, y: 0.0, width: F64(width), height: F64(height) }
+    for i in reverse 1..=4 {
+      remark = ".sheet li:nth-child({i})"
+      expect can_scroll_to(tab, remark, window)
+      tab.click(css("{remark} button"))
+      expect tab.attribute(css("{remark} button"), "aria-pressed") == "true"
+    }
+
+    for part in [".total", "#setback", ".sheet footer .row"] {
+      expect can_scroll_to(tab, part, window)
+    }
+  }
+}
