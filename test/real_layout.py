@@ -4,6 +4,8 @@ change: the size of the browser's font.
 
     stet build && SITE=site/tmp/site test/real_layout.py
 """
+import itertools
+
 from chromium import Tab, run_checks
 from cooking import PLATE_A, PLATE_B, PLATE_C, serve
 
@@ -12,10 +14,11 @@ from cooking import PLATE_A, PLATE_B, PLATE_C, serve
 UNREADABLE = """((selector, may_scroll) => [...document.querySelectorAll(selector)].filter(part => {
   const [page, box] = [document.documentElement, () => part.getBoundingClientRect()]
   const fits = box().width <= page.clientWidth && box().height <= page.clientHeight
+  const inset = 3 + parseFloat(getComputedStyle(part).borderRadius) / 2
   const is_seen = ([block, inline]) => {
     if (may_scroll) part.scrollIntoView(fits ? {block: 'nearest', inline: 'nearest'} : {block, inline})
-    const x = inline == 'start' ? box().left + 4 : box().right - 4
-    const y = block == 'start' ? box().top + 4 : box().bottom - 4
+    const x = inline == 'start' ? box().left + inset : box().right - inset
+    const y = block == 'start' ? box().top + inset : box().bottom - inset
     return part.contains(document.elementFromPoint(x, y))
   }
   const words = document.createRange()
@@ -62,4 +65,18 @@ def large_text_costs_only_some_scrolling(start):
     assert not found, found
 
 
-run_checks(large_text_costs_only_some_scrolling)
+def a_review_can_be_read_at_any_size(start):
+    windows = [
+        *itertools.product([320, 375, 844, 1366, 2560], [240, 412, 900], [9, 16, 20, 24, 40, 72]),
+        # Room is scarcest where the dining room is beside the kitchen, and short.
+        *itertools.product([897, 961, 1120, 1264, 1280], range(480, 720, 16), [16]),
+    ]
+
+    # The critic at table 103 has one of the longest names, and a third review has the tallest foot.
+    browser = start()
+    for table, last_plate in [(17, PLATE_C), (103, PLATE_A)]:
+        found = unreadable_in(review_at(browser, table, PLATE_A, PLATE_B, last_plate), windows)
+        assert not found, f"{len(found)} of {len(windows)} at table {table}: {found}"
+
+
+run_checks(large_text_costs_only_some_scrolling, a_review_can_be_read_at_any_size)

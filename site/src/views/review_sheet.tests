@@ -151,12 +151,12 @@ test "the line leaves the rest of a review in full view, in any wide window" {
 // Turns the wheel a notch at a time, from the top of the review, until nothing cuts the part off.
 fn can_scroll_to(tab: BrowserTab, part: Str, window: BoundingBox) -> Bool {
   for notch in List.filled(3, -1000.0) + List.filled(40, 20.0) {
-    (box, sheet) = (tab.bounding_box(css(part)), tab.bounding_box(css(".sheet")))
+    (box, sheet) = (tab.bounding_box(css(part)), tab.bounding_box(css(".sheet article")))
     frame = if part.contains("li:") { tab.bounding_box(css(".sheet ol")) } else { sheet }
     is_covered =
       box.overlaps(tab.bounding_box(css(".sheet footer"))) and not part.contains("footer")
     if [frame, sheet, window].all(outer => is_inside(box, outer)) and not is_covered { return true }
-    tab.scroll_by(css(".sheet"), 0.0, notch)
+    tab.scroll_by(css(".sheet ol"), 0.0, notch)
     wait(200ms)
   }
 
