@@ -32,7 +32,7 @@ On a sitting's second and third plates, each mark is compared with the same mark
 - It names the mark that fell by the most, and of equal falls, the earliest in the table above.
 - A critic's first plate has no line, even in a season.
 - It belongs to that plate's review, so it's the same on going back to that plate, or on resuming a season.
-- It stands in red under the total, where it doesn't scroll with the remarks. It isn't above them, since the largest fault is mentioned first, and that may not be the mark that fell.
+- It stands in red under the total, and stays in view whenever the total does. It isn't above them, since the largest fault is mentioned first, and that may not be the mark that fell.
 
 ## A season
 
@@ -101,8 +101,9 @@ These are only tested:
 - All that's under "How the menu is saved". test/real_browser.py kills a real Chromium a second after a sitting, has two tabs finish at one instant, and holds up and refuses the reading of the dishes. It also prints how long a menu of 200 dishes takes, which was 1.4 to 1.9 s from opening a new tab.
 - All that's under "How a season is saved". A generated test has three tabs serve, give up, crash and save in any order. test/real_season.py kills a real Chromium a second after a plate, has two tabs serve or start at one instant, and holds up and refuses the reading.
 - That "Next critic" takes about a second at most. The search runs in a worker while you cook. slow/longest_search.py times the longest of all, which was 0.05 s in play, and 0.8 s straight after a reload.
-- That in a window of at least 1280 by 600, a review opens with its first remark, its sum, its total, any line on going backward and its buttons in full view. The later remarks scroll. A season's progress is in the masthead, and takes no room from it.
-- That at 375 by 667, 844 by 390, 915 by 412 and 932 by 430, the plate, the four readings, the sauces, Serve and Wipe are all in view, in or out of a season.
+- That at any size of window or font, each remark can be read whole, and the total, the line on going backward and the buttons can be reached, by scrolling if need be. test/real_layout.py tries windows from 320 by 240 up, and fonts from 9 to 72 px.
+- That at the ordinary font size, in a window of at least 1280 by 600, a review opens with its first remark, its sum, its total, any line on going backward and its buttons in full view. The later remarks scroll, and where there's less room, the whole review does. A season's progress is in the masthead, and takes no room from it.
+- That at the ordinary font size, at 375 by 667, 844 by 390, 915 by 412 and 932 by 430, the plate, the four readings, the sauces, Serve and Wipe are all in view, in or out of a season.
 - All that the page shows and does. Page tests play it by mouse, touch and keys, up to a perfect 100, and read back the reviews, the gauges, the menu and pixels of the canvas.
 
 These are checked as the page runs: that a critic's four marks are worth 100 in all, that a drop's radius is above 0 and at most 100 mm, and that each saved dish, season and verdict is well formed.

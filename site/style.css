@@ -21,6 +21,7 @@ body { background: var(--cream); }
   display: grid;
   grid-template: auto minmax(0, 1fr) / minmax(0, 1fr);
   height: 100dvh;
+  min-width: 12rem;
   min-height: 32rem;
 }
 .restaurant > main {

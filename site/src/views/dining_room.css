@@ -1,4 +1,5 @@
 .dining-room {
+  container-type: size;
   display: flex;
   flex-direction: column;
   min-height: 0;
@@ -43,6 +44,7 @@ hgroup p { margin: 0; color: var(--faded-ink); font: 0.95rem var(--font-heading)
 }
 
 @media (max-width: 56rem), (max-width: 60rem) and (max-height: 32rem) {
+  .dining-room { container-type: normal; }
   header, .sheet { padding-inline: 1rem; }
   .sheet { overflow-y: visible; }
   .dining-room :global([role="tablist"]) { margin-inline: 1rem; }

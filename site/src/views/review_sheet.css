@@ -7,8 +7,16 @@ h3 {
   animation: appear 0.4s backwards;
 }
 
-/* In a short window only the remarks scroll, so the total and the buttons stay in view. */
+/* On a laptop only the remarks scroll, so the total and the buttons stay in view. */
 ol { margin: 0 -0.6rem; padding: 0 0.6rem; overflow-y: auto; list-style: none; }
+
+/* In a smaller dining room that would leave less than a remark, so the whole review scrolls. */
+@container (height < 34rem) or ((width < 27rem) and (height < 38rem)) {
+  article { margin-inline: -0.6rem; padding-inline: 0.6rem; overflow-y: auto; }
+  ol { flex: none; }
+  article > :global(footer) { position: static; }
+}
+
 li {
   --pen: var(--green-pen);
   margin: 0;
@@ -47,7 +55,7 @@ li:nth-child(4) { animation-delay: 1.05s; }
   text-transform: uppercase;
 }
 .words { grid-area: words; font: 1rem / 1.3 var(--font-heading); }
-.order { color: var(--pen); font-weight: 600; white-space: nowrap; }
+.order { display: inline-block; color: var(--pen); font-weight: 600; }
 .mark { grid-area: mark; align-self: center; white-space: nowrap; }
 .points { color: var(--pen); font: 700 1.5rem var(--font-heading); }
 small { color: var(--faded-ink); }
