@@ -75,7 +75,7 @@ These rules are proved for every critic and every plate, apart from the parts th
 ### The menu
 
 - **The best plate goes on the menu.** It's the sitting's earliest plate with the top score. It's listed with that score, that critic's name and the headline of its own review.
-- **Each finished sitting gives one dish.** A lone sitting sends it to the menu once, as it ends. A season sends its dishes each time that it's saved or read back, and it's only tested that the menu skips those that it has already.
+- **Each finished sitting gives one dish.** A lone sitting sends it to the menu once, as it ends. A season sends its dishes each time that it's saved or read back, and exactly those are picked whose sittings have no plate among the menu's ids. Finding those ids is only tested.
 - **Sorting the menu drops no dish, and repeats none.** The latest is on top, and the others go by score, highest first, with the newer of equals first.
 
 ### A season
@@ -138,12 +138,12 @@ Each dish is a record of its own, which is written once, and never changed or re
 
 ## How a season is saved
 
-The season is one file in the browser, with its tables, its plates and a checksum. The reviews are worked out again on resuming, so a change to the physics or the measuring can change a saved season's scores, or make it unreadable.
+The season is one file in the browser, with its tables, its plates and a checksum. The reviews are worked out again on resuming, so a change to the physics or the measuring can change a saved season's scores, or make it unreadable. Dishes and verdicts that are already on the menu keep their scores.
 
 - Each change shows at once, and is on disk a moment later. A tab takes a lock, reads the file, and writes only if it loses nothing that's there. So the first plate to be saved is the one that counts.
 - A browser has locks only on https or localhost. Elsewhere a season still works, but of two tabs that save within a few milliseconds, the later can replace the earlier's plate, and both may list a dish.
 - Without a dare link, nobody is seated until the file has been read. No season is offered until then.
-- A season's dish is written after the plate that ends its sitting, under the id of its best plate. Resuming writes any that a crash kept back, and never a second copy.
+- A season's dish is written after the plate that ends its sitting, under the id of its best plate. Resuming writes any that a crash kept back, and never a second for the same sitting, even if another of its plates is now the best.
 - A verdict that's the best so far is a record of its own, like a dish. A damaged one is counted on the menu, and the next best is shown.
 - If saving fails, the warning has "Try again", and each later change tries too.
 - A damaged season is left where it is, and is mentioned on each visit, until a new one takes its place. The page says the same if the browser refuses its storage.

@@ -34,8 +34,10 @@ live unmoved = if @is_menu_loading {
   left_to_move(@old_dishes, @moved_dishes.all.keys() + @moved_dishes.unreadable, @saved)
 }
 
+live written_ids = @new_dishes.all.keys() + @new_dishes.unreadable
+
 // A season's dish is shown at once, and written when the season has been saved.
-live unwritten = (@latest_season?.dishes() else []).filter(dish => not is_written(dish))
+live unwritten = @latest_season?.dishes_missing_from(@written_ids) else []
 live dishes = @saved + @unmoved + @unwritten
 
 // The verdict on each season that was the best so far.
@@ -55,9 +57,11 @@ pub live season = if @evening.seating == :in_season { @latest_season } else { no
 live latest_verdict = verdict_on(try @latest_season)
 pub live verdict = if @season is none { none } else { @latest_verdict }
 
+// A verdict that's on the menu keeps its total, even if its season has since been measured anew.
 pub live best_season = match @latest_verdict {
-  some(latest) => best_of(@verdicts.all.values() + [latest])
-  none => best_of(@verdicts.all.values())
+  some(latest) if not @verdicts.all.has(latest.season_id) =>
+    best_of(@verdicts.all.values() + [latest])
+  else => best_of(@verdicts.all.values())
 }
 
 pub live unreadable_verdict_count = @verdicts.unreadable.size
@@ -84,7 +88,7 @@ action write_season(played: Season) {
   queue if running
 
   await until not @new_dishes.is_loading and not @verdicts.is_loading
-  for dish in played.dishes() { write_dish(dish) }
+  for dish in played.dishes_missing_from(@written_ids) { write_dish(dish) }
   if verdict_on(played) is some(latest) { write_verdict(latest) }
 }
 
@@ -95,11 +99,7 @@ fn write_verdict(latest: SeasonVerdict) {
 }
 
 fn write_dish(dish: SavedDish) {
-  if not is_written(dish) { @new_dishes.set(dish.id, dish) }
-}
-
-fn is_written(dish: SavedDish) -> Bool {
-  @new_dishes.all.has(dish.id) or @new_dishes.unreadable.has(dish.id)
+  if not @written_ids.has(dish.id) { @new_dishes.set(dish.id, dish) }
 }
 
 // It waits to see what's been moved already, so that it writes over nothing.

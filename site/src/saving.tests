@@ -77,6 +77,21 @@ test "the dishes and the verdict that a crash kept from being written are writte
   expect menu_scores(tab) == "26 100 100 76 2" and tab.texts(css(".best-season b")) == ["304"]
 }
 
+// The two seasons share their first plate, which was the best only by the earlier measuring.
+test "a saved season that's measured anew changes no dish and no verdict on the menu" {
+  set_time_limit(120s)
+  (tab, as_listed) = (open_table(), season_of("AAA S S S S"))
+  for dish in as_listed.dishes() { tab.store_file("dishes/{dish.id}", json.encode(dish)) }
+  tab.store_file("verdicts/spring", json.encode(verdict_on(as_listed)))
+  tab.store_file("season", text_of(season_of("ABA S S S S")))
+  for _ in 0..2 {
+    visit(tab, "/")
+    expect progress(tab).ends_with("Total 476")
+    tab.click("Menu")
+    expect menu_scores(tab) == "100 100 100 100 25" and tab.texts(css(".best-season b")) == ["425"]
+  }
+}
+
 test "a later season with the same total doesn't take the best one's place" {
   set_time_limit(120s)
   tab = open_table()

@@ -114,4 +114,26 @@ pub fn Season.dishes(self) -> List<SavedDish> {
   dishes
 }
 
+// The dishes that a menu with these ids still needs. A change to the measuring can change which of
+// a sitting's plates is best, so any of them may be the one that's listed.
+pub fn Season.dishes_missing_from(self, ids: [Text]) -> List<SavedDish> {
+  // No sitting gets a second dish, and none that has finished is left without one.
+  claim every dish in result {
+    any sitting in @sittings {
+      identical(some(dish), dish_for(sitting))
+        and every plate in sitting.served { not ids.has(plate.docket.id) }
+    }
+  }
+
+  claim every sitting in @sittings {
+    not sitting.is_over()
+      or (any plate in sitting.served { ids.has(plate.docket.id) })
+      or any dish in result { identical(some(dish), dish_for(sitting)) }
+  }
+
+  @sittings
+    .filter(sitting => sitting.served.all(plate => not ids.has(plate.docket.id)))
+    .filter_map(dish_for)
+}
+
 pub fn Season.total(self) -> Int { @dishes().sum(dish => dish.listing.score) }
