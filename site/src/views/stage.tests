@@ -55,6 +55,47 @@ test "a scribble's sweep is as long as the line that's drawn on it" {
   expect length >= 30 and (drawn - length).abs() <= 4
 }
 
+fn sweep_in_notes(tab: BrowserTab) -> Int {
+  tab.texts(css("#gauge-sweep .now"))[0].words().list()[1].to_int() else panic("it has no number")
+}
+
+// A ribbon may break by chance, so this flings it again until the notes give it a length that's
+// wanted. Then it serves that one, and chooses the remark on its sweep.
+fn serve_ribbon(tab: BrowserTab, path: [(F64, F64)], least: Int, most: Int) {
+  for attempt in 0..10 {
+    if attempt > 0 { tab.click("Wipe") }
+    swipe(tab, path)
+    if least <= sweep_in_notes(tab) <= most { break }
+  }
+
+  length = sweep_in_notes(tab)
+  expect least <= length <= most
+  tab.click("Serve")
+  if not tab.has_text(css("#legend"), "strand") { choose_remark(tab, "Longest sweep") }
+  expect tab.has_text(css("#legend"), "traced in blue: {length} mm.")
+}
+
+fn chosen(tab: BrowserTab, part: Str) -> Text {
+  tab.texts(css(".remark[aria-pressed=true] {part}")).join("")
+}
+
+test "the line follows a ribbon round the tomato and the radish, from end to end" {
+  set_time_limit(120s)
+  tab = open_table(table: 17)
+  serve_ribbon(tab, [(-70.0, 40.0), (100.0, 40.0)], 160, 176)
+  expect chosen(tab, ".mark") == "20/20" and tab.texts(css("#score")) == ["35"]
+  for (x, y) in [(-58.0, 40.0), (-17.5, 53.5), (2.0, 40.0), (21.5, 31.5), (85.0, 40.0)] {
+    expect is_pencil(color_at(tab, x, y))
+  }
+}
+
+test "a ribbon that runs round the maki is too long for a critic who likes half of it" {
+  set_time_limit(120s)
+  tab = open_table(table: 9)
+  serve_ribbon(tab, [(-90.0, -13.0), (90.0, -13.0)], 165, 185)
+  expect chosen(tab, ".order").ends_with("shorter.")
+}
+
 test "a stray spot is ringed, and a pool isn't" {
   tab = open_table()
   tab.click("basil oil")
