@@ -1,9 +1,11 @@
+import math { tau }
 import random
 import ./critic { order_at }
 import ./flick { Flick }
 import ./grid { Grid }
 import ./landing { fling }
-import ./point { point }
+import ./plating { Splash, Stroke }
+import ./point { point, polar }
 import ./dish { Dish }
 
 fn beetroot_ribbon(dish: Dish, from: Point, to: Point, seed: Int) -> Plating {
@@ -35,5 +37,61 @@ test "a ribbon that runs round the food is measured whole, unless its tip can be
     } else {
       expect longest(ribbon) < 120.0
     }
+  }
+}
+
+// Walks along a straight ribbon, looking across it for any sauce that isn't under the food. Each
+// stretch is measured between the first and last places where its middle can be seen.
+fn longest_by_eye(dish: Dish, from: Point, to: Point, radius: F64) -> F64 {
+  (morsels, across) = (dish.morsels(), polar((to - from).angle() + tau / 4.0, radius / 10.0))
+  var start: Point? = none, most = 0.0
+  for step in 0..=400 {
+    at = from.toward(to, F64(step) / 400.0)
+    if is_china(at, morsels) {
+      if start is some(first) { most = max(most, first.distance_to(at)) } else { start = at }
+    } else if not List
+        .filled_by(21, i => at + across * F64(i - 10))
+        .any(it => is_china(it, morsels)) {
+      start = none
+    }
+  }
+
+  most
+}
+
+type Coordinate = Int where -85 <= it <= 85
+type Place = (Coordinate, Coordinate)
+type RibbonRadius = Int where 2 <= it <= 16
+
+fn at_place(place: Place) -> Point { point(F64(place.0), F64(place.1)) }
+
+test "food breaks a strand just where it hides the whole width" (
+  dish: Dish,
+  ends: [Place; 2],
+  radius: RibbonRadius,
+) {
+  (from, to) = (at_place(ends[0]), at_place(ends[1]))
+  ribbon = Stroke {
+    dabs: [Dab { at: from, radius: F64(radius) }, Dab { at: to, radius: F64(radius) }],
+  }
+
+  measured = longest(Plating { dish, splashes: [Splash { sauce: :chili, strokes: [ribbon] }] })
+
+  // The critic looks once a millimeter, so a sliver may go either way, and each end may fall short.
+  expect longest_by_eye(dish, from, to, F64(radius) - 0.6) - 2.0 <= measured
+  expect measured <= longest_by_eye(dish, from, to, F64(radius) + 0.6) + 1.2
+}
+
+test "a sweep never crosses bare plate, and never ends on the food" (
+  dish: Dish,
+  ends: [Place; 2],
+  seed: u8,
+) {
+  ribbon = beetroot_ribbon(dish, at_place(ends[0]), at_place(ends[1]), seed)
+  sauce = ribbon.splashes[0].strokes.flat_map(stroke => stroke.discs())
+  for sweep in sweeps(ribbon) {
+    line = sweep.branches.flat_map(branch => copy branch)
+    expect line.all(at => sauce.any(disc => disc.at.distance_to(at) < disc.radius))
+    for end in [line.first(), line.last()] { expect is_china(end else continue, dish.morsels()) }
   }
 }
