@@ -25,6 +25,8 @@ From the menu you can save a dish as a picture, or copy a link that seats the sa
 
 A smaller miss costs its share of the marks, rounded up. Sauce that's off the plate or under the food doesn't count. A speck of under 3 mm² isn't a spot, and doesn't affect the balance.
 
+Food breaks a strand only where it hides the strand's whole width, and a strand that ends under the food is measured as far as the food's edge. One that comes apart as it runs off the food is still unbroken if its own sauce fills the line between the two ends, but not if the pieces only graze each other. The notes and the secret plates go by the same rule.
+
 ## Going backward
 
 On a sitting's second and third plates, each mark is compared with the same mark on the plate just before. If any has fallen, even though the total rose, the review gains one line, such as "You've gone backward on balance, from 40 marks to 2."
@@ -94,7 +96,7 @@ The proofs are about code that finishes. Measuring a plate is proved to come to 
 
 These are only tested:
 
-- That the measurements are right for the shapes. The tests use plates worked out by hand, and compare empty space, spots and balance with slower ways of finding them. The sweep is tried on generated ribbons that go to and fro, and on dollops at the food's edge. The figures in the table's last column are tested too.
+- That the measurements are right for the shapes. The tests use plates worked out by hand, and compare empty space, spots and balance with slower ways of finding them. The sweep is tried on generated ribbons that go to and fro or run past the food, and on dollops at the food's edge. The figures in the table's last column are tested too.
 - That a swipe's speed sets how hard it's flung, and that the sauce stretches, breaks and lands as described, at any frame rate. A critic's perfect plate is flung with the same physics as yours, but drops scatter at random, so you can't repeat it exactly.
 - The rest of a review's words. Every barb, headline and closing is checked against the plate or score that it's true of, and so are "Slightly", "Far" and the hour on the clock.
 - That the secret is shown only once a sitting is over, and that you plate the dish that the critic ordered. Page tests check both after every event.

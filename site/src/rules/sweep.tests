@@ -4,7 +4,7 @@ import ./critic { order_at }
 import ./flick { Flick }
 import ./grid { Grid }
 import ./landing { fling }
-import ./plating { Splash, Stroke }
+import ./plating { Splash }
 import ./point { point, polar }
 import ./dish { Dish }
 
