@@ -1,7 +1,7 @@
 import test_tabs { BrowserTab, css, role, wait }
 import ../playing {
-  color_at, dollop, is_bare, is_beetroot, is_pencil, is_saffron, move_to, open_table, pixel_at,
-  serve_25, serve_76, serve_three_plates, swipe,
+  color_at, dollop, dollops, is_bare, is_beetroot, is_pencil, is_saffron, move_to, open_table,
+  pixel_at, serve_25, serve_76, serve_three_plates, swipe,
 }
 
 with test_tabs
@@ -55,6 +55,11 @@ test "a scribble's sweep is as long as the line that's drawn on it" {
   expect length >= 30 and (drawn - length).abs() <= 4
 }
 
+// If it's the largest fault, it's chosen already.
+fn choose_sweep(tab: BrowserTab) {
+  if not tab.has_text(css("#legend"), "strand") { choose_remark(tab, "Longest sweep") }
+}
+
 fn sweep_in_notes(tab: BrowserTab) -> Int {
   tab.texts(css("#gauge-sweep .now"))[0].words().list()[1].to_int() else panic("it has no number")
 }
@@ -71,7 +76,7 @@ fn serve_ribbon(tab: BrowserTab, path: [(F64, F64)], least: Int, most: Int) {
   length = sweep_in_notes(tab)
   expect least <= length <= most
   tab.click("Serve")
-  if not tab.has_text(css("#legend"), "strand") { choose_remark(tab, "Longest sweep") }
+  choose_sweep(tab)
   expect tab.has_text(css("#legend"), "traced in blue: {length} mm.")
 }
 
@@ -94,6 +99,29 @@ test "a ribbon that runs round the maki is too long for a critic who likes half 
   tab = open_table(table: 9)
   serve_ribbon(tab, [(-90.0, -13.0), (90.0, -13.0)], 165, 185)
   expect chosen(tab, ".order").ends_with("shorter.")
+}
+
+test "a sweep that ends against the beef has an upright bar at each end" {
+  set_time_limit(120s)
+  tab = open_table()
+  serve_ribbon(tab, [(-120.0, -8.0), (110.0, -8.0)], 51, 53)
+  expect chosen(tab, ".mark") == "1/20"
+  for x in [-106.3, -54.5] {
+    expect is_pencil(color_at(tab, x, -13.0)) and is_pencil(color_at(tab, x, -3.0))
+  }
+
+  expect not is_pencil(color_at(tab, -111.0, -8.0)) and not is_pencil(color_at(tab, -50.0, -8.0))
+}
+
+// A dollop on the tomato runs off to its edge, and is smeared by a fraction of a millimeter.
+test "a sweep of 0 mm has no line and no bars" {
+  tab = open_table()
+  places: List<(F64, F64)> = each([(-100.0, 0.0), (100.0, 0.0), (0.0, 99.0)], [(42.0, -30.0)])
+  dollops(tab, places)
+  tab.click("Serve")
+  choose_sweep(tab)
+  expect tab.has_text(css("#legend"), "traced in blue: 0 mm.")
+  expect (places + [(42.0, -34.5)]).all(((x, y)) => not is_pencil(color_at(tab, x, y)))
 }
 
 test "a stray spot is ringed, and a pool isn't" {
