@@ -69,22 +69,28 @@ fn ring(pen: Pen, spot: Island) {
   haloed_outline(pen, 1.0, pencil)
 }
 
-// A line along the sweep, with a bar across each end that's clear of its other branches.
 fn mark_sweep(pen: Pen, sweep: Sweep) {
-  for i, branch in sweep.branches {
-    trace_path(pen, branch)
+  for path in sweep.branches + bars_on(sweep) {
+    trace_path(pen, path)
     haloed_outline(pen, 1.8, pencil)
-
-    others = (sweep.branches[..i] + sweep.branches[i + 1..]).flat_map(other => copy other)
-    for path in [branch, branch.reversed()] {
-      if others.all(at => at.distance_to(path[0]) > half_bar) { bar_across_start(pen, path) }
-    }
   }
 }
 
-fn bar_across_start(pen: Pen, path: [Point]) {
+// A bar across each end that's clear of the sweep's other branches.
+fn bars_on(sweep: Sweep) -> List<List<Point>> {
+  var bars = List<List<Point>>()
+  for i, branch in sweep.branches {
+    others = (sweep.branches[..i] + sweep.branches[i + 1..]).flat_map(other => copy other)
+    for path in [branch, branch.reversed()] {
+      if others.all(at => at.distance_to(path[0]) > half_bar) { bars.push(bar_across_start(path)) }
+    }
+  }
+
+  bars
+}
+
+fn bar_across_start(path: [Point]) -> List<Point> {
   (start, inner) = (path[0], path[min(8, path.size - 1)])
   across = polar((inner - start).angle() + tau / 4.0, half_bar)
-  trace_path(pen, [start - across, start + across])
-  haloed_outline(pen, 1.8, pencil)
+  [start - across, start + across]
 }
