@@ -11,7 +11,7 @@ It's a web page written in Stet, drawn on a 2D canvas. Stet's pages are experime
 ## How to play
 
 1. **Fling.** Choose a sauce, swipe across the plate and let go. A slow swipe lays a ribbon, a fast one spatters, and a tap drops a dollop. A plate gets six spoonfuls, and wiping it is free.
-2. **Serve.** Choose any remark in the review, and what it measured is drawn on the plate in blue.
+2. **Serve.** Choose any remark in the review, and what it measured is drawn on the plate in blue. A sweep has a bar across each end, and one of 0 mm isn't drawn.
 3. **Learn.** Your notes strike out what the critic has refused, and follow the next plate as you make it. At the end, "The secret" shows what they wanted.
 
 From the menu you can save a dish as a picture, or copy a link that seats the same critic for a friend. The game can also be played by keyboard, and `?` lists the keys.

@@ -17,6 +17,9 @@ const pencil = "#1450d2"
 
 const half_bar = 7.0
 
+// Sauce piles up against the food, so a line's direction is taken over this many millimeters.
+const last_stretch = 10.0
+
 pub fn paint_evidence(pen: Pen, plate: Served, aspect: Aspect?) {
   paint_plate(pen)
 
@@ -29,7 +32,7 @@ pub fn paint_evidence(pen: Pen, plate: Served, aspect: Aspect?) {
     :balance => mark_balance(pen, plate.survey.center_of_weight)
     :space => {}
     :spots => for spot in plate.survey.spots { ring(pen, spot) }
-    :sweep => mark_sweep(pen, plate.survey.longest_sweep)
+    :sweep => if plate.survey.readings().sweep > 0 { mark_sweep(pen, plate.survey.longest_sweep) }
   }
 }
 
@@ -90,7 +93,8 @@ fn bars_on(sweep: Sweep) -> List<List<Point>> {
 }
 
 fn bar_across_start(path: [Point]) -> List<Point> {
-  (start, inner) = (path[0], path[min(8, path.size - 1)])
+  start = path[0]
+  inner = path.first_where(at => at.distance_to(start) >= last_stretch) else path[path.size - 1]
   across = polar((inner - start).angle() + tau / 4.0, half_bar)
   [start - across, start + across]
 }
