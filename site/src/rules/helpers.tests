@@ -4,7 +4,7 @@ import ./dish { Dish }
 import ./flick { Flick }
 import ./landing { fling }
 import ./plating { Dab, Plating, Splash, Stroke }
-import ./point { point }
+import ./point { Point, point }
 import ./sauce { Sauce }
 import ./season { Season }
 import ./sitting { Docket }
@@ -26,6 +26,16 @@ fn tapped(dish: Dish, sauce: Sauce, places: [(F64, F64)]) -> Plating {
   }
 
   plating
+}
+
+// A straight, gentle swipe.
+pub fn beetroot_ribbon(dish: Dish, from: Point, to: Point, seed: Int) -> Plating {
+  var rng = random.new(seed)
+  guides = [from, from.toward(to, 1.0 / 3.0), from.toward(to, 2.0 / 3.0), to]
+  Plating {
+    dish,
+    splashes: [fling(:beetroot, Flick { guides, snap: 0.0 }, dish.morsels(), edit rng)],
+  }
 }
 
 // The letters are the tickets' plates A, B and C, and S for the critic's secret plate.

@@ -1,21 +1,10 @@
 import math { tau }
-import random
 import ./critic { order_at }
-import ./flick { Flick }
 import ./grid { Grid }
-import ./landing { fling }
+import ./helpers { beetroot_ribbon }
 import ./plating { Splash }
 import ./point { point, polar }
 import ./dish { Dish }
-
-fn beetroot_ribbon(dish: Dish, from: Point, to: Point, seed: Int) -> Plating {
-  var rng = random.new(seed)
-  guides = [from, from.toward(to, 1.0 / 3.0), from.toward(to, 2.0 / 3.0), to]
-  Plating {
-    dish,
-    splashes: [fling(:beetroot, Flick { guides, snap: 0.0 }, dish.morsels(), edit rng)],
-  }
-}
 
 fn longest(plating: Plating) -> F64 { sweeps(plating).map(sweep => sweep.length()).max() else 0.0 }
 
