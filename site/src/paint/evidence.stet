@@ -4,7 +4,7 @@ import math { pi, tau }
 import ../rules/aspect { Aspect }
 import ../rules/dish { plate_radius }
 import ../rules/grid { Island }
-import ../rules/point { Point, point, polar }
+import ../rules/point { Point, path_length, point, polar }
 import ../rules/sitting { Served }
 import ../rules/sweep { Sweep }
 import ./food { paint_food }
@@ -79,18 +79,26 @@ fn mark_sweep(pen: Pen, sweep: Sweep) {
   }
 }
 
-// A bar across each end that's clear of the sweep's other branches.
+// A bar across each end that's clear of the sweep's other branches. A stub that never gets clear of
+// a longer branch is just a thickening of it.
 fn bars_on(sweep: Sweep) -> List<List<Point>> {
+  limbs = sweep.branches.filter(branch => not sweep.branches.any(other => is_stub(branch, other)))
   var bars = List<List<Point>>()
-  for i, branch in sweep.branches {
-    others = (sweep.branches[..i] + sweep.branches[i + 1..]).flat_map(other => copy other)
-    for path in [branch, branch.reversed()] {
-      if others.all(at => at.distance_to(path[0]) > half_bar) { bars.push(bar_across_start(path)) }
+  for i, limb in limbs {
+    others = (limbs[..i] + limbs[i + 1..]).flat_map(other => copy other)
+    for path in [limb, limb.reversed()] {
+      if is_clear(path[0], others) { bars.push(bar_across_start(path)) }
     }
   }
 
   bars
 }
+
+fn is_stub(branch: [Point], other: [Point]) -> Bool {
+  path_length(branch) < path_length(other) and not branch.any(at => is_clear(at, other))
+}
+
+fn is_clear(at: Point, path: [Point]) -> Bool { path.all(it => it.distance_to(at) > half_bar) }
 
 fn bar_across_start(path: [Point]) -> List<Point> {
   start = path[0]
