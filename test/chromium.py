@@ -94,6 +94,14 @@ class Tab:
           }))""")
         self.until("window.held")
 
+    def await_saves(self):
+        """The page asks before it's left, for as long as it has anything that isn't on disk."""
+        self.until("dispatchEvent(new Event('beforeunload', {cancelable: true}))")
+
+    def clear_site_data(self):
+        self.await_saves()
+        self.call("Storage.clearDataForOrigin", origin=self.run("origin"), storageTypes="all")
+
     def read_menu(self):
         self.click("Menu")
         self.until(f"document.querySelector('.menu-card') && !{NOTES}.join().includes('Reading')")

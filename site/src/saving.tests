@@ -290,3 +290,33 @@ test "a yes to giving up doesn't end a season that's since been replaced, or ear
   tab.click("Give up")
   expect progress(tab).starts_with("Critic {critic} of 5")
 }
+
+const unreadable = "The saved season couldn't be read."
+
+// test/real_season.py has the browser clear all of the site's data.
+fn lose_season(tab: BrowserTab, is_damaged: Bool) {
+  bytes = (tab.stored_file("season") else panic("no season is saved")).body
+  tab.store_file("season", if is_damaged { bytes[..bytes.size / 2] } else { none })
+}
+
+test "a tab goes on with a season whose saved copy is removed or damaged, and saves it again" {
+  set_time_limit(120s)
+  tab = resume("ABA A")
+  lose_season(tab, each(false, true))
+  play(tab, "B")
+  for either in [tab, open_second_tab()] {
+    expect progress(either) == "Critic 2 of 5, 76, Total 76" and not either.is_visible(unreadable)
+    expect plate_tabs(either) == "Plate 1 2, Plate 2 29, Plate 3" and read_menu(either) == "76"
+  }
+}
+
+test "a season that was given up isn't brought back, and its damage is reported" {
+  set_time_limit(120s)
+  (tab, is_damaged) = (resume("A"), each(false, true))
+  give_up(tab)
+  lose_season(tab, is_damaged)
+  play(tab, "B")
+  for either in [tab, open_second_tab()] {
+    expect progress(either) == if is_damaged { unreadable } else { "" }
+  }
+}
