@@ -194,6 +194,16 @@ pub fn Evening.catch_up(edit self, found: Season?) -> News {
     any MenuBook.add_season(added) returned _ { identical(added, saved) }
   }
 
+  // Losing the saved copy neither ends a season nor brings one back. One that's under way goes on
+  // as it was, and has to be saved again.
+  claim if found is none { @has_season_under_way() == old @has_season_under_way() }
+  claim if found is none and old @has_season_under_way() {
+    identical(@season, old @season)
+      and @seating == old @seating
+      and result == :unchanged
+      and @has_unsaved_season()
+  }
+
   // A lone sitting is never interrupted, and a page that has just opened resumes the season.
   claim if old @seating == :lone { @seating == :lone and result == :unchanged }
   claim if old @seating == :waiting {

@@ -84,6 +84,33 @@ fn plate_ids(season: Season) -> List<Text> {
   season.sittings.flat_map(sitting => sitting.served.map(plate => plate.docket.id))
 }
 
+fn carry_out(deed: Deed, time: Int, edit tab: Evening, edit disk: Season?) {
+  match deed {
+    :start => _ = tab.start_season("{time}", guests[1])
+    :serve_poor | :serve_perfect => {
+      dream = tab.sitting.critic.dream
+      plating = if deed == :serve_poor { pool_on(dream.dish) } else { dream }
+      _ = tab.serve(plating, Docket { id: "{time}", time })
+    }
+    :next => {
+      table = tables_from_8.get(tab.season?.sittings.size else 0) else return
+      _ = tab.seat_in_season(Critic(table)) or tab.return_to_season()
+    }
+    :give_up => tab.end_season(tab.season?.id else "")
+    :hear => _ = tab.catch_up(disk)
+    :crash => tab = open_page(disk)
+    :save => {
+      _ = tab.catch_up(disk)
+      if tab.has_unsaved_season() and copy tab.season is some(season) {
+        disk = season
+        tab.mark_saved(season)
+      }
+
+      expect tab.season == disk and not tab.has_unsaved_season()
+    }
+  }
+}
+
 // A tab may go any length of time without hearing of the others, or without managing to save.
 test "whatever three tabs do, a saved plate stays saved, and has its dish" (deeds: Deeds) {
   set_time_limit(120s)
@@ -92,31 +119,7 @@ test "whatever three tabs do, a saved plate stays saved, and has its dish" (deed
   for time, (number, deed) in deeds {
     edit tab = tabs[number]
     before = disk else panic("a season is never removed")
-    match deed {
-      :start => _ = tab.start_season("{time}", guests[1])
-      :serve_poor | :serve_perfect => {
-        dream = tab.sitting.critic.dream
-        plating = if deed == :serve_poor { pool_on(dream.dish) } else { dream }
-        _ = tab.serve(plating, Docket { id: "{time}", time })
-      }
-      :next => {
-        table = tables_from_8.get(tab.season?.sittings.size else 0) else continue
-        _ = tab.seat_in_season(Critic(table)) or tab.return_to_season()
-      }
-      :give_up => tab.end_season(tab.season?.id else "")
-      :hear => _ = tab.catch_up(disk)
-      :crash => tab = open_page(disk)
-      :save => {
-        _ = tab.catch_up(disk)
-        if tab.has_unsaved_season() and copy tab.season is some(season) {
-          disk = season
-          tab.mark_saved(season)
-        }
-
-        expect tab.season == disk and not tab.has_unsaved_season()
-      }
-    }
-
+    carry_out(deed, time, edit tab, edit disk)
     after = disk else panic("a season is never removed")
     if after.id == before.id {
       expect plate_ids(after).starts_with(plate_ids(before))
@@ -131,6 +134,39 @@ test "whatever three tabs do, a saved plate stays saved, and has its dish" (deed
     // Until somebody gives up, no plate that lost to another tab's is on the menu.
     if deeds[..=time].all(it => it.1 != :give_up) {
       expect Set.of(listed).size == after.dishes().size
+    }
+  }
+}
+
+// The Bool says whether the saved season is lost just before the deed.
+type LossyDeeds = List<(Bool, TabNumber, Deed)> where it.size <= 40
+
+test "whenever the saved season is lost, the next tab to save puts back the one that it has" (
+  deeds: LossyDeeds,
+) {
+  set_time_limit(120s)
+  var disk: Season? = Season("first", guests[1])
+  var tabs = List.filled(3, open_page(disk))
+  for time, (is_lost, number, deed) in deeds {
+    if is_lost { disk = none }
+    edit tab = tabs[number]
+    (was, before) = (copy tab, copy disk)
+    carry_out(deed, time, edit tab, edit disk)
+
+    if before is some(sound) {
+      after = disk else panic("no tab removes a season")
+      if after.id == sound.id {
+        expect plate_ids(after).starts_with(plate_ids(sound))
+        expect after.is_ended or not sound.is_ended
+      }
+    } else if deed is :hear | :save {
+      expect tab.sitting == was.sitting and tab.seating == was.seating
+      expect tab.has_season_under_way() == was.has_season_under_way()
+      if deed == :save and was.has_season_under_way() {
+        expect disk == was.season
+      } else {
+        expect disk?.is_ended != false
+      }
     }
   }
 }
