@@ -86,7 +86,8 @@ These rules are proved for every critic and every plate, apart from the parts th
 - **Its total is exactly the sum of each sitting's best score, and with the marks lost it makes 500.** The losses are listed largest first, and equal ones in the order of the table above. How they divide among the four measurements is only tested.
 - **The stars begin at 400, 450 and 480.** The best season has the highest total, and is the earliest of equals.
 - **Playing only moves it forward.** It never changes a critic, takes back a plate or serves a fourth.
-- **Catching up with another tab loses nothing that's saved.** A tab takes on every critic and plate of a saved season that's under way, unless it had seen them all and has begun another season. Plates are told apart by a random id. A season that's saved as ended stays ended. This doesn't protect a plate that isn't saved yet, or a season whose saved copy is damaged or removed, which the tab drops.
+- **Catching up with another tab loses nothing that's saved.** A tab takes on every critic and plate of a saved season that's under way, unless it had seen them all and has begun another season. Plates are told apart by a random id. A season that's saved as ended stays ended. This doesn't protect a plate that isn't saved yet.
+- **Losing the saved copy neither ends a tab's season nor brings one back.** One that's under way keeps all its critics and plates, and counts as unsaved. That it's then saved again is only tested.
 - **A lone sitting never counts toward a season,** and is never interrupted by one.
 - **A tab starts no season while it knows of one under way.** Giving up takes a yes, and leaves the same critic and plates.
 
@@ -101,7 +102,7 @@ These are only tested:
 - The rest of a review's words. Every barb, headline and closing is checked against the plate or score that it's true of, and so are "Slightly", "Far" and the hour on the clock.
 - That the secret is shown only once a sitting is over, and that you plate the dish that the critic ordered. Page tests check both after every event.
 - All that's under "How the menu is saved". test/real_browser.py kills a real Chromium a second after a sitting, has two tabs finish at one instant, and holds up and refuses the reading of the dishes. It also prints how long a menu of 200 dishes takes, which was 1.4 to 1.9 s from opening a new tab.
-- All that's under "How a season is saved". A generated test has three tabs serve, give up, crash and save in any order. test/real_season.py kills a real Chromium a second after a plate, has two tabs serve or start at one instant, and holds up and refuses the reading.
+- All that's under "How a season is saved". A generated test has three tabs serve, give up, crash and save in any order, and another also loses the saved season at any moment. test/real_season.py kills a real Chromium a second after a plate, has two tabs serve or start at one instant, and holds up and refuses the reading. test/real_clearing.py clears the site's data under a tab that's playing.
 - That "Next critic" takes about a second at most. The search runs in a worker while you cook. slow/longest_search.py times the longest of all, which was 0.05 s in play, and 0.8 s straight after a reload.
 - That at any size of window or font, each remark can be read whole, and the total, the line on going backward and the buttons can be reached, by scrolling if need be. test/real_layout.py tries windows from 320 by 240 up, and fonts from 9 to 72 px.
 - That at the ordinary font size, in a window of at least 1280 by 600, a review opens with its first remark, its sum, its total, any line on going backward and its buttons in full view. The later remarks scroll, and where there's less room, the whole review does. A season's progress is in the masthead, and takes no room from it.
@@ -148,7 +149,9 @@ The season is one file in the browser, with its tables, its plates and a checksu
 - A season's dish is written after the plate that ends its sitting, under the id of its best plate. Resuming writes any that a crash kept back, and never a second for the same sitting, even if another of its plates is now the best.
 - A verdict that's the best so far is a record of its own, like a dish. A damaged one is counted on the menu, and the next best is shown.
 - If saving fails, the warning has "Try again", and each later change tries too.
-- A damaged season is left where it is, and is mentioned on each visit, until a new one takes its place. The page says the same if the browser refuses its storage.
+- If the saved season is damaged or removed, an open tab that has it under way saves it again, with its dishes, as soon as it notices. That's by its next plate at the latest, and includes a tab where the season is waiting. A sound saved season still comes first.
+- A tab doesn't save again a season that it had saved or found as ended, and if another tab does, it ends that copy. But a tab that has slept through later plates or the ending, with no other tab open, can put back only what it knew.
+- A damaged season that no open tab can mend is left where it is, and is mentioned on each visit, until a new one takes its place. The page says the same if the browser refuses its storage.
 
 ## The code
 

@@ -5,6 +5,8 @@ PLATE_A = ("balsamic glaze", [(0, -90)])
 PLATE_B = ("beetroot purée", [(-100, 0), (100, 0), (0, 99)])
 PLATE_C = ("saffron cream", [(-48, 64)])
 
+PLATES = "[...document.querySelectorAll('[role=tab]')].map(tab => tab.textContent).join(', ')"
+
 
 def shows(text):
     return f"document.body.textContent.includes({text!r})"

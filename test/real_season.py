@@ -1,16 +1,15 @@
 #!/usr/bin/env python3
 """Tries a season on the built page with what a page test can't: a killed browser, tabs that act at
-one instant, a slow or refusing disk, and the clearing of the site's data.
+one instant, and a slow or refusing disk.
 
     stet build && SITE=site/tmp/site test/real_season.py
 """
 import time
 
 from chromium import Tab, run_checks
-from cooking import PLATE_A, PLATE_B, make, resume, serve, shows, start_season
+from cooking import PLATE_A, PLATE_B, PLATES, make, resume, serve, shows, start_season
 
 BEATEN = "document.body.innerText.includes('Another tab served first.')"
-PLATES = "[...document.querySelectorAll('[role=tab]')].map(tab => tab.textContent).join(', ')"
 
 
 def a_season_outlasts_a_killed_browser(start):
@@ -119,37 +118,6 @@ def a_season_is_played_without_storage_or_without_locks(start):
     resume(browser).until(f"{PLATES} == 'Plate 1 25, Plate 2'")
 
 
-def a_season_outlasts_the_clearing_of_the_sites_data(start):
-    browser = start()
-    tab = start_season(browser)
-    serve(tab, PLATE_A, PLATE_B, PLATE_A)
-    tab.click("Next critic")
-    serve(tab, PLATE_A)
-    tab.clear_site_data()
-    serve(tab, PLATE_B)
-    assert tab.run(shows("Critic 2 of 5"))
-    tab.await_saves()
-    for either in [tab, resume(browser)]:
-        assert either.run(shows("Critic 2 of 5")) and either.run(shows("Total 76"))
-        assert either.run(PLATES) == "Plate 1 2, Plate 2 29, Plate 3"
-        assert either.read_menu() == [76]
-
-
-def a_season_that_was_given_up_stays_cleared(start):
-    browser = start()
-    tab = start_season(browser)
-    serve(tab, PLATE_A, PLATE_B, PLATE_A)
-    tab.click("Next critic")
-    tab.click("Give up the season")
-    tab.click("Give up")
-    tab.clear_site_data()
-    serve(tab, PLATE_B)
-    time.sleep(1)
-    for either in [tab, resume(browser)]:
-        assert either.run("document.querySelectorAll('.season-bar p').length") == 0
-        assert either.read_menu() == []
-
-
 run_checks(
     a_season_outlasts_a_killed_browser,
     of_two_plates_at_one_instant_one_counts,
@@ -157,6 +125,4 @@ run_checks(
     nobody_is_seated_until_the_season_has_been_read,
     a_read_that_fails_once_doesnt_end_the_season,
     a_season_is_played_without_storage_or_without_locks,
-    a_season_outlasts_the_clearing_of_the_sites_data,
-    a_season_that_was_given_up_stays_cleared,
 )

@@ -34,10 +34,11 @@ live unmoved = if @is_menu_loading {
   left_to_move(@old_dishes, @moved_dishes.all.keys() + @moved_dishes.unreadable, @saved)
 }
 
+live menu_season = @evening.season_for_menu()
 live written_ids = @new_dishes.all.keys() + @new_dishes.unreadable
 
 // A season's dish is shown at once, and written when the season has been saved.
-live unwritten = @latest_season?.dishes_missing_from(@written_ids) else []
+live unwritten = @menu_season?.dishes_missing_from(@written_ids) else []
 live dishes = @saved + @unmoved + @unwritten
 
 // The verdict on each season that was the best so far.
@@ -54,7 +55,7 @@ pub live can_start_season = @evening.can_start_season()
 // The season that the sitting at the table is part of.
 pub live season = if @evening.seating == :in_season { @latest_season } else { none }
 
-live latest_verdict = verdict_on(try @latest_season)
+live latest_verdict = verdict_on(try @menu_season)
 pub live verdict = if @season is none { none } else { @latest_verdict }
 
 // A verdict that's on the menu keeps its total, even if its season has since been measured anew.

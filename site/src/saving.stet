@@ -28,7 +28,9 @@ task follow_changes {
 action synchronize() {
   queue if running
 
-  if house.has_unsaved_season { await take_turn_to_save() } else { _ = await catch_up() }
+  // Catching up may find that the saved season is lost, and has to be saved again.
+  if not house.has_unsaved_season { _ = await catch_up() }
+  if house.has_unsaved_season { await take_turn_to_save() }
   @is_loading = false
   if not house.has_unsaved_season { @has_failed = false }
 }

@@ -71,7 +71,10 @@ test "the dishes and the verdict that a crash kept from being written are writte
   tab = resume("ABA AAA S S AAA")
   tab.reload()
   expect read_menu(tab) == "26 100 100 76 2"
-  tab.store_file("season", none)
+
+  // With another season in its place, the menu has only what was written.
+  visit(tab, "/?table=8")
+  tab.store_file("season", text_of(season_of("", id: "summer")))
   tab.reload()
   tab.click("Menu")
   expect menu_scores(tab) == "26 100 100 76 2" and tab.texts(css(".best-season b")) == ["304"]
@@ -109,6 +112,8 @@ test "a later season with the same total doesn't take the best one's place" {
 test "a damaged season seats a lone critic, and harms neither the dishes nor the best season" {
   set_time_limit(120s)
   tab = resume("ABA S S S S")
+  tab.click("The verdict")
+  tab.click("Leave the verdict")
   tab.store_file(
     "season",
     each("", `{"id":"spring"}`, text_of(season_of("A")).replace("beef", "maki")),
@@ -293,7 +298,7 @@ test "a yes to giving up doesn't end a season that's since been replaced, or ear
 
 const unreadable = "The saved season couldn't be read."
 
-// test/real_season.py has the browser clear all of the site's data.
+// test/real_clearing.py has the browser clear all of the site's data.
 fn lose_season(tab: BrowserTab, is_damaged: Bool) {
   bytes = (tab.stored_file("season") else panic("no season is saved")).body
   tab.store_file("season", if is_damaged { bytes[..bytes.size / 2] } else { none })
@@ -318,5 +323,28 @@ test "a season that was given up isn't brought back, and its damage is reported"
   play(tab, "B")
   for either in [tab, open_second_tab()] {
     expect progress(either) == if is_damaged { unreadable } else { "" }
+  }
+}
+
+test "if a lost season can't be saved again, play goes on with a warning until it can" {
+  set_time_limit(120s)
+  tab = resume("A")
+  tab.set_storage_full(true)
+  lose_season(tab, false)
+  expect tab.is_visible(todays_warning) and progress(tab) == "Critic 1 of 5, Total 0"
+  tab.set_storage_full(false)
+  tab.click("Try again")
+  expect not asks_before_reloading(tab) and plate_tabs(tab) == "Plate 1 25, Plate 2"
+}
+
+test "two tabs that both have a lost season save one copy, and it allows no fourth plate" {
+  set_time_limit(180s)
+  tabs = [resume("AB"), open_second_tab()]
+  lose_season(tabs[0], each(false, true))
+  play(tabs[1], "A")
+  lose_season(tabs[1], true)
+  for tab in tabs {
+    expect not asks_before_reloading(tab) and read_menu(tab) == "76"
+    expect plate_tabs(tab) == "Plate 1 25, Plate 2 76, Plate 3 25, The secret"
   }
 }

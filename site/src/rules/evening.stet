@@ -28,6 +28,8 @@ pub type Evening {
   pub readonly season: Season?,
   // The season as this tab last found it in the browser, or saved it there.
   pub readonly saved: Season?,
+  // Whether the browser had no sound season when this tab last looked.
+  is_missing: Bool = false,
 }
   claim if @seating == :in_season {
     @season is some(season) and not season.is_ended and identical(@sitting, season.sitting())
@@ -74,7 +76,13 @@ pub fn Evening.has_season_under_way(self) -> Bool {
 pub fn Evening.has_unsaved_season(self) -> Bool {
   season = @season else return false
   saved = @saved else return true
+  if @is_missing and not season.is_ended { return true }
   not continues(saved, season) or saved.is_ended != season.is_ended
+}
+
+// A season that ended and was then lost is remembered only so that it stays ended.
+pub fn Evening.season_for_menu(self) -> Season? {
+  if @is_missing and not @has_unsaved_season() { none } else { @season }
 }
 
 // Returns false if the critic has finished or is waiting, or if there's no sauce on the plate.
@@ -181,12 +189,14 @@ pub fn Evening.mark_saved(edit self, season: Season) {
   claim every MenuBook.add_season(added) returned _ { identical(added, season) }
 
   @saved = season
+  @is_missing = false
   MenuBook.add_season(season)
 }
 
 // Takes in the season that has just been found in the browser.
 pub fn Evening.catch_up(edit self, found: Season?) -> News {
-  claim identical(@season, settled(old @season, old @saved, found)) and identical(@saved, found)
+  claim identical(@season, settled(old @season, old @saved, found))
+  claim identical(@saved, if found is none { old @saved } else { found })
   claim if result == :unchanged { identical(@sitting, old @sitting) }
 
   // A crash may have kept the saved season's dishes off the menu.
@@ -212,8 +222,8 @@ pub fn Evening.catch_up(edit self, found: Season?) -> News {
 
   mine = @season
   @season = settled(mine, @saved, found)
-  @saved = found
-  if found is some(saved) { MenuBook.add_season(saved) }
+  @is_missing = found is none
+  if found is some(saved) { @mark_saved(saved) }
   if @seating == :lone { return :unchanged }
 
   if @season is some(next) {

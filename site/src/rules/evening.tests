@@ -70,6 +70,17 @@ test "a season starts before a sitting's first plate or after its last, and one 
   expect evening.start_season("c", guests[0]) and evening.sitting.critic == guests[1]
 }
 
+test "a tab that gave up doesn't save a lost season, but ends it again if another tab does" {
+  under_way = Season("first", guests[1])
+  var tab = open_page(under_way), disk: Season? = copy under_way
+  for deed in [Deed.give_up, :save] { carry_out(deed, 0, edit tab, edit disk) }
+  _ = tab.catch_up(none)
+  expect not tab.has_unsaved_season() and tab.season_for_menu() is none
+  disk = under_way
+  carry_out(:save, 0, edit tab, edit disk)
+  expect disk?.is_ended == true and not tab.has_season_under_way()
+}
+
 type Deed = start | serve_poor | serve_perfect | next | give_up | save | hear | crash
 type TabNumber = Int where 0 <= it <= 2
 type Deeds = List<(TabNumber, Deed)> where it.size <= 40
@@ -106,7 +117,7 @@ fn carry_out(deed: Deed, time: Int, edit tab: Evening, edit disk: Season?) {
         tab.mark_saved(season)
       }
 
-      expect tab.season == disk and not tab.has_unsaved_season()
+      expect tab.season_for_menu() == disk and not tab.has_unsaved_season()
     }
   }
 }

@@ -107,10 +107,13 @@ pub fn settled(mine: Season?, known: Season?, found: Season?) -> Season? {
     identical(result, mine)
   }
 
+  // With no sound season saved, a tab keeps its own, whether that's under way or has ended.
+  claim if found is none { identical(result, mine) }
+
   ours = mine else return found
-  is_new = known?.id != ours.id
-  var theirs = found else return if is_new { mine } else { none }
+  var theirs = found else return mine
   if theirs.id != ours.id {
+    is_new = known?.id != ours.id
     is_done_with = theirs.is_ended or (known is some(seen) and continues(seen, theirs))
     return if is_new and is_done_with { mine } else { found }
   }

@@ -49,11 +49,15 @@ test "a tab that's ahead keeps its plates, and one that's behind or beaten takes
   expect settled(none, none, known) == known
 }
 
-test "a season that has ended, gone or been replaced isn't brought back" {
+test "a season that has ended or been replaced isn't brought back" {
   (known, ahead, next) = (season_of("A"), season_of("AB"), season_of("", id: "summer"))
   expect settled(ahead, known, ended(known)) == ended(known)
-  expect settled(ahead, known, none) is none
   expect settled(ahead, known, next) == next and settled(ahead, known, ended(next)) == ended(next)
+}
+
+test "a tab keeps its own season if none is saved" {
+  known = season_of("A")
+  for mine in [known, season_of("AB"), ended(known)] { expect settled(mine, known, none) == mine }
 }
 
 test "a new season replaces only one that has ended, or that this tab has seen all of" {
