@@ -44,7 +44,7 @@ class Browser:
 class Tab:
     """A window on the page. `first` is JavaScript to run before the page's own."""
 
-    def __init__(self, browser, first="", address="/?table=8"):
+    def __init__(self, browser, first="", address="/?table=8", ready="document.querySelector('#plate')"):
         target = browser.call("Target.createTarget", url="about:blank", newWindow=True)["targetId"]
         session = browser.call("Target.attachToTarget", targetId=target, flatten=True)["sessionId"]
         self.call = functools.partial(browser.call, session=session)
@@ -53,7 +53,7 @@ class Tab:
         self.call("Page.enable")
         self.call("Page.addScriptToEvaluateOnNewDocument", source=first)
         self.call("Page.navigate", url=f"http://127.0.0.1:{server.server_port}{address}")
-        self.until("document.querySelector('#plate')")
+        self.until(ready)
 
     def run(self, code):
         reply = self.call("Runtime.evaluate", expression=code, returnByValue=True)

@@ -6,15 +6,18 @@
 import time
 
 from chromium import NOTES, Tab, run_checks
-from cooking import PLATE_A, PLATE_B, serve, start_season
+from cooking import PLATE_A, PLATE_B, PLATE_C, serve, start_season
 
-# Holds up the reading of the records whose keys start with `slow`, until `window.is_released`.
+# Holds up the reading of the season, or of the records under `slow`, until `window.is_released`.
 HOLD = """slow => {
   const release = async () => {
     window.held = true
     while (!window.is_released) await new Promise(wake => setTimeout(wake, 20))
   }
-  const {getAll} = IDBObjectStore.prototype
+  const [{arrayBuffer}, {getAll}] = [Blob.prototype, IDBObjectStore.prototype]
+  if (slow == 'season') Blob.prototype.arrayBuffer = function () {
+    return release().then(() => arrayBuffer.call(this))
+  }
   IDBObjectStore.prototype.getAll = function (keys) {
     if (keys?.lower == slow) this.transaction.addEventListener('complete', event => {
       event.stopImmediatePropagation()
@@ -24,14 +27,22 @@ HOLD = """slow => {
   }
 }"""
 
-WATCH = """window.named = new Set()
+REFUSE_VERDICTS = """const {getAll} = IDBObjectStore.prototype
+  IDBObjectStore.prototype.getAll = function (keys) {
+    if (keys?.lower == 'verdicts/') throw new DOMException('', 'SecurityError')
+    return getAll.apply(this, arguments)
+  }"""
+
+WATCH = """window.named = new Set(), window.latest = new Set()
   new MutationObserver(() => {
     document.querySelectorAll('.best-season b').forEach(best => named.add(+best.textContent))
+    document.querySelectorAll('.newest .garnish').forEach(dish => latest.add(dish.textContent))
   }).observe(document, {subtree: true, childList: true, characterData: true})"""
 
 
 def watch_menu(browser, slow):
-    """Opens the menu at once in a new tab, and returns each best season that it named."""
+    """Opens the menu at once in a new tab. Returns each best season that it named, and the garnish
+    of each dish that it called the latest."""
     tab = Tab(browser, address="/", first=f"({HOLD})({slow!r}); {WATCH}")
     tab.click("Menu")
     tab.until("document.querySelector('.menu-card') && window.held")
@@ -39,9 +50,26 @@ def watch_menu(browser, slow):
     tab.run("window.is_released = true")
     tab.until(f"document.querySelector('.best-season') && !{NOTES}.length")
     time.sleep(0.3)
-    named = tab.run("[...named]")
+    seen = tab.run("[[...named], [...latest]]")
     tab.call("Page.close")
-    return named
+    return seen
+
+
+def change_files(browser, code):
+    """Runs JavaScript on `files`, the page's store, from a tab that isn't running the page."""
+    tab = Tab(browser, address="/licenses.txt", ready="location.pathname == '/licenses.txt'")
+    tab.run("""indexedDB.databases().then(([{name}]) =>
+      indexedDB.open(name).onsuccess = ({target: {result: db}}) => {
+        const files = db.transaction('files', 'readwrite').objectStore('files')
+        files.transaction.oncomplete = () => { db.close(); window.done = true }
+        %s
+      })""" % code)
+    tab.until("window.done")
+    tab.call("Page.close")
+
+
+def copying(source, target):
+    return f"files.get({source!r}).onsuccess = e => files.put({{...e.target.result, key: {target!r}}})"
 
 
 def cook_season(browser, sittings):
@@ -56,12 +84,35 @@ def cook_season(browser, sittings):
     tab.call("Page.close")
 
 
-def the_menu_names_only_the_best_season(start):
+def the_menu_names_only_what_it_knows(start):
     browser = start()
     cook_season(browser, [[PLATE_A, PLATE_B, PLATE_A]] * 4 + [[PLATE_A] * 3])
+    change_files(browser, copying("season", "the first season"))
     cook_season(browser, [[PLATE_A] * 3] * 5)
-    named = watch_menu(browser, "verdicts/")
-    assert named == [237], named
+
+    # The latest dish is now from neither season.
+    tab = Tab(browser)
+    serve(tab, PLATE_C, PLATE_C, PLATE_C)
+    tab.await_saves()
+    tab.call("Page.close")
+
+    slow_parts = ["verdicts/", "dishes/", "season"]
+    seen = {slow: watch_menu(browser, slow) for slow in slow_parts}
+
+    tab = Tab(browser, address="/", first=REFUSE_VERDICTS)
+    assert len(tab.read_menu()) == 11
+    time.sleep(0.3)
+    if_refused = tab.run("document.querySelector('.best-season')?.textContent")
+    tab.call("Page.close")
+
+    # Now 115 is the only verdict that's written, as if a crash had kept back the saved season's 237.
+    change_files(browser, "files.delete(IDBKeyRange.bound('verdicts/', 'verdicts0'))")
+    assert watch_menu(browser, "season")[0] == [115]
+    change_files(browser, copying("the first season", "season"))
+    seen["season, after a crash"] = watch_menu(browser, "season")
+
+    assert all(it == [[237], ["with saffron cream"]] for it in seen.values()), (seen, if_refused)
+    assert if_refused is None
 
 
-run_checks(the_menu_names_only_the_best_season)
+run_checks(the_menu_names_only_what_it_knows)
