@@ -42,7 +42,7 @@ A season is five critics who disagree, and then a verdict. There's one at a time
 
 - **Starting.** "Start a season" is offered before a sitting's first plate, and that critic opens it. It's also offered once a sitting is over, with a random first critic.
 - **Who comes.** Each later critic is at the next table up, going round from 99,999 to 1, who orders a dish that the season hasn't had, and would give under 50 to the previous critic's secret plate.
-- **The verdict** adds up the five best scores, and lists the marks that each measurement cost. It gives one star from 400, two from 450 and three from 480. Leaving it ends the season. The menu shows the best season, which is the earlier of equals, and can reopen its verdict.
+- **The verdict** adds up the five best scores, and lists the marks that each measurement cost. It gives one star from 400, two from 450 and three from 480. Leaving it ends the season. The menu shows the best season, which is the earlier of equals, and can reopen its verdict. It names none until the saved verdicts and the saved season have been read, or if the browser won't open the verdicts.
 - **Resuming.** Opening the page resumes the season, at the seated critic's latest review or their empty plate.
 - **A lone sitting** is any other, and a dare link always opens one. A season never interrupts or counts it. While a season is under way, its "Next critic" returns to that season.
 - **Giving up** asks first, and ends the season with no verdict. Its dishes stay on the menu, and its critic stays as a lone sitting.
@@ -102,7 +102,7 @@ These are only tested:
 - The rest of a review's words. Every barb, headline and closing is checked against the plate or score that it's true of, and so are "Slightly", "Far" and the hour on the clock.
 - That the secret is shown only once a sitting is over, and that you plate the dish that the critic ordered. Page tests check both after every event.
 - All that's under "How the menu is saved". test/real_browser.py kills a real Chromium a second after a sitting, has two tabs finish at one instant, and holds up and refuses the reading of the dishes. It also prints how long a menu of 200 dishes takes, which was 1.4 to 1.9 s from opening a new tab.
-- All that's under "How a season is saved". A generated test has three tabs serve, give up, crash and save in any order, and another also loses the saved season at any moment. test/real_season.py kills a real Chromium a second after a plate, has two tabs serve or start at one instant, and holds up and refuses the reading. test/real_clearing.py clears the site's data under a tab that's playing.
+- All that's under "How a season is saved". A generated test has three tabs serve, give up, crash and save in any order, and another also loses the saved season at any moment. test/real_season.py kills a real Chromium a second after a plate, has two tabs serve or start at one instant, and holds up and refuses the reading. test/real_clearing.py clears the site's data under a tab that's playing, and test/real_reading.py watches the menu while each saved file is slow to read.
 - That "Next critic" takes about a second at most. The search runs in a worker while you cook. slow/longest_search.py times the longest of all, which was 0.05 s in play, and 0.8 s straight after a reload.
 - That at any size of window or font, each remark can be read whole, and the total, the line on going backward and the buttons can be reached, by scrolling if need be. test/real_layout.py tries windows from 320 by 240 up, and fonts from 9 to 72 px.
 - That at the ordinary font size, in a window of at least 1280 by 600, a review opens with its first remark, its sum, its total, any line on going backward and its buttons in full view. The later remarks scroll, and where there's less room, the whole review does. A season's progress is in the masthead, and takes no room from it.

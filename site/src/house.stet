@@ -13,6 +13,7 @@ import ./rules/plating { Plating }
 import ./rules/season { Season, critics_per_season }
 import ./rules/sitting { Docket }
 import ./rules/verdict { SeasonVerdict, best_of, verdict_on }
+import ./saving
 
 var evening = Evening(Critic(invited_table() else any_table()), invited_table() is not none)
 live new_dishes = storage.records<SavedDish>("dishes")
@@ -38,7 +39,12 @@ live menu_season = @evening.season_for_menu()
 live written_ids = @new_dishes.all.keys() + @new_dishes.unreadable
 
 // A season's dish is shown at once, and written when the season has been saved.
-live unwritten = @menu_season?.dishes_missing_from(@written_ids) else []
+live unwritten = if @new_dishes.is_loading {
+  []
+} else {
+  @menu_season?.dishes_missing_from(@written_ids) else []
+}
+
 live dishes = @saved + @unmoved + @unwritten
 
 // The verdict on each season that was the best so far.
@@ -58,8 +64,12 @@ pub live season = if @evening.seating == :in_season { @latest_season } else { no
 live latest_verdict = verdict_on(try @menu_season)
 pub live verdict = if @season is none { none } else { @latest_verdict }
 
+// The best may be among the verdicts, or be the saved season's, so both have to be read.
+live knows_best_season = not (@verdicts.is_loading or @verdicts.is_unavailable or saving.is_loading)
+
 // A verdict that's on the menu keeps its total, even if its season has since been measured anew.
 pub live best_season = match @latest_verdict {
+  _ if not @knows_best_season => none
   some(latest) if not @verdicts.all.has(latest.season_id) =>
     best_of(@verdicts.all.values() + [latest])
   else => best_of(@verdicts.all.values())
