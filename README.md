@@ -97,7 +97,7 @@ The proofs are about code that finishes. Measuring a plate is proved to come to 
 
 These are only tested:
 
-- That the measurements are right for the shapes. The tests use plates worked out by hand, and compare empty space, spots and balance with slower ways of finding them. The sweep is tried on generated ribbons that go to and fro or run past the food, and on dollops at the food's edge. The figures in the table's last column are tested too.
+- That the measurements are right for the shapes. The tests use plates worked out by hand, and compare empty space, spots and balance with slower ways of finding them. The sweep is tried on generated ribbons that go to and fro or run past the food, and on dollops at the food's edge. Its bars are tried on generated lines. The figures in the table's last column are tested too.
 - That a swipe's speed sets how hard it's flung, and that the sauce stretches, breaks and lands as described, at any frame rate. A critic's perfect plate is flung with the same physics as yours, but drops scatter at random, so you can't repeat it exactly.
 - The rest of a review's words. Every barb, headline and closing is checked against the plate or score that it's true of, and so are "Slightly", "Far" and the hour on the clock.
 - That the secret is shown only once a sitting is over, and that you plate the dish that the critic ordered. Page tests check both after every event.
@@ -112,6 +112,13 @@ These are only tested:
 These are checked as the page runs: that a critic's four marks are worth 100 in all, that a drop's radius is above 0 and at most 100 mm, and that each saved dish, season and verdict is well formed.
 
 Nothing checks how the sounds sound, and the saved picture is checked only for its name and size.
+
+## Limits
+
+- A strand counts toward the sweep only where its middle line is on the plate. So a ribbon along the rim may have no sweep, though some of it shows.
+- Balance goes by the area that's covered, so heaped sauce weighs no more.
+- On a phone, you may have to scroll to the line on going backward.
+- A dare link can show the secret of a season's critic, since it seats that critic in a lone sitting.
 
 ## Choices where the brief was silent
 
