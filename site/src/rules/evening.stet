@@ -223,7 +223,11 @@ pub fn Evening.catch_up(edit self, found: Season?) -> News {
   mine = @season
   @season = settled(mine, @saved, found)
   @is_missing = found is none
-  if found is some(saved) { @mark_saved(saved) }
+  if found is some(saved) {
+    @saved = saved
+    MenuBook.add_season(saved)
+  }
+
   if @seating == :lone { return :unchanged }
 
   if @season is some(next) {
