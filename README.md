@@ -34,7 +34,7 @@ On a sitting's second and third plates, each mark is compared with the same mark
 - It names the mark that fell by the most, and of equal falls, the earliest in the table above.
 - A critic's first plate has no line, even in a season.
 - It belongs to that plate's review, so it's the same on going back to that plate, or on resuming a season.
-- It stands in red under the total, and stays in view whenever the total does. It isn't above them, since the largest fault is mentioned first, and that may not be the mark that fell.
+- It stands in red just under the total. It isn't above them, since the largest fault is mentioned first, and that may not be the mark that fell.
 
 ## A season
 
@@ -77,14 +77,14 @@ These rules are proved for every critic and every plate, apart from the parts th
 ### The menu
 
 - **The best plate goes on the menu.** It's the sitting's earliest plate with the top score. It's listed with that score, that critic's name and the headline of its own review.
-- **Each finished sitting gives one dish.** A lone sitting sends it to the menu once, as it ends. A season sends its dishes each time that it's saved or read back, and exactly those are picked whose sittings have no plate among the menu's ids. Finding those ids is only tested.
+- **Each finished sitting gives one dish.** A lone sitting sends it to the menu once, as it ends. A season sends its dishes each time that it's saved or read back, and a dish is picked to be added exactly when no plate of its sitting is on the menu already. Finding what's on the menu, and adding only what's picked, are only tested.
 - **Sorting the menu drops no dish, and repeats none.** The latest is on top, and the others go by score, highest first, with the newer of equals first.
 
 ### A season
 
 - **Its critics disagree.** Each orders a dish that the season hasn't had, and would give under 50 to the previous critic's secret plate. The search for the next critic skips nobody who could have come. That the page seats the one that it found is only tested.
 - **Its total is exactly the sum of each sitting's best score, and with the marks lost it makes 500.** The losses are listed largest first, and equal ones in the order of the table above. How they divide among the four measurements is only tested.
-- **The stars begin at 400, 450 and 480.** The best season has the highest total, and is the earliest of equals.
+- **The stars begin at 400, 450 and 480.** The best season has the highest total, and is the earliest of equals. Which verdicts are compared, and waiting until they've been read, are only tested.
 - **Playing only moves it forward.** It never changes a critic, takes back a plate or serves a fourth.
 - **Catching up with another tab loses nothing that's saved.** A tab takes on every critic and plate of a saved season that's under way, unless it had seen them all and has begun another season. Plates are told apart by a random id. A season that's saved as ended stays ended. This doesn't protect a plate that isn't saved yet.
 - **Losing the saved copy neither ends a tab's season nor brings one back.** One that's under way keeps all its critics and plates, and counts as unsaved. That it's then saved again is only tested.
