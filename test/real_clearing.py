@@ -5,7 +5,7 @@
 """
 import time
 
-from chromium import run_checks
+from chromium import Tab, run_checks
 from cooking import PLATE_A, PLATE_B, PLATES, resume, serve, shows, start_season
 
 
@@ -25,6 +25,23 @@ def a_season_outlasts_the_clearing_of_the_sites_data(start):
         assert either.read_menu() == [76]
 
 
+def a_tab_where_the_season_is_waiting_saves_it_again(start):
+    browser = start()
+    tab = start_season(browser)
+    serve(tab, PLATE_A, PLATE_B)
+    tab.await_saves()
+    tab.call("Page.close")
+    dared = Tab(browser, address="/?table=10")
+    dared.until(shows("Your season is waiting."))
+    dared.clear_site_data()
+    serve(dared, PLATE_A)
+    assert dared.run(PLATES) == "Plate 1 62, Plate 2"
+
+    # This tab asks before it's left in any case, so a second one shows when the season is back.
+    Tab(browser, address="/?table=10").until(shows("Your season is waiting."))
+    assert resume(browser).run(PLATES) == "Plate 1 25, Plate 2 76, Plate 3"
+
+
 def a_season_that_was_given_up_stays_cleared(start):
     browser = start()
     tab = start_season(browser)
@@ -42,5 +59,6 @@ def a_season_that_was_given_up_stays_cleared(start):
 
 run_checks(
     a_season_outlasts_the_clearing_of_the_sites_data,
+    a_tab_where_the_season_is_waiting_saves_it_again,
     a_season_that_was_given_up_stays_cleared,
 )

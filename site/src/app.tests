@@ -93,3 +93,24 @@ test "a season's widest progress fits the masthead in any window" {
     expect out_of_view(tab, width, height) == []
   }
 }
+
+test "a window is laid out as a phone up to 896 wide, or up to 960 by 512" {
+  set_time_limit(120s)
+  tab = open_table()
+  dollop(tab, 0.0, -90.0)
+  for (width, height, is_phone) in [
+    (896, 700, true), (960, 512, true), (897, 700, false), (961, 512, false), (960, 513, false),
+  ] {
+    tab.resize(width, height)
+    (kitchen, room) = (tab.bounding_box(css(".kitchen")), tab.bounding_box(css(".dining-room")))
+    expect if is_phone { is_under(room, kitchen) } else { is_beside(room, kitchen) }
+    expect tab.is_visible(css(".readings")) == is_phone
+    (plate, sauces) = (tab.bounding_box(css("#plate")), tab.bounding_box(css(".pots")))
+    is_on_its_side = (width, height) == (960, 512)
+    expect if is_on_its_side { is_beside(sauces, plate) } else { is_under(sauces, plate) }
+  }
+}
+
+fn is_under(box: BoundingBox, other: BoundingBox) -> Bool { box.y >= other.y + other.height }
+
+fn is_beside(box: BoundingBox, other: BoundingBox) -> Bool { box.x >= other.x + other.width }

@@ -2,6 +2,7 @@ import test_tabs { css, role, wait }
 import ./playing {
   asks_before_reloading, color_at, dollop, dollops, is_balsamic, is_bare, is_beetroot, is_saffron,
   move_to, open_table, serve_100, serve_25, serve_76, serve_three_plates, six_places, spoonfuls,
+  swipe,
 }
 
 with test_tabs
@@ -48,6 +49,26 @@ test "a dollop at the edge of the food isn't reviewed as a long sweep" {
   finding = tab.texts(css(".finding", showing: "of unbroken line"))[0]
   length = finding.cut(' ').0.to_int() else panic("it has no number")
   expect length <= 3
+}
+
+test "a heap of sauce weighs no more than one dollop" {
+  tab = open_table()
+  tab.click("saffron cream")
+  dollops(tab, List.filled(5, (-100.0, 0.0)) + [(100.0, 0.0)])
+  tab.click("Serve")
+  findings = tab.texts(css(".finding"))
+  expect findings[0] == "0 mm off center." and findings.has("85% of the plate is bare.")
+  expect tab.texts(css("#sum")) == ["12 + 0 + 0 + 25 ="] and tab.texts(css("#score")) == ["37"]
+}
+
+test "a ribbon with only its edge on the plate can be served, but has no sweep" {
+  tab = open_table()
+  swipe(tab, [(-40.0, -143.0), (40.0, -143.0)])
+  tab.click("Serve")
+  findings = tab.texts(css(".finding"))
+  balance = findings[0].cut_text(" mm off center").0.to_int() else panic("it has no number")
+  expect 130 <= balance <= 132 and findings.has("0 mm of unbroken line.")
+  expect tab.texts(css("#score")) == ["25"]
 }
 
 test "all six spoonfuls are on show, and all six are reviewed" {

@@ -66,6 +66,19 @@ test "a dare link opens a lone sitting, which doesn't count, and then returns to
   expect tab.has_text(css(".lead"), "2 plates left")
 }
 
+test "a dare link to the season's own critic shows their secret, and costs the season nothing" {
+  set_time_limit(120s)
+  play(start_season(), "A")
+  tab = open_table()
+  play(tab, "CCC")
+  tab.click("The secret")
+  expect tab.texts(css("#gauge-balance .note")) == ["28 to 42 mm, for 40 marks"]
+  tab.click("Next critic")
+  expect progress(tab) == "Critic 1 of 5, Total 0" and plate_tabs(tab) == "Plate 1 25, Plate 2"
+  tab.click("Plate it again")
+  expect tab.has_text(css(".lead"), "2 plates left") and read_menu(tab) == "27"
+}
+
 test "the dishes and the verdict that a crash kept from being written are written on resuming" {
   set_time_limit(120s)
   tab = resume("ABA AAA S S AAA")

@@ -1,6 +1,6 @@
 import json
 import test_tabs { BrowserTab, css, role, wait }
-import ../playing { menu_scores, open_table, play, progress, start_season }
+import ../playing { menu_scores, open_table, play, progress, resume, start_season }
 import ../rules/helpers { season_of }
 import ../rules/verdict { verdict_on }
 
@@ -47,6 +47,22 @@ test "two seasons from table 8 get their verdicts, and the better stays on the m
   tab.press("escape")
   tab.click("Menu")
   expect tab.count(css(".menu-card li")) == 10 and best_season(tab) == "237"
+}
+
+test "a verdict with no star says where the first is, and a click outside doesn't close it" {
+  set_time_limit(120s)
+  tab = resume("AAA AAA AAA AAA AAA")
+  tab.click("The verdict")
+  expect tab.texts(css(".award :is(h3, p)"))
+    == ["No star. The guide was passing, and kept going.", "The first star is at 400."]
+  tab.point_at(css(".verdict"), -30.0, 100.0)
+  tab.pointer_down()
+  tab.pointer_up()
+  wait(1s)
+  expect sum(tab).ends_with("= 115")
+  tab.reload()
+  wait(200ms)
+  expect progress(tab) == "Critic 5 of 5, 25, 2, 62, 0, 26, Total 115"
 }
 
 fn reopen(tab: BrowserTab, plates: Str) {
