@@ -35,7 +35,7 @@ live unmoved = if @is_menu_loading {
   left_to_move(@old_dishes, @moved_dishes.all.keys() + @moved_dishes.unreadable, @saved)
 }
 
-live menu_season = @evening.season_for_menu()
+live menu_season = @evening.season_to_keep()
 live written_ids = @new_dishes.all.keys() + @new_dishes.unreadable
 
 // A season's dish is shown at once, and written when the season has been saved.
@@ -53,7 +53,7 @@ live verdicts = storage.records<SeasonVerdict>("verdicts")
 pub live sitting = @evening.sitting
 pub live is_waiting = @evening.seating == :waiting
 pub live latest_season = @evening.season
-pub live saved_season = @evening.saved
+pub live saved_season = @evening.saved_copy.last_seen()
 pub live has_unsaved_season = @evening.has_unsaved_season()
 pub live has_season_under_way = @evening.has_season_under_way()
 pub live can_start_season = @evening.can_start_season()

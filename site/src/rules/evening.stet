@@ -2,6 +2,7 @@
 import ./critic { Critic }
 import ./menu { SavedDish, dish_for }
 import ./plating { Plating }
+import ./saved_copy { SavedCopy, Standing }
 import ./saved_season { continues, has_all_of, settled }
 import ./season { Season }
 import ./sitting { Docket, Sitting }
@@ -26,10 +27,7 @@ pub type Evening {
   pub readonly seating: Seating,
   // The latest season, which may have ended.
   pub readonly season: Season?,
-  // The season as this tab last found it in the browser, or saved it there.
-  pub readonly saved: Season?,
-  // Whether the browser had no sound season when this tab last looked.
-  is_missing: Bool = false,
+  pub readonly saved_copy: SavedCopy,
 }
   claim if @seating == :in_season {
     @season is some(season) and not season.is_ended and identical(@sitting, season.sitting())
@@ -41,7 +39,7 @@ pub type Evening {
     spec stays = identical(@sitting.critic, old @sitting.critic)
       and old @sitting.served.size <= @sitting.served.size
       and every i, plate in old @sitting.served { identical(@sitting.served[i], plate) }
-    spec is_as_saved = @saved is some(saved) and identical(@sitting, saved.sitting())
+    spec is_as_saved = @saved_copy is :sound(saved) and identical(@sitting, saved.sitting())
     if not old @sitting.is_over() { stays or (old @seating != :lone and is_as_saved) }
   }
   // A lone sitting's dish goes on the menu as it ends, once, and at no other time.
@@ -56,7 +54,8 @@ pub type Evening {
   // another tab's plate could take the place of this one's.
   claim every method {
     every MenuBook.add_season(season) returned _ {
-      identical(some(season), @saved) or (@seating == :lone and old @season?.id == season.id)
+      identical(SavedCopy.sound(season), @saved_copy)
+        or (@seating == :lone and old @season?.id == season.id)
     }
   }
 
@@ -66,24 +65,21 @@ pub fn Evening.new(critic: Critic, is_invited: Bool) -> Evening {
   claim (result.seating == :lone) == is_invited
 
   seating: Seating = if is_invited { :lone } else { :waiting }
-  Evening { sitting: Sitting(critic), seating, season: none, saved: none }
+  Evening { sitting: Sitting(critic), seating, season: none, saved_copy: :unseen }
 }
 
 pub fn Evening.has_season_under_way(self) -> Bool {
   @season is some(season) and not season.is_ended
 }
 
-pub fn Evening.has_unsaved_season(self) -> Bool {
-  season = @season else return false
-  saved = @saved else return true
-  if @is_missing and not season.is_ended { return true }
-  not continues(saved, season) or saved.is_ended != season.is_ended
+pub fn Evening.has_unsaved_season(self) -> Bool { @standing() == :unsaved }
+
+// The season that belongs in the browser and on the menu, whether or not it's there yet.
+pub fn Evening.season_to_keep(self) -> Season? {
+  if @standing() == :spent { none } else { @season }
 }
 
-// A season that ended and was then lost is remembered only so that it stays ended.
-pub fn Evening.season_for_menu(self) -> Season? {
-  if @is_missing and not @has_unsaved_season() { none } else { @season }
-}
+fn Evening.standing(self) -> Standing? { @saved_copy.standing_of(try @season) }
 
 // Returns false if the critic has finished or is waiting, or if there's no sauce on the plate.
 pub fn Evening.serve(edit self, plating: Plating, docket: Docket) -> Bool {
@@ -188,15 +184,17 @@ pub fn Evening.mark_saved(edit self, season: Season) {
   claim MenuBook.add_season.calls.size == 1
   claim every MenuBook.add_season(added) returned _ { identical(added, season) }
 
-  @saved = season
-  @is_missing = false
+  @saved_copy = :sound(season)
   MenuBook.add_season(season)
 }
 
 // Takes in the season that has just been found in the browser.
 pub fn Evening.catch_up(edit self, found: Season?) -> News {
-  claim identical(@season, settled(old @season, old @saved, found))
-  claim identical(@saved, if found is none { old @saved } else { found })
+  claim identical(@season, settled(old @season, old @saved_copy.last_seen(), found))
+  claim identical(
+    @saved_copy.last_seen(),
+    if found is none { old @saved_copy.last_seen() } else { found },
+  )
   claim if result == :unchanged { identical(@sitting, old @sitting) }
 
   // A crash may have kept the saved season's dishes off the menu.
@@ -221,11 +219,12 @@ pub fn Evening.catch_up(edit self, found: Season?) -> News {
   }
 
   mine = @season
-  @season = settled(mine, @saved, found)
-  @is_missing = found is none
+  @season = settled(mine, @saved_copy.last_seen(), found)
   if found is some(saved) {
-    @saved = saved
+    @saved_copy = :sound(saved)
     MenuBook.add_season(saved)
+  } else {
+    @saved_copy.lose()
   }
 
   if @seating == :lone { return :unchanged }

@@ -75,7 +75,7 @@ test "a tab that gave up doesn't save a lost season, but ends it again if anothe
   var tab = open_page(under_way), disk: Season? = copy under_way
   for deed in [Deed.give_up, :save] { carry_out(deed, 0, edit tab, edit disk) }
   _ = tab.catch_up(none)
-  expect not tab.has_unsaved_season() and tab.season_for_menu() is none
+  expect not tab.has_unsaved_season() and tab.season_to_keep() is none
   disk = under_way
   carry_out(:save, 0, edit tab, edit disk)
   expect disk?.is_ended == true and not tab.has_season_under_way()
@@ -117,7 +117,7 @@ fn carry_out(deed: Deed, time: Int, edit tab: Evening, edit disk: Season?) {
         tab.mark_saved(season)
       }
 
-      expect tab.season_for_menu() == disk and not tab.has_unsaved_season()
+      expect tab.season_to_keep() == disk and not tab.has_unsaved_season()
     }
   }
 }

@@ -65,3 +65,8 @@ pub fn season_of(plates: Str, id: Str = "spring") -> Season {
 
   season
 }
+
+pub fn ended(take season: Season) -> Season {
+  season.end()
+  season
+}

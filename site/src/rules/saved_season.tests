@@ -1,9 +1,4 @@
-import ./helpers { season_of }
-
-fn ended(take season: Season) -> Season {
-  season.end()
-  season
-}
+import ./helpers { ended, season_of }
 
 fn body_of(season: Season) -> Text { text_of(season).cut(' ').1 else panic("it has no checksum") }
 
