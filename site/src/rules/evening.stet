@@ -180,6 +180,7 @@ pub fn Evening.end_season(edit self, id: Str) {
   }
 }
 
+// The browser has this season now, so its dishes can go on the menu.
 pub fn Evening.mark_saved(edit self, season: Season) {
   claim MenuBook.add_season.calls.size == 1
   claim every MenuBook.add_season(added) returned _ { identical(added, season) }
@@ -188,7 +189,8 @@ pub fn Evening.mark_saved(edit self, season: Season) {
   MenuBook.add_season(season)
 }
 
-// Takes in the season that has just been found in the browser.
+// Takes in what has just been found in the browser, which is none if it had no sound season. First
+// the tab settles which season it goes on with, and then the table follows.
 pub fn Evening.catch_up(edit self, found: Season?) -> News {
   claim identical(@season, settled(old @season, old @saved_copy.last_seen(), found))
   claim identical(
@@ -218,38 +220,41 @@ pub fn Evening.catch_up(edit self, found: Season?) -> News {
     @seating == (if found is some(saved) and not saved.is_ended { :in_season } else { :lone })
   }
 
-  mine = @season
-  @season = settled(mine, @saved_copy.last_seen(), found)
-  if found is some(saved) {
-    @saved_copy = :sound(saved)
-    MenuBook.add_season(saved)
-  } else {
-    @saved_copy.lose()
-  }
+  (mine, next) = (@season, settled(@season, @saved_copy.last_seen(), found))
+  if found is some(saved) { @mark_saved(saved) } else { @saved_copy.lose() }
+  @season = next
 
   if @seating == :lone { return :unchanged }
-
-  if @season is some(next) {
-    if mine is some(ours) and ours.id == next.id {
-      if not continues(ours, next) {
-        @sitting = next.sitting()
-        if next.is_ended { @seating = :lone }
-        return if continues(next, ours) { :moved_on } else { :outserved }
-      }
-
-      if not next.is_ended { return :unchanged }
-    } else if not next.is_ended and is_unplayed(mine) {
-      // The page has just opened, or another tab started a season at the same moment.
-      @sitting = next.sitting()
-      @seating = :in_season
-      return :joined
+  match step_toward(next, mine) {
+    :stay => :unchanged
+    :leave_season => {
+      @seating = :lone
+      if mine is some(left) { MenuBook.add_season(left) }
+      :unchanged
+    }
+    :take_up(season, news) => {
+      @sitting = season.sitting()
+      @seating = if season.is_ended { :lone } else { :in_season }
+      news
     }
   }
+}
 
-  // There's no season to go on with, so the critic stays, and so do its dishes.
-  @seating = :lone
-  if mine is some(ours) { MenuBook.add_season(ours) }
-  :unchanged
+// What catching up asks of the table. On leaving a season, its critic stays, and so do its dishes.
+type Step = stay | leave_season | take_up(season: Season, news: News)
+
+// The tab has settled on `next`. Its table was playing `mine`, or else was waiting.
+fn step_toward(next: Season?, mine: Season?) -> Step {
+  season = next else return :leave_season
+  match mine {
+    some(ours) if continues(ours, season) => if season.is_ended { :leave_season } else { :stay }
+    some(ours) if continues(season, ours) => :take_up(season, :moved_on)
+    some(ours) if ours.id == season.id => :take_up(season, :outserved)
+
+    // The page has just opened, or another tab started a season at the same moment.
+    _ if is_unplayed(mine) and not season.is_ended => :take_up(season, :joined)
+    else => :leave_season
+  }
 }
 
 fn is_unplayed(season: Season?) -> Bool { (season else return true).sittings[0].served.is_empty() }
