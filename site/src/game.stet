@@ -133,10 +133,10 @@ pub action ask_to_give_up() {
   Window.focus("plate")
 }
 
-// Takes in the season that has just been found in the browser.
-pub fn catch_up(found: Season?) {
+// Brings the kitchen into step with what has just been found in the browser.
+pub fn follow_saved_season(found: Season?) {
   (table, was_cooking) = (@sitting.critic.table_number, @has_sauce)
-  news = house.catch_up(found)
+  news = house.take_in(found)
   if news == :unchanged { return }
   if news == :outserved or (news == :moved_on and was_cooking) {
     toasts.show("Another tab served first.", kind: :warning, duration: 10s)

@@ -192,7 +192,7 @@ pub fn mark_saved(written: Season) {
   @evening = next
 }
 
-pub fn catch_up(found: Season?) -> News {
+pub fn take_in(found: Season?) -> News {
   var next = @evening
   news = next.catch_up(found)
   @evening = next

@@ -28,8 +28,8 @@ task follow_changes {
 action synchronize() {
   queue if running
 
-  // Catching up may find that the saved season is lost, and has to be saved again.
-  if not house.has_unsaved_season { _ = await catch_up() }
+  // Refreshing may find that the saved season is lost, and has to be saved again.
+  if not house.has_unsaved_season { _ = await refresh() }
   if house.has_unsaved_season { await take_turn_to_save() }
   @is_loading = false
   if not house.has_unsaved_season { @has_failed = false }
@@ -47,12 +47,12 @@ pub fn take_turn_to_save() {
 
 fn save() {
   // It writes only what it has just squared with the saved season.
-  claim before write(_) { catch_up() returned true }
+  claim before write(_) { refresh() returned :fresh }
   claim never uses Storage.set except [Storage.set_file]
 
-  is_caught_up = await catch_up()
+  freshness = await refresh()
   if not house.has_unsaved_season { return }
-  @has_failed = not is_caught_up or not await write(house.latest_season else return)
+  @has_failed = freshness == :stale or not await write(house.latest_season else return)
 }
 
 fn write(season: Season) -> Bool {
@@ -62,32 +62,38 @@ fn write(season: Season) -> Bool {
   true
 }
 
-// Returns false if the browser wouldn't say what's saved.
-fn catch_up() -> Bool {
-  match await Storage.get_file(key) {
-    :found(file) => {
-      // A read that fails isn't damage, if this tab has read the season before.
-      bytes = await Files.read_bytes(file)
-      if bytes is none and house.saved_season is not none { return false }
-      found = season_in((bytes else []).utf8_lossy())
-      @is_unreadable = found is none
-      game.catch_up(found)
-    }
-    :missing => {
-      @is_unreadable = false
-      game.catch_up(none)
-    }
-    :failed(_) => {
-      if house.is_waiting {
-        @is_unreadable = true
-        game.catch_up(none)
-      }
+// A tab is left `stale` if the browser wouldn't say what's saved.
+type Freshness = fresh | stale
 
-      return false
-    }
+// Reads the saved season, and has the game follow it.
+fn refresh() -> Freshness {
+  answer = await read_season()
+
+  // A page that has just opened can't wait for ever, so it takes a refusal as it would damage.
+  if answer is not :refused or house.is_waiting {
+    @is_unreadable = answer is :damaged | :refused
+    game.follow_saved_season(if answer is :sound(season) { season } else { none })
   }
 
-  true
+  if answer is :refused { :stale } else { :fresh }
+}
+
+// What the browser says when it's asked for the season.
+type Answer = sound(Season) | missing | damaged | refused
+
+fn read_season() -> Answer {
+  file = match await Storage.get_file(key) {
+    :found(found) => found
+    :missing => return :missing
+    :failed(_) => return :refused
+  }
+
+  // A read that fails isn't damage, if this tab has read the season before.
+  bytes = await Files.read_bytes(file) else {
+    return if house.saved_season is none { :damaged } else { :refused }
+  }
+
+  :sound(season_in(bytes.utf8_lossy()) else return :damaged)
 }
 
 // It's usually what this tab saved last, which needn't be played through again.
