@@ -32,7 +32,9 @@ claim never uses Sitting.serve except [Evening.serve, season_from]
 claim never uses Season.new except [Evening.start_season, season_from]
 
 // The plate that's served is the whole of the one on show, with no sauce still in the air.
-claim before Evening.serve(_, plating, _) {
+claim never uses Evening.serve except [house.serve]
+
+claim before house.serve(plating) {
   game.showing == :bench and game.bench.flying.is_empty() and identical(plating, game.landed)
 }
 

@@ -127,16 +127,13 @@ fn any_table() -> TableNumber { 1 + Random.below(last_table) }
 
 // Returns false if the critic has finished, or if there's no sauce on the plate.
 pub fn serve(plating: Plating) -> Bool {
+  claim before Evening.serve(_, served, _) { identical(served, plating) }
   claim if result {
     identical(@sitting.served[@sitting.served.size - 1].plating, plating)
   }
 
-  // The menu can't be saved in the middle of an edit to a var, so this edits a copy.
-  var next = @evening
-  was_served =
-    next.serve(plating, Docket { id: page.uuid(), time: next_added(@dishes, Clock.now()) })
-  @evening = next
-  was_served
+  docket = Docket { id: page.uuid(), time: next_added(@dishes, Clock.now()) }
+  change_with_menu(it => it.serve(plating, docket))
 }
 
 // Returns false if the present critic hasn't finished.
@@ -180,21 +177,17 @@ pub fn give_up(season_id: Str) {
 // Leaving an earlier season's verdict doesn't end the one that's under way.
 pub fn close_season(left: SeasonVerdict) { end_season(left.season_id) }
 
-fn end_season(id: Str) {
-  var next = @evening
-  next.end_season(id)
-  @evening = next
-}
+fn end_season(id: Str) { change_with_menu(it => it.end_season(id)) }
 
-pub fn mark_saved(written: Season) {
-  var next = @evening
-  next.mark_saved(written)
-  @evening = next
-}
+pub fn mark_saved(written: Season) { change_with_menu(it => it.mark_saved(written)) }
 
-pub fn take_in(found: Season?) -> News {
+pub fn take_in(found: Season?) -> News { change_with_menu(it => it.catch_up(found)) }
+
+// Makes a change to the evening that may write on the menu. The menu can't be written in the middle
+// of an edit to a var, so this edits a copy.
+fn change_with_menu<T>(change: fn(edit Evening) -> T) -> T {
   var next = @evening
-  news = next.catch_up(found)
+  outcome = change(edit next)
   @evening = next
-  news
+  outcome
 }
