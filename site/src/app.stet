@@ -8,6 +8,8 @@ import widgets/tooltips
 import ./aiming
 import ./game
 import ./house
+import ./menu/dishes
+import ./menu/verdicts
 import ./rules/evening { Evening, MenuBook }
 import ./rules/menu { SavedDish, dish_for }
 import ./rules/old_menu { left_to_move, with_ids }
@@ -53,10 +55,13 @@ claim never uses MenuBook.add_season except [
 
 claim never uses SavedDish.new except [dish_for, with_ids, left_to_move]
 
+// A verdict is written only along with its season's dishes.
+claim never uses verdicts.write_if_best except [dishes.write_season]
+
 // Storage's texts have no lock, and a killed browser forgets the latest. So no dish goes there.
 claim never uses Storage.set except [sound.toggle, Storage.set_file, saving.take_turn_to_save]
 
-with MenuBook = house.BrowserMenu {}
+with MenuBook = dishes.BrowserMenu {}
 
 view Page() {
   var listener = shortcuts.Listener()

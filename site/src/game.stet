@@ -119,7 +119,7 @@ pub fn start_season() {
 pub action ask_to_give_up() {
   skip if running
 
-  season_id = house.season?.id else return
+  season_id = house.season_at_table?.id else return
   is_sure = await dialog.confirm(
     "Give up the season?",
     detail: "There will be no verdict. Its dishes stay on the menu, and this critic stays too.",
@@ -183,7 +183,7 @@ live has_sauce = @bench.spoonfuls_left() < spoonfuls_per_plate
 // is on disk, `storage.records` does the asking.
 live has_unsaved_work = @has_sauce
   or house.has_unsaved_season
-  or (house.season is none and not @sitting.served.is_empty() and not @sitting.is_over())
+  or (house.season_at_table is none and not @sitting.served.is_empty() and not @sitting.is_over())
 
 task ask_before_leaving {
   run while @has_unsaved_work

@@ -20,7 +20,7 @@ live other_tabs = storage.watch(key, on.outside_change: synchronize())
 
 // This runs as the page opens, too. A tab that's been asleep may have missed another's saves.
 task follow_changes {
-  restart on house.latest_season, house.sitting, tab.visible
+  restart on house.season_to_keep, house.sitting, tab.visible
 
   synchronize()
 }
@@ -52,7 +52,7 @@ fn save() {
 
   freshness = await refresh()
   if not house.has_unsaved_season { return }
-  @has_failed = freshness == :stale or not await write(house.latest_season else return)
+  @has_failed = freshness == :stale or not await write(house.season_to_keep else return)
 }
 
 fn write(season: Season) -> Bool {
@@ -90,7 +90,7 @@ fn read_season() -> Answer {
 
   // A read that fails isn't damage, if this tab has read the season before.
   bytes = await Files.read_bytes(file) else {
-    return if house.saved_season is none { :damaged } else { :refused }
+    return if house.saved_copy is :unseen { :damaged } else { :refused }
   }
 
   :sound(season_in(bytes.utf8_lossy()) else return :damaged)
@@ -98,7 +98,7 @@ fn read_season() -> Answer {
 
 // It's usually what this tab saved last, which needn't be played through again.
 fn season_in(text: Str) -> Season? {
-  if house.saved_season is some(known) and text_of(known) == text {
+  if house.saved_copy.last_seen() is some(known) and text_of(known) == text {
     known
   } else {
     season_from(text)
@@ -108,7 +108,7 @@ fn season_in(text: Str) -> Season? {
 // `storage.records` gives the same warning for a dish, and once is enough.
 task warn {
   run while @has_failed and notices.all.all(notice => notice.text != warning)
-  restart on house.latest_season
+  restart on house.season_to_keep
 
   while await toasts.show_with_button(warning, "Try again", kind: :error, duration: 0s) {
     synchronize()

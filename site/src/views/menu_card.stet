@@ -2,7 +2,8 @@
 import icons { Icon }
 import widgets/dialog
 import ../game
-import ../house
+import ../menu/dishes
+import ../menu/verdicts
 import ../rules/menu { Listing }
 import ../rules/verdict { SeasonVerdict, stars_for }
 import ../sharing
@@ -10,7 +11,7 @@ import ./picture { Picture }
 import ./verdict_card { Stars }
 
 pub view MenuCard() {
-  listings = house.menu
+  listings = dishes.listings
 
   <dialog.Dialog class="menu-card light" aria-label="The menu" on.close={game.close_menu()}>
     <button class="ghost icon close" aria-label="Close" on.click={game.close_menu()}>
@@ -20,28 +21,28 @@ pub view MenuCard() {
       <p>"Chez Splat"</p>
       <h2>"The Menu"</h2>
     </hgroup>
-    if house.best_season is some(best) { <BestSeason verdict={best}/> }
-    if house.unreadable_verdict_count > 0 {
+    if verdicts.best is some(best) { <BestSeason verdict={best}/> }
+    if verdicts.unreadable_count > 0 {
       <p class="aside">
-        "{house.unreadable_verdict_count.with_noun("saved verdict", "saved verdicts")} couldn't be read."
+        "{verdicts.unreadable_count.with_noun("saved verdict", "saved verdicts")} couldn't be read."
       </p>
     }
-    if house.is_menu_loading {
+    if dishes.is_loading {
       <p class="aside">"Reading the saved dishes…"</p>
-    } else if house.is_menu_unavailable {
+    } else if dishes.is_unavailable {
       <p class="aside">"This browser wouldn't open the saved dishes."</p>
-    } else if listings.is_empty() and house.unreadable_count == 0 {
+    } else if listings.is_empty() and dishes.unreadable_count == 0 {
       <p class="aside">"Nothing yet. When a critic has finished, your best plate goes here."</p>
     }
-    if house.unreadable_count > 0 {
+    if dishes.unreadable_count > 0 {
       <p class="aside">
-        "{house.unreadable_count.with_noun("saved dish", "saved dishes")} couldn't be read."
+        "{dishes.unreadable_count.with_noun("saved dish", "saved dishes")} couldn't be read."
       </p>
     }
     <ul>
       for i, listing in listings key i { <Entry listing={listing} is_newest={i == 0}/> }
     </ul>
-    if house.verdict is some(verdict) {
+    if verdicts.at_table is some(verdict) {
       <footer>
         <button
           class="primary"

@@ -1,6 +1,6 @@
 // What the player can do after a review.
 import ../game
-import ../house
+import ../menu/verdicts
 
 pub view NextStep(closing: Str) {
   <footer>
@@ -8,12 +8,12 @@ pub view NextStep(closing: Str) {
     if game.sitting.is_over() and game.sitting.best() is some(best) {
       <p id="outcome">"Plate {best + 1} goes on the menu."</p>
       <div class="row">
-        if house.verdict is some(verdict) {
+        if verdicts.at_table is some(verdict) {
           <button class="primary" on.click={game.open_verdict(verdict)}>"The verdict"</button>
         } else {
           <button on.click={game.seat_next_critic()}>"Next critic"</button>
         }
-        <button class.primary={house.verdict is none} on.click={game.open_menu()}>
+        <button class.primary={verdicts.at_table is none} on.click={game.open_menu()}>
           "See the menu"
         </button>
       </div>

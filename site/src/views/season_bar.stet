@@ -7,7 +7,7 @@ import ../saving
 
 pub view SeasonBar() {
   <section class="season-bar" aria-label="The season">
-    if house.season is some(season) {
+    if house.season_at_table is some(season) {
       <Progress season={season}/>
     } else if house.has_season_under_way {
       <p class="aside">"Your season is waiting."</p>

@@ -1,12 +1,12 @@
 import json
 import test_tabs { BrowserTab, css, open_blank_tab, wait }
-import ./old_saves { damaged_dish, old_dish, old_menu }
-import ./playing {
+import ../old_saves { damaged_dish, old_dish, old_menu }
+import ../playing {
   dollop, dollops, menu_scores, open_table, serve_100, serve_25, serve_25_three_times,
   serve_three_plates,
 }
-import ./rules/helpers { pool_on }
-import ./rules/menu { Listing }
+import ../rules/helpers { pool_on }
+import ../rules/menu { Listing }
 
 with test_tabs
 
