@@ -2,14 +2,13 @@
 // one, or have a copy of it write on the menu.
 import page
 import router
-import worker
+import ./lookahead
 import ./menu/dishes
 import ./rules/critic { Critic, TableNumber, last_table }
 import ./rules/evening { Evening, News }
-import ./rules/lineup { next_table }
 import ./rules/menu { next_added }
 import ./rules/plating { Plating }
-import ./rules/season { Season, critics_per_season }
+import ./rules/season { Season }
 import ./rules/sitting { Docket }
 import ./rules/verdict { SeasonVerdict }
 
@@ -47,31 +46,11 @@ pub fn serve(plating: Plating) -> Bool {
 pub fn seat_next_critic() -> Bool {
   if @season_at_table is some(season) {
     if not season.has_vacancy() { return false }
-    table = @next_in_season else next_table(@sitting.critic, season.dishes_ordered())
-    return @evening.seat_in_season(Critic(table))
+    next = Critic(lookahead.table_after(season))
+    return @evening.seat_in_season(next)
   }
 
   @evening.return_to_season() or @evening.seat(Critic(any_table()))
-}
-
-// The search may have to invent dozens of critics, so it's done while the player cooks.
-var lookahead: (List<TableNumber>, TableNumber)? = none
-
-live tables_so_far =
-  @season_at_table.map(season => season.sittings.map(it => it.critic.table_number)) else []
-
-live next_in_season = match @lookahead {
-  some((tables, next)) if tables == @tables_so_far => some(next)
-  else => none
-}
-
-task look_ahead {
-  run while 0 < @tables_so_far.size < critics_per_season
-  restart on @tables_so_far
-
-  (tables, critic, had) =
-    (@tables_so_far, @sitting.critic, @season_at_table?.dishes_ordered() else return)
-  @lookahead = (tables, await worker.run(() => next_table(critic, had)) else return)
 }
 
 // Returns false if a season isn't on offer.
@@ -87,8 +66,10 @@ pub fn close_season(left: SeasonVerdict) { end_season(left.season_id) }
 
 fn end_season(id: Str) { change_with_menu(it => it.end_season(id)) }
 
+// This season has just been written to the browser.
 pub fn mark_saved(written: Season) { change_with_menu(it => it.mark_saved(written)) }
 
+// This is what has just been read from the browser.
 pub fn take_in(found: Season?) -> News { change_with_menu(it => it.catch_up(found)) }
 
 // Makes a change to the evening that may write on the menu. The menu can't be written in the middle
