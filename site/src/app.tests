@@ -1,5 +1,6 @@
 import test_tabs { BoundingBox, BrowserTab, css, open_blank_tab, open_tab, wait }
-import ./playing { dollop, dollops, is_inside, open_table, play, resume, serve_three_plates, visit }
+import ./playing { dollop, dollops, is_inside, make, open_table, play, resume, visit }
+import ./rules/helpers { recipe }
 
 with test_tabs
 
@@ -8,7 +9,7 @@ test "every screen fits a small phone" {
   tab = open_table()
   tab.resize(340, 700)
   expect not tab.overflows_horizontally(css("html"))
-  serve_three_plates(tab)
+  play(tab, "ABC")
   expect not tab.overflows_horizontally(css("html"))
   tab.click("The secret")
   expect not tab.overflows_horizontally(css("html"))
@@ -54,8 +55,7 @@ test "on a phone, the readings and the buttons are in view with the plate and th
   if each(false, true) { tab.click("Start a season") }
   expect tab.texts(css(".readings dd")) == List.filled(4, "–")
   expect out_of_view(tab, width, height) == []
-  tab.click("balsamic glaze")
-  dollop(tab, 0.0, -90.0)
+  make(tab, 'A')
   expect tab.texts(css(".readings div"))
     == ["Balance 90 mm", "Empty space 89%", "Stray spots 0 spots", "Longest sweep 0 mm"]
   expect out_of_view(tab, width, height) == []
@@ -75,7 +75,7 @@ test "a larger phone on its side shows the readings of three spoonfuls, and the 
   tab.resize(width, height)
   wait(200ms)
   if each(false, true) { tab.click("Start a season") }
-  dollops(tab, [(-100.0, 0.0), (100.0, 0.0), (0.0, 99.0)])
+  dollops(tab, recipe('B').taps)
   expect tab.texts(css(".readings dd")) == ["33 mm", "79%", "0 spots", "0 mm"]
   expect out_of_view(tab, width, height) == []
 }

@@ -1,8 +1,7 @@
 import test_tabs { css, role, wait }
 import ./playing {
   asks_before_reloading, color_at, dollop, dollops, is_balsamic, is_bare, is_beetroot, is_saffron,
-  move_to, open_table, serve_100, serve_25, serve_76, serve_three_plates, six_places, spoonfuls,
-  swipe,
+  open_table, play, serve_perfect_at_table_8, six_places, spoonfuls, swipe,
 }
 
 with test_tabs
@@ -10,7 +9,7 @@ with test_tabs
 test "a review quotes the plate, puts the largest fault first, and adds up" {
   tab = open_table()
   expect tab.texts(css("h2")) == ["Ignatius Bitterling"]
-  serve_25(tab)
+  play(tab, "A")
   expect tab.texts(css(".finding")) == [
     "90 mm off center, toward 12 o'clock.",
     "0 mm of unbroken line.",
@@ -92,10 +91,10 @@ test "all six spoonfuls are on show, and all six are reviewed" {
 test "a second plate starts clean, and is marked by the same tastes" {
   set_time_limit(120s)
   tab = open_table()
-  serve_25(tab)
+  play(tab, "A")
   tab.click("Plate it again")
   expect spoonfuls(tab) == "6 spoonfuls left" and is_bare(color_at(tab, 0.0, -90.0))
-  serve_76(tab)
+  play(tab, "B")
   expect tab.texts(css(".aspect")) == ["Longest sweep", "Empty space", "Balance", "Stray spots"]
   expect tab.texts(css(".mark")) == ["0/20", "11/15", "40/40", "25/25"]
   expect tab.texts(css("#score")) == ["76"]
@@ -106,7 +105,7 @@ test "a second plate starts clean, and is marked by the same tastes" {
 test "after three plates there's no fourth, until the next critic" {
   set_time_limit(120s)
   tab = open_table()
-  serve_three_plates(tab)
+  play(tab, "ABC")
   expect tab.texts(role(:tab)) == ["Plate 1 25", "Plate 2 76", "Plate 3 27", "The secret"]
   expect not tab.is_visible("Plate it again") and not tab.is_visible("Serve")
   dollop(tab, 70.0, -70.0)
@@ -121,10 +120,10 @@ test "after three plates there's no fourth, until the next critic" {
 test "a perfect second plate ends the sitting, and goes on the menu once" {
   set_time_limit(120s)
   tab = open_table()
-  serve_25(tab)
+  play(tab, "A")
   expect tab.count(css(".complaint")) == 3 and not tab.is_visible("Next critic")
   tab.click("Plate it again")
-  serve_100(tab)
+  serve_perfect_at_table_8(tab)
   expect tab.texts(css("#sum")) == ["40 + 15 + 25 + 20 ="] and tab.texts(css("#score")) == ["100"]
   expect tab.count(css(".complaint")) == 0 and tab.count(css(".order")) == 0
   expect tab.count(css("#legend")) == 0
@@ -148,7 +147,7 @@ test "a perfect second plate ends the sitting, and goes on the menu once" {
 test "a perfect first plate ends the sitting at once" {
   set_time_limit(120s)
   tab = open_table()
-  serve_100(tab)
+  serve_perfect_at_table_8(tab)
   expect tab.texts(role(:tab)) == ["Plate 1 100", "The secret"]
   expect tab.is_visible("Plate 1 goes on the menu.") and not tab.is_visible("Plate it again")
   tab.click("See the menu")
@@ -173,7 +172,7 @@ test "a plate can't be served while it's bare, or while sauce is in the air" {
 test "looking back at a served plate changes neither it nor the one in the making" {
   set_time_limit(120s)
   tab = open_table()
-  serve_76(tab)
+  play(tab, "B")
   tab.click("Plate it again")
   tab.click("saffron cream")
   dollop(tab, 0.0, -90.0)
@@ -203,7 +202,7 @@ test "a chef who misses with every spoonful is told what to do" {
 test "the browser asks before a reload throws away sauce or a served plate" {
   set_time_limit(120s)
   tab = open_table()
-  serve_76(tab)
+  play(tab, "B")
   expect asks_before_reloading(tab)
   dollop(tab, 0.0, -90.0)
   expect asks_before_reloading(tab)
@@ -214,7 +213,7 @@ test "it asks about a finished sitting only if its dish couldn't be saved" {
   is_full = each(false, true)
   tab = open_table()
   tab.set_storage_full(is_full)
-  serve_100(tab)
+  serve_perfect_at_table_8(tab)
   expect asks_before_reloading(tab) == is_full
 }
 

@@ -1,7 +1,7 @@
 // Helpers that play the game as a person does, in the kitchen's own millimeters.
 import test_tabs { BoundingBox, BrowserTab, TestColor, css, open_tab, wait }
 import ./paint/camera { Camera }
-import ./rules/helpers { season_of }
+import ./rules/helpers { recipe, season_of }
 import ./rules/point { Point, point }
 import ./rules/saved_season { text_of }
 
@@ -68,34 +68,31 @@ pub fn is_pencil(color: TestColor) -> Bool { color.b > color.r + 60 }
 
 pub fn spoonfuls(tab: BrowserTab) -> Text { tab.texts(css("#spoonfuls")).join("") }
 
-// The critic at table 8 likes a balance of 28 to 42 mm (for 40 marks), 75 to 77% of the plate bare
-// (15), up to 2 spots (25) and a sweep of 146 to 176 mm (20). The plate is 61,575 mm², and the food
-// covers 5,919.
-
-// One pool of 900 mm² is 90 mm off center and leaves 89% bare. It earns 0 + 0 + 25 + 0.
-pub fn serve_25(tab: BrowserTab) {
-  tab.click("balsamic glaze")
-  dollop(tab, 0.0, -90.0)
-  tab.click("Serve")
+// Makes the stock plate A, B or C, and doesn't serve it. rules/helpers.tests has their recipes.
+pub fn make(tab: BrowserTab, letter: Char) {
+  stock = recipe(letter)
+  tab.click(stock.sauce.name_on_menu)
+  dollops(tab, stock.taps)
 }
 
-// Three pools of 2,400 mm² are 33 mm off center and leave 79% bare. They earn 40 + 11 + 25 + 0.
-pub fn serve_76(tab: BrowserTab) {
-  tab.click("beetroot purée")
-  dollops(tab, [(-100.0, 0.0), (100.0, 0.0), (0.0, 99.0)])
-  tab.click("Serve")
-}
+// In `plates`, such as "ABA A", each letter makes and serves that plate, and each space seats the
+// next critic. Nobody can fling the secret plate, so S is refused here, though `resume` takes it.
+pub fn play(tab: BrowserTab, plates: Str) {
+  for letter in plates.chars {
+    if letter == ' ' {
+      tab.click("Next critic")
+      continue
+    }
 
-// One pool of 1,650 mm² is 80 mm off center and leaves 88% bare. It earns 2 + 0 + 25 + 0.
-pub fn serve_27(tab: BrowserTab) {
-  tab.click("saffron cream")
-  dollop(tab, -48.0, 64.0)
-  tab.click("Serve")
+    if tab.is_visible("Plate it again") { tab.click("Plate it again") }
+    make(tab, letter)
+    tab.click("Serve")
+  }
 }
 
 // Three pools of 2,400 mm² and a ribbon of 900 are about 36 mm off center and leave 77% bare. The
 // ribbon's ends draw in from the 188 mm that's swiped to about 160.
-pub fn serve_100(tab: BrowserTab) {
+pub fn serve_perfect_at_table_8(tab: BrowserTab) {
   tab.click("beetroot purée")
   dollops(tab, [(-100.0, 0.0), (100.0, 0.0), (0.0, -100.0)])
   tab.click("balsamic glaze")
@@ -108,21 +105,6 @@ pub const six_places = [
   (0.0, -100.0), (0.0, 100.0), (-100.0, 0.0), (100.0, 0.0), (-70.0, -70.0), (70.0, 70.0),
 ]
 
-pub fn serve_three_plates(tab: BrowserTab) {
-  serve_25(tab)
-  tab.click("Plate it again")
-  serve_76(tab)
-  tab.click("Plate it again")
-  serve_27(tab)
-}
-
-pub fn serve_25_three_times(tab: BrowserTab) {
-  for attempt in 0..3 {
-    if attempt > 0 { tab.click("Plate it again") }
-    serve_25(tab)
-  }
-}
-
 // The scores on a menu that's open, from the top down.
 pub fn menu_scores(tab: BrowserTab) -> Text { tab.texts(css(".menu-card h3 b")).join(" ") }
 
@@ -130,24 +112,6 @@ pub fn start_season(table: Int = 8) -> BrowserTab {
   tab = open_table(table: table)
   tab.click("Start a season")
   tab
-}
-
-// The plates A, B and C are those that earn 25, 76 and 27 at table 8. In `plates`, such as
-// "ABA A", each space seats the next critic.
-pub fn play(tab: BrowserTab, plates: Str) {
-  for letter in plates.chars {
-    if letter == ' ' {
-      tab.click("Next critic")
-      continue
-    }
-
-    if tab.is_visible("Plate it again") { tab.click("Plate it again") }
-    match letter {
-      'A' => serve_25(tab)
-      'C' => serve_27(tab)
-      else => serve_76(tab)
-    }
-  }
 }
 
 // What the masthead says of the season, apart from its buttons.

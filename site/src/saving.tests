@@ -2,8 +2,8 @@ import json
 import test_tabs { BrowserTab, css, open_tab, wait }
 import ./old_saves { old_season }
 import ./playing {
-  asks_before_reloading, dollop, dollops, give_up, menu_scores, open_table, plate_tabs, play,
-  progress, serve_100, resume, spoonfuls, start_season, visit,
+  asks_before_reloading, dollop, give_up, make, menu_scores, open_table, plate_tabs, play, progress,
+  resume, serve_perfect_at_table_8, spoonfuls, start_season, visit,
 }
 import ./rules/helpers { season_of }
 import ./rules/verdict { verdict_on }
@@ -147,7 +147,7 @@ test "if saving fails, play goes on with a warning, and the next save has it all
   set_time_limit(120s)
   tab = start_season()
   tab.set_storage_full(true)
-  serve_100(tab)
+  serve_perfect_at_table_8(tab)
   expect tab.is_visible(todays_warning) and read_menu(tab) == "100"
   play(tab, " A")
   expect progress(tab) == "Critic 2 of 5, 100, Total 100"
@@ -183,7 +183,7 @@ test "a warning that's been dismissed comes back with the next plate that can't 
   set_time_limit(120s)
   tab = open_table()
   tab.set_storage_full(true)
-  serve_100(tab)
+  serve_perfect_at_table_8(tab)
   tab.click("Dismiss")
   expect not tab.is_visible(todays_warning)
   tab.click("Start a season")
@@ -199,7 +199,7 @@ test "the dishes of a season that was never saved stay on the menu after it" {
   tab = open_table()
   tab.set_storage_full(true)
   tab.click("Start a season")
-  serve_100(tab)
+  serve_perfect_at_table_8(tab)
   give_up(tab)
   tab.click("Start a season")
   expect read_menu(tab) == "100"
@@ -222,8 +222,8 @@ test "if two tabs serve the same attempt, one plate counts, and the other tab sa
   play(first, "AA")
   tabs = [first, open_second_tab()]
   for tab in tabs { tab.click("Plate it again") }
-  dollop(tabs[0], 0.0, -90.0)
-  dollops(tabs[1], [(-100.0, 0.0), (100.0, 0.0), (0.0, 99.0)])
+  make(tabs[0], 'A')
+  make(tabs[1], 'B')
   (winner, score) = each((0, "25"), (1, "76"))
   for i in [winner, 1 - winner] { tabs[i].press("s") }
   expect tabs[1 - winner].is_visible(beaten) and not tabs[winner].is_visible(beaten)

@@ -1,10 +1,7 @@
 import json
 import test_tabs { BrowserTab, css, open_blank_tab, wait }
 import ../old_saves { damaged_dish, old_dish, old_menu }
-import ../playing {
-  dollop, dollops, menu_scores, open_table, serve_100, serve_25, serve_25_three_times,
-  serve_three_plates,
-}
+import ../playing { make, menu_scores, open_table, play, serve_perfect_at_table_8 }
 import ../rules/helpers { pool_on }
 import ../rules/menu { Listing }
 
@@ -38,7 +35,7 @@ test "a damaged dish hides only itself, and is still there after the next save" 
   tab.click("Menu")
   expect menu_scores(tab) == "90 70" and notes(tab) == ["1 saved dish couldn't be read."]
   tab.click("Close")
-  serve_25_three_times(tab)
+  play(tab, "AAA")
   expect scores_after_reload(tab) == "25 90 70" and notes(tab) == ["1 saved dish couldn't be read."]
   expect (tab.stored(:local, "menu") else "").contains(damaged_dish)
 }
@@ -47,7 +44,7 @@ test "a damaged dish hides only itself, and is still there after the next save" 
 test "a dish outlasts the loss of the latest writes to local storage" {
   set_time_limit(120s)
   tab = open_table()
-  serve_100(tab)
+  serve_perfect_at_table_8(tab)
   wait(1s)
   for key in tab.stored_keys(:local) { tab.store(:local, key, none) }
   expect scores_after_reload(tab) == "100"
@@ -71,7 +68,7 @@ test "an old menu carries over once, in its order of age, however many tabs open
   }
 
   second.click("Close")
-  serve_three_plates(second)
+  play(second, "ABC")
   second.click("See the menu")
   for tab in [first, second] {
     expect rows(tab) == "76 Ignatius Bitterling 90 Critic 1 90 Critic 2 50 Critic 8 30 Critic 8"
@@ -99,15 +96,12 @@ test "two tabs that serve their third plates together each keep their dish" {
   set_time_limit(180s)
   tabs = [open_table(), open_table()]
   for tab in tabs {
-    for _ in 0..2 {
-      serve_25(tab)
-      tab.click("Plate it again")
-    }
+    play(tab, "AA")
+    tab.click("Plate it again")
   }
 
-  dollop(tabs[0], 0.0, -90.0)
-  tabs[1].click("beetroot purée")
-  dollops(tabs[1], [(-100.0, 0.0), (100.0, 0.0), (0.0, 99.0)])
+  make(tabs[0], 'A')
+  make(tabs[1], 'B')
   for tab in tabs { tab.press("s") }
   for tab in tabs { expect scores_after_reload(tab) == "76 25" }
 }
@@ -129,7 +123,7 @@ test "a damaged record hides only itself, and is left as it is" {
   tab.store_file("dishes/a", saved_dish("a", 70, 1))
   tab.store_file("dishes/b", damaged_dish)
   tab.store_file("dishes/c", saved_dish("c", 90, 3))
-  serve_100(tab)
+  serve_perfect_at_table_8(tab)
   expect scores_after_reload(tab) == "100 90 70"
   expect notes(tab) == ["1 saved dish couldn't be read."]
   expect tab.stored_file("dishes/b")?.text() == damaged_dish
@@ -148,14 +142,14 @@ test "a new dish is the latest, even if the clock has been set back since the la
   set_time_limit(120s)
   tab = open_table()
   tab.store_file("dishes/a", saved_dish("a", 70, (Clock.now() + 24h).ms()))
-  serve_100(tab)
+  serve_perfect_at_table_8(tab)
   expect scores_after_reload(tab) == "100 70"
 }
 
 test "a tab of the old page can still add a dish, but can't drop one" {
   set_time_limit(120s)
   tab = open_with_old_menu([old_dish(50), old_dish(30), old_dish(50)])
-  serve_100(tab)
+  serve_perfect_at_table_8(tab)
   tab.click("See the menu")
   tab.store(:local, "menu", old_menu([old_dish(5), old_dish(50), old_dish(50)]))
   expect menu_scores(tab) == "5 100 50 50 30" and scores_after_reload(tab) == "5 100 50 50 30"
@@ -175,9 +169,9 @@ test "a dish that couldn't be saved is saved with the next one" {
   set_time_limit(120s)
   tab = open_table()
   tab.set_storage_full(true)
-  serve_100(tab)
+  serve_perfect_at_table_8(tab)
   tab.set_storage_full(false)
   tab.click("Next critic")
-  serve_25_three_times(tab)
+  play(tab, "AAA")
   expect scores_after_reload(tab).ends_with(" 100") and tab.count(css(".menu-card li")) == 2
 }

@@ -18,16 +18,6 @@ pub fn pool_on(dish: Dish, radius: F64 = 20.0) -> Plating {
   Plating { dish, splashes: [Splash { sauce: :beetroot, strokes: [stroke] }] }
 }
 
-fn tapped(dish: Dish, sauce: Sauce, places: [(F64, F64)]) -> Plating {
-  var rng = random.new(1), plating = Plating { dish }
-  for (x, y) in places {
-    flick = Flick { guides: [point(x, y); 4], snap: 0.0 }
-    plating.splashes.push(fling(sauce, flick, dish.morsels(), edit rng))
-  }
-
-  plating
-}
-
 // A straight, gentle swipe.
 pub fn beetroot_ribbon(dish: Dish, from: Point, to: Point, seed: Int) -> Plating {
   var rng = random.new(seed)
@@ -38,19 +28,43 @@ pub fn beetroot_ribbon(dish: Dish, from: Point, to: Point, seed: Int) -> Plating
   }
 }
 
-// The letters are the tickets' plates A, B and C, and S for the critic's secret plate.
-pub fn plate_for(critic: Critic, letter: Char) -> Plating {
+// The tests have three stock plates, A, B and C, each of which is a few taps of one sauce.
+pub data Recipe { sauce: Sauce, taps: List<(F64, F64)> }
+
+// Most tests are at table 8, whose critic likes a balance of 28 to 42 mm (for 40 marks), 75 to 77%
+// of the plate bare (15), up to 2 spots (25) and a sweep of 146 to 176 mm (20). The plate is
+// 61,575 mm², and their beef covers 5,919. The marks below are that critic's.
+pub fn recipe(letter: Char) -> Recipe {
   match letter {
-    'A' => tapped(critic.dream.dish, :balsamic, [(0.0, -90.0)])
-    'B' => tapped(critic.dream.dish, :beetroot, [(-100.0, 0.0), (100.0, 0.0), (0.0, 99.0)])
-    'C' => tapped(critic.dream.dish, :saffron, [(-48.0, 64.0)])
-    else => critic.dream
+    // One pool of 900 mm² is 90 mm off center and leaves 89% bare, for 0 + 0 + 25 + 0 = 25.
+    'A' => Recipe { sauce: :balsamic, taps: [(0.0, -90.0)] }
+
+    // Three pools of 2,400 mm² are 33 mm off center and leave 79% bare, for 40 + 11 + 25 + 0 = 76.
+    'B' => Recipe { sauce: :beetroot, taps: [(-100.0, 0.0), (100.0, 0.0), (0.0, 99.0)] }
+
+    // One pool of 1,650 mm² is 80 mm off center and leaves 88% bare, for 2 + 0 + 25 + 0 = 27.
+    'C' => Recipe { sauce: :saffron, taps: [(-48.0, 64.0)] }
+    else => panic("only plates A, B and C can be made by tapping")
   }
+}
+
+// A stock plate, or for the letter S, the critic's secret plate.
+pub fn plate_for(critic: Critic, letter: Char) -> Plating {
+  if letter == 'S' { return critic.dream }
+  (stock, dish) = (recipe(letter), critic.dream.dish)
+  var rng = random.new(1), plating = Plating { dish }
+  for (x, y) in stock.taps {
+    flick = Flick { guides: [point(x, y); 4], snap: 0.0 }
+    plating.splashes.push(fling(stock.sauce, flick, dish.morsels(), edit rng))
+  }
+
+  plating
 }
 
 pub const tables_from_8: List<TableNumber> = [8, 9, 10, 17, 33]
 
-// A season from table 8. In `plates`, such as "ABA S A", each space seats the next critic.
+// A season from table 8. In `plates`, such as "ABA S A", each letter serves that plate, and each
+// space seats the next critic.
 pub fn season_of(plates: Str, id: Str = "spring") -> Season {
   var season = Season(id, Critic(8)), time = 0
   for letter in plates.chars {

@@ -1,8 +1,8 @@
 import test_tabs { BrowserTab, TestColor, css, role, wait }
 import ../old_saves { old_dish, old_menu }
 import ../playing {
-  dollop, dollops, is_balsamic, is_bare, is_beetroot, menu_scores, open_table, serve_100, serve_25,
-  serve_25_three_times, serve_27, serve_76, serve_three_plates, six_places,
+  canvas, dollop, dollops, is_balsamic, is_bare, is_beetroot, menu_scores, open_table, play,
+  serve_perfect_at_table_8, six_places,
 }
 import ../rules/critic { Critic }
 
@@ -15,7 +15,7 @@ fn color_in_picture(tab: BrowserTab, x: F64, y: F64, row: Str = ".newest") -> Te
 
 test "nothing goes on the menu until the critic has finished" {
   tab = open_table()
-  serve_25(tab)
+  play(tab, "A")
   tab.click("Menu")
   expect tab.has_text(role(:dialog), "Nothing yet") and tab.count(css("dialog li")) == 0
   expect not tab.is_visible("Seat the next critic")
@@ -26,7 +26,7 @@ test "nothing goes on the menu until the critic has finished" {
 test "the best plate, and not the last, goes on the menu once and stays there" {
   set_time_limit(120s)
   tab = open_table()
-  serve_three_plates(tab)
+  play(tab, "ABC")
   expect tab.is_visible("Plate 2 goes on the menu.")
   tab.click("See the menu")
   tab.click("Close")
@@ -46,24 +46,16 @@ test "the best plate, and not the last, goes on the menu once and stays there" {
 
 test "the menu quotes the best plate's own review, whichever plate that was" {
   set_time_limit(180s)
-  (best, headline) = each(
-    (0, "“Accepted, with major revisions.”"),
-    (1, "“A passable draft.”"),
-    (2, "“Approximately dinner.”"),
+  (up_to_best, after_best, headline) = each(
+    ("B", "CC", "“Accepted, with major revisions.”"),
+    ("AB", "C", "“A passable draft.”"),
+    ("ACB", "", "“Approximately dinner.”"),
   )
-  tab = open_table()
-  for attempt in 0..3 {
-    if attempt > 0 { tab.click("Plate it again") }
-    if attempt == best {
-      serve_76(tab)
-      expect tab.texts(css("#headline")) == [headline]
-    } else if attempt == 0 {
-      serve_25(tab)
-    } else {
-      serve_27(tab)
-    }
-  }
 
+  tab = open_table()
+  play(tab, up_to_best)
+  expect tab.texts(css("#headline")) == [headline]
+  play(tab, after_best)
   tab.click("See the menu")
   expect menu_scores(tab) == "76"
   expect tab.texts(css("blockquote")) == ["{headline} Ignatius Bitterling"]
@@ -72,11 +64,8 @@ test "the menu quotes the best plate's own review, whichever plate that was" {
 test "a dish is pictured with all six of its spoonfuls" {
   set_time_limit(120s)
   tab = open_table()
-  for _ in 0..2 {
-    serve_25(tab)
-    tab.click("Plate it again")
-  }
-
+  play(tab, "AA")
+  tab.click("Plate it again")
   dollops(tab, six_places)
   tab.click("Serve")
   tab.reload()
@@ -89,9 +78,9 @@ test "a dish is pictured with all six of its spoonfuls" {
 test "a dish from another tab joins a menu that's open, with its own picture" {
   set_time_limit(120s)
   (first, second) = (open_table(), open_table())
-  serve_three_plates(first)
+  play(first, "ABC")
   first.click("See the menu")
-  serve_25_three_times(second)
+  play(second, "AAA")
   wait(200ms)
   expect first.texts(css("dialog h3 b")) == ["25", "76"]
   expect is_bare(color_in_picture(first, -100.0, 0.0))
@@ -120,7 +109,7 @@ test "a dish that the browser won't save is still shown, with a warning" {
   set_time_limit(120s)
   tab = open_table()
   tab.set_storage_full(true)
-  serve_100(tab)
+  serve_perfect_at_table_8(tab)
   expect tab.is_visible("Your changes couldn't be saved on this device.")
   tab.click("See the menu")
   expect tab.texts(css("dialog h3 b")) == ["100"]
@@ -138,7 +127,7 @@ test "a poor dish joins twelve perfect ones, and displaces none" {
   set_time_limit(120s)
   tab = open_table()
   tab.store(:local, "menu", old_menu(List.filled(12, old_dish(100))))
-  serve_25_three_times(tab)
+  play(tab, "AAA")
   tab.reload()
   tab.click("Menu")
   expect menu_scores(tab) == "25" + " 100".repeat(12)

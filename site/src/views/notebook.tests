@@ -1,7 +1,5 @@
 import test_tabs { BrowserTab, css, wait }
-import ../playing {
-  color_at, dollop, dollops, is_bare, open_table, serve_100, serve_25, serve_76, serve_three_plates,
-}
+import ../playing { color_at, dollops, is_bare, make, open_table, play, serve_perfect_at_table_8 }
 import ../rules/critic { Critic }
 
 with test_tabs
@@ -18,8 +16,7 @@ test "the gauges follow the plate in the making, and give no secret away" {
   tab = open_table()
   expect tab.texts(css("#obsession")) == ["balance"]
   expect tab.texts(css(".note")) == List.filled(4, "No idea yet")
-  tab.click("balsamic glaze")
-  dollop(tab, 0.0, -90.0)
+  make(tab, 'A')
   expect tab.texts(css(".now")) == ["Now 90 mm", "Now 89%", "Now 0 spots", "Now 0 mm"]
   expect place_on_gauge(tab, ".needle").is_near(90.0, 2.0)
   expect tab.count(css(".zone")) == 0
@@ -36,7 +33,7 @@ fn percent_along(tab: BrowserTab, gauge: Str, part: Str) -> F64 {
 test "a perfect plate's pin is in the green on every gauge" {
   set_time_limit(120s)
   tab = open_table()
-  serve_100(tab)
+  serve_perfect_at_table_8(tab)
   tab.click("The secret")
 
   // The likings are centered on 35 mm of 140, 76% in 60 to 95, 1 spot of 80 and 161 mm of 350.
@@ -53,14 +50,14 @@ test "a perfect plate's pin is in the green on every gauge" {
 test "the notes gather what each review gave away" {
   set_time_limit(120s)
   tab = open_table()
-  serve_25(tab)
+  play(tab, "A")
   tab.click("Plate it again")
   expect tab.texts(css(".note"))
     == ["Wants under 90 mm", "Wants under 89%", "Liked 0 spots", "Wants more than 0 mm"]
   expect place_on_gauge(tab, ".wrong").is_near(115.0, 2.0)
   expect place_on_gauge(tab, ".pin.missed").is_near(90.0, 2.0)
 
-  serve_76(tab)
+  play(tab, "B")
   tab.click("Plate it again")
   expect tab.texts(css(".note"))
     == ["Liked 33 mm", "Wants under 79%", "Liked 0 spots", "Wants more than 0 mm"]
@@ -70,7 +67,7 @@ test "the notes gather what each review gave away" {
 test "once the sitting is over, the critic's tastes and dream are shown" {
   set_time_limit(120s)
   tab = open_table()
-  serve_three_plates(tab)
+  play(tab, "ABC")
   tab.click("The secret")
   wait(200ms)
   expect tab.texts(css(".note")) == [
@@ -99,11 +96,7 @@ test "a reading that was too low strikes out the start of its gauge" {
 test "the green zone of the critic who likes the most spots isn't cut short" {
   set_time_limit(120s)
   tab = open_table(table: 95_692)
-  for attempt in 0..3 {
-    if attempt > 0 { tab.click("Plate it again") }
-    serve_25(tab)
-  }
-
+  play(tab, "AAA")
   tab.click("The secret")
   expect tab.has_text(css("#gauge-spots .note"), "50 to 72 spots")
 

@@ -1,5 +1,5 @@
 import test_tabs { BoundingBox, BrowserTab, css, wait }
-import ../playing { dollop, is_inside, open_table, play, resume, serve_three_plates, start_season }
+import ../playing { dollop, is_inside, open_table, play, resume, start_season }
 
 with test_tabs
 
@@ -39,7 +39,7 @@ test "on a laptop, the third review shows its first remark, its sum and its butt
   tab = open_table()
   tab.resize(width, height)
   wait(200ms)
-  serve_three_plates(tab)
+  play(tab, "ABC")
   expect tab.texts(css(".sheet li:first-child .aspect")) == ["Balance"]
   expect tab.texts(css("#sum")) == ["2 + 0 + 0 + 25 ="] and tab.texts(css("#score")) == ["27"]
   expect tab.texts(css(".sheet footer button")) == ["Next critic", "See the menu"]

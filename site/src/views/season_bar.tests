@@ -1,7 +1,7 @@
 import test_tabs { css, wait }
 import ../playing {
-  dollop, give_up, menu_scores, open_table, plate_tabs, play, progress, serve_100, spoonfuls,
-  start_season,
+  dollop, give_up, menu_scores, open_table, plate_tabs, play, progress, serve_perfect_at_table_8,
+  spoonfuls, start_season,
 }
 
 with test_tabs
@@ -21,7 +21,7 @@ test "a season isn't offered during a sitting, and after one it opens with a new
   play(tab, "A")
   expect not tab.is_visible("Start a season")
   tab.click("Plate it again")
-  serve_100(tab)
+  serve_perfect_at_table_8(tab)
   tab.click("Start a season")
   expect progress(tab) == "Critic 1 of 5, Total 0" and not tab.is_visible("Table 8")
   expect plate_tabs(tab) == "Plate 1"
@@ -65,7 +65,7 @@ test "giving up asks first, and leaves the critic as a lone sitting" {
 test "the dishes of a season that's given up stay on the menu" {
   set_time_limit(120s)
   tab = start_season()
-  serve_100(tab)
+  serve_perfect_at_table_8(tab)
   give_up(tab)
   tab.click("Next critic")
   expect progress(tab) == "" and tab.is_visible("Start a season")

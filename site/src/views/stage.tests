@@ -1,8 +1,9 @@
 import test_tabs { BrowserTab, css, role, wait }
 import ../playing {
   color_at, dollop, dollops, is_bare, is_beetroot, is_pencil, is_saffron, move_to, open_table,
-  pixel_at, serve_25, serve_76, serve_three_plates, swipe,
+  pixel_at, play, swipe,
 }
+import ../rules/helpers { recipe }
 
 with test_tabs
 
@@ -13,7 +14,7 @@ fn choose_remark(tab: BrowserTab, label: Str) {
 
 test "a review opens with its largest fault drawn on the plate, which can be put away" {
   tab = open_table()
-  serve_25(tab)
+  play(tab, "A")
   expect tab.has_text(css("#legend"), "center of weight: 90 mm.")
   expect is_pencil(color_at(tab, 2.0, -90.0)) and is_pencil(color_at(tab, 0.0, -60.0))
   choose_remark(tab, "Balance")
@@ -22,7 +23,7 @@ test "a review opens with its largest fault drawn on the plate, which can be put
 
 test "the hatching covers the bare plate, and not the sauce" {
   tab = open_table()
-  serve_76(tab)
+  play(tab, "B")
   expect is_bare(color_at(tab, 0.0, -90.0))
   choose_remark(tab, "Empty space")
   expect tab.has_text(css("#legend"), "hatched in blue: 79%.")
@@ -116,7 +117,7 @@ test "a sweep that ends against the beef has an upright bar at each end" {
 // A dollop on the tomato runs off to its edge, and is smeared by a fraction of a millimeter.
 test "a sweep of 0 mm has no line and no bars" {
   tab = open_table()
-  places: List<(F64, F64)> = each([(-100.0, 0.0), (100.0, 0.0), (0.0, 99.0)], [(42.0, -30.0)])
+  places: List<(F64, F64)> = each(recipe('B').taps, [(42.0, -30.0)])
   dollops(tab, places)
   tab.click("Serve")
   choose_sweep(tab)
@@ -159,7 +160,7 @@ test "a spoonful is seen crossing the kitchen before it reaches the plate" {
 test "each served plate comes back with its own sauce, legend and reaction" {
   set_time_limit(120s)
   tab = open_table()
-  serve_three_plates(tab)
+  play(tab, "ABC")
   wait(200ms)
   expect is_saffron(color_at(tab, -62.0, 64.0)) and tab.has_text(css("#legend"), ": 80 mm.")
   tab.click("Plate 2 76")
