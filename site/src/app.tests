@@ -1,5 +1,5 @@
-import test_tabs { BoundingBox, BrowserTab, css, open_blank_tab, open_tab, wait }
-import ./playing { dollop, dollops, is_inside, make, open_table, play, resume, visit }
+import test_tabs { BoundingBox, BrowserTab, css, open_blank_tab, wait }
+import ./playing { dollop, dollops, is_inside, make, open_page, open_table, play, resume, visit }
 import ./rules/helpers { recipe }
 
 with test_tabs
@@ -19,9 +19,7 @@ test "every screen fits a small phone" {
 
 test "clicking and typing at random breaks nothing" {
   set_time_limit(120s)
-  tab = open_tab("/")
-  tab.set_frame_rate(10)
-  tab.run_random_steps(60)
+  open_page("/").run_random_steps(60)
 }
 
 // The parts that a chef needs while flinging, but that are off the screen or over the plate.

@@ -1,7 +1,7 @@
 import test_tabs { css, role, wait }
 import ./playing {
   asks_before_reloading, color_at, dollop, dollops, is_balsamic, is_bare, is_beetroot, is_saffron,
-  open_table, play, serve_perfect_at_table_8, six_places, spoonfuls, swipe,
+  menu_scores, open_table, plate_tabs, play, serve_perfect_at_table_8, six_places, spoonfuls, swipe,
 }
 
 with test_tabs
@@ -106,13 +106,13 @@ test "after three plates there's no fourth, until the next critic" {
   set_time_limit(120s)
   tab = open_table()
   play(tab, "ABC")
-  expect tab.texts(role(:tab)) == ["Plate 1 25", "Plate 2 76", "Plate 3 27", "The secret"]
+  expect plate_tabs(tab) == "Plate 1 25, Plate 2 76, Plate 3 27, The secret"
   expect not tab.is_visible("Plate it again") and not tab.is_visible("Serve")
   dollop(tab, 70.0, -70.0)
   expect is_bare(color_at(tab, 70.0, -70.0))
 
   tab.click("Next critic")
-  expect tab.texts(role(:tab)) == ["Plate 1"] and not tab.is_visible("Table 8")
+  expect plate_tabs(tab) == "Plate 1" and not tab.is_visible("Table 8")
   expect not tab.address().contains("table")
   expect spoonfuls(tab) == "6 spoonfuls left"
 }
@@ -129,29 +129,29 @@ test "a perfect second plate ends the sitting, and goes on the menu once" {
   expect tab.count(css("#legend")) == 0
   expect tab.is_visible(role(:img, "Ignatius Bitterling, looking smitten"))
   expect tab.is_visible("“This concludes the examination.”")
-  expect tab.texts(role(:tab)) == ["Plate 1 25", "Plate 2 100", "The secret"]
+  expect plate_tabs(tab) == "Plate 1 25, Plate 2 100, The secret"
 
   // The first review demanded another plate, but going back to it doesn't give a third try.
   tab.click("Plate 1 25")
   expect tab.is_visible("Plate 2 goes on the menu.") and not tab.is_visible("Plate it again")
   dollop(tab, 70.0, 70.0)
   tab.press("s")
-  expect tab.texts(role(:tab)) == ["Plate 1 25", "Plate 2 100", "The secret"]
+  expect plate_tabs(tab) == "Plate 1 25, Plate 2 100, The secret"
 
   tab.click("Next critic")
-  expect tab.texts(role(:tab)) == ["Plate 1"]
+  expect plate_tabs(tab) == "Plate 1"
   tab.click("Menu")
-  expect tab.texts(css("dialog h3 b")) == ["100"]
+  expect menu_scores(tab) == "100"
 }
 
 test "a perfect first plate ends the sitting at once" {
   set_time_limit(120s)
   tab = open_table()
   serve_perfect_at_table_8(tab)
-  expect tab.texts(role(:tab)) == ["Plate 1 100", "The secret"]
+  expect plate_tabs(tab) == "Plate 1 100, The secret"
   expect tab.is_visible("Plate 1 goes on the menu.") and not tab.is_visible("Plate it again")
   tab.click("See the menu")
-  expect tab.texts(css("dialog h3 b")) == ["100"]
+  expect menu_scores(tab) == "100"
   expect tab.texts(css("blockquote")) == ["“Perfect. Tell no one I said so.” Ignatius Bitterling"]
 }
 
@@ -195,8 +195,7 @@ test "a chef who misses with every spoonful is told what to do" {
   dollops(tab, [(-190.0, -100.0); 6])
   expect tab.is_visible("Not a drop on the plate, chef") and tab.is_disabled("Serve")
   tab.click("Wipe")
-  expect not tab.is_visible("Not a drop on the plate, chef")
-    and tab.texts(role(:tab)) == ["Plate 1"]
+  expect not tab.is_visible("Not a drop on the plate, chef") and plate_tabs(tab) == "Plate 1"
 }
 
 test "the browser asks before a reload throws away sauce or a served plate" {

@@ -1,5 +1,5 @@
 // Helpers that play the game as a person does, in the kitchen's own millimeters.
-import test_tabs { BoundingBox, BrowserTab, TestColor, css, open_tab, wait }
+import test_tabs { BoundingBox, BrowserTab, TestColor, css, open_blank_tab, wait }
 import ./paint/camera { Camera }
 import ./rules/helpers { recipe, season_of }
 import ./rules/point { Point, point }
@@ -7,13 +7,25 @@ import ./rules/saved_season { text_of }
 
 pub const canvas = "#plate"
 
-// The critic at table 8 has ordered the beef.
-pub fn open_table(table: Int = 8) -> BrowserTab {
-  tab = open_tab("/?table={table}")
+pub const save_warning = "Your changes couldn't be saved on this device."
+
+// Every frame has to be run, so a low rate keeps the tests quick. The wait lets the page read
+// what's saved.
+pub fn visit(tab: BrowserTab, address: Str) {
+  tab.visit(address)
   tab.set_frame_rate(10)
   wait(200ms)
+}
+
+// A new tab, which shares the others' storage.
+pub fn open_page(address: Str) -> BrowserTab {
+  tab = open_blank_tab()
+  visit(tab, address)
   tab
 }
+
+// A new tab, by that table's dare link. The critic at table 8 has ordered the beef.
+pub fn open_table(table: Int = 8) -> BrowserTab { open_page("/?table={table}") }
 
 pub fn pixel_at(tab: BrowserTab, x: F64, y: F64) -> Point {
   box = tab.bounding_box(css(canvas))
@@ -138,12 +150,6 @@ pub fn is_inside(inner: BoundingBox, outer: BoundingBox) -> Bool {
     and inner.x + inner.width <= outer.x + outer.width
     and outer.y <= inner.y
     and inner.y + inner.height <= outer.y + outer.height
-}
-
-pub fn visit(tab: BrowserTab, address: Str) {
-  tab.visit(address)
-  tab.set_frame_rate(10)
-  wait(200ms)
 }
 
 // The season has been saved, and the browser was killed before any of its dishes were.

@@ -1,16 +1,14 @@
 import json
-import test_tabs { BrowserTab, css, open_tab, wait }
+import test_tabs { BrowserTab, css, wait }
 import ./old_saves { old_season }
 import ./playing {
-  asks_before_reloading, dollop, give_up, make, menu_scores, open_table, plate_tabs, play, progress,
-  resume, serve_perfect_at_table_8, spoonfuls, start_season, visit,
+  asks_before_reloading, dollop, give_up, make, menu_scores, open_page, open_table, plate_tabs,
+  play, progress, resume, save_warning, serve_perfect_at_table_8, spoonfuls, start_season, visit,
 }
 import ./rules/helpers { season_of }
 import ./rules/verdict { verdict_on }
 
 with test_tabs
-
-const todays_warning = "Your changes couldn't be saved on this device."
 
 fn read_menu(tab: BrowserTab) -> Text {
   tab.click("Menu")
@@ -148,12 +146,12 @@ test "if saving fails, play goes on with a warning, and the next save has it all
   tab = start_season()
   tab.set_storage_full(true)
   serve_perfect_at_table_8(tab)
-  expect tab.is_visible(todays_warning) and read_menu(tab) == "100"
+  expect tab.is_visible(save_warning) and read_menu(tab) == "100"
   play(tab, " A")
   expect progress(tab) == "Critic 2 of 5, 100, Total 100"
   tab.set_storage_full(false)
   play(tab, "B")
-  expect not tab.is_visible(todays_warning) and not asks_before_reloading(tab)
+  expect not tab.is_visible(save_warning) and not asks_before_reloading(tab)
   expect plate_tabs(tab) == "Plate 1 2, Plate 2 29, Plate 3" and read_menu(tab) == "100"
 }
 
@@ -172,10 +170,10 @@ test "the warning stays until trying again has saved the plate" {
   tab.set_storage_full(true)
   play(tab, "A")
   tab.click("Try again")
-  expect tab.is_visible(todays_warning)
+  expect tab.is_visible(save_warning)
   tab.set_storage_full(false)
   tab.click("Try again")
-  expect not tab.is_visible(todays_warning) and not asks_before_reloading(tab)
+  expect not tab.is_visible(save_warning) and not asks_before_reloading(tab)
   expect plate_tabs(tab) == "Plate 1 25, Plate 2"
 }
 
@@ -185,13 +183,13 @@ test "a warning that's been dismissed comes back with the next plate that can't 
   tab.set_storage_full(true)
   serve_perfect_at_table_8(tab)
   tab.click("Dismiss")
-  expect not tab.is_visible(todays_warning)
+  expect not tab.is_visible(save_warning)
   tab.click("Start a season")
-  expect tab.is_visible(todays_warning)
+  expect tab.is_visible(save_warning)
   tab.click("Dismiss")
-  expect not tab.is_visible(todays_warning)
+  expect not tab.is_visible(save_warning)
   play(tab, "A")
-  expect tab.is_visible(todays_warning)
+  expect tab.is_visible(save_warning)
 }
 
 test "the dishes of a season that was never saved stay on the menu after it" {
@@ -203,24 +201,17 @@ test "the dishes of a season that was never saved stay on the menu after it" {
   give_up(tab)
   tab.click("Start a season")
   expect read_menu(tab) == "100"
-  expect tab.screen().split_text(todays_warning).size == 2
+  expect tab.screen().split_text(save_warning).size == 2
 }
 
 const beaten = "Another tab served first."
 
-fn open_second_tab() -> BrowserTab {
-  tab = open_tab("/")
-  tab.set_frame_rate(10)
-  wait(200ms)
-  tab
-}
-
-// test/real_browser.py has them serve at the very same instant.
+// test/real_season.py has them serve at the very same instant.
 test "if two tabs serve the same attempt, one plate counts, and the other tab says so" {
   set_time_limit(180s)
   first = start_season()
   play(first, "AA")
-  tabs = [first, open_second_tab()]
+  tabs = [first, open_page("/")]
   for tab in tabs { tab.click("Plate it again") }
   make(tabs[0], 'A')
   make(tabs[1], 'B')
@@ -263,7 +254,7 @@ test "a plate that wasn't saved gives way to another tab's, and so does its dish
 
 test "a tab that's behind catches up, and keeps its sauce if there's a plate left" {
   set_time_limit(180s)
-  (first, second) = (start_season(), open_second_tab())
+  (first, second) = (start_season(), open_page("/"))
   dollop(second, 0.0, 90.0)
   play(first, "A")
   expect second.is_visible(beaten) and second.texts(css("#score")) == ["25"]
@@ -278,7 +269,7 @@ test "a tab that's behind catches up, and keeps its sauce if there's a plate lef
 
 test "a season in another tab doesn't interrupt a lone sitting" {
   set_time_limit(180s)
-  lone = open_second_tab()
+  lone = open_page("/")
   critic = lone.texts(css("h2"))
   expect lone.is_visible("Start a season")
   other = start_season()
@@ -289,7 +280,7 @@ test "a season in another tab doesn't interrupt a lone sitting" {
 
 test "giving up leaves the critic in both tabs, and a plate that they share is listed once" {
   set_time_limit(180s)
-  tabs = [resume("BA"), open_second_tab()]
+  tabs = [resume("BA"), open_page("/")]
   give_up(tabs[0])
   for tab in tabs {
     expect progress(tab) == "" and plate_tabs(tab) == "Plate 1 76, Plate 2 25, Plate 3"
@@ -322,7 +313,7 @@ test "a tab goes on with a season whose saved copy is removed or damaged, and sa
   tab = resume("ABA A")
   lose_season(tab, each(false, true))
   play(tab, "B")
-  for either in [tab, open_second_tab()] {
+  for either in [tab, open_page("/")] {
     expect progress(either) == "Critic 2 of 5, 76, Total 76" and not either.is_visible(unreadable)
     expect plate_tabs(either) == "Plate 1 2, Plate 2 29, Plate 3" and read_menu(either) == "76"
   }
@@ -334,7 +325,7 @@ test "a season that was given up isn't brought back, and its damage is reported"
   give_up(tab)
   lose_season(tab, is_damaged)
   play(tab, "B")
-  for either in [tab, open_second_tab()] {
+  for either in [tab, open_page("/")] {
     expect progress(either) == if is_damaged { unreadable } else { "" }
   }
 }
@@ -344,7 +335,7 @@ test "if a lost season can't be saved again, play goes on with a warning until i
   tab = resume("A")
   tab.set_storage_full(true)
   lose_season(tab, false)
-  expect tab.is_visible(todays_warning) and progress(tab) == "Critic 1 of 5, Total 0"
+  expect tab.is_visible(save_warning) and progress(tab) == "Critic 1 of 5, Total 0"
   tab.set_storage_full(false)
   tab.click("Try again")
   expect not asks_before_reloading(tab) and plate_tabs(tab) == "Plate 1 25, Plate 2"
@@ -352,7 +343,7 @@ test "if a lost season can't be saved again, play goes on with a warning until i
 
 test "two tabs that both have a lost season save one copy, and it allows no fourth plate" {
   set_time_limit(180s)
-  tabs = [resume("AB"), open_second_tab()]
+  tabs = [resume("AB"), open_page("/")]
   lose_season(tabs[0], each(false, true))
   play(tabs[1], "A")
   lose_season(tabs[1], true)

@@ -1,22 +1,18 @@
 import json
 import test_tabs { BrowserTab, css, open_blank_tab, wait }
 import ../old_saves { damaged_dish, old_dish, old_menu }
-import ../playing { make, menu_scores, open_table, play, serve_perfect_at_table_8 }
+import ../playing {
+  make, menu_scores, open_table, play, save_warning, serve_perfect_at_table_8, visit,
+}
 import ../rules/helpers { pool_on }
 import ../rules/menu { Listing }
 
 with test_tabs
 
-fn visit_table(tab: BrowserTab) {
-  tab.visit("/?table=8")
-  tab.set_frame_rate(10)
-  wait(200ms)
-}
-
 fn open_with_old_menu(dishes: [Text]) -> BrowserTab {
   tab = open_blank_tab()
   tab.store(:local, "menu", old_menu(dishes))
-  visit_table(tab)
+  visit(tab, "/?table=8")
   tab
 }
 
@@ -80,10 +76,10 @@ test "a move that fails loses nothing, and is made at the next visit" {
   tab = open_blank_tab()
   tab.store(:local, "menu", old_menu([old_dish(90), old_dish(70)]))
   tab.set_storage_full(true)
-  visit_table(tab)
+  visit(tab, "/?table=8")
   tab.click("Menu")
   expect menu_scores(tab) == "90 70"
-  expect not tab.is_visible("Your changes couldn't be saved on this device.")
+  expect not tab.is_visible(save_warning)
   tab.set_storage_full(false)
   for _ in 0..2 { expect scores_after_reload(tab) == "90 70" }
 
@@ -159,7 +155,7 @@ test "the dishes that the old page set aside come back, as the oldest" {
   tab = open_blank_tab()
   tab.store(:local, "menu.unread", old_menu([old_dish(90, table: 2), damaged_dish, old_dish(70)]))
   tab.store(:local, "menu", old_menu([old_dish(25), old_dish(90, table: 1)]))
-  visit_table(tab)
+  visit(tab, "/?table=8")
   tab.click("Menu")
   expect rows(tab) == "25 Critic 8 90 Critic 1 90 Critic 2 70 Critic 8"
   expect notes(tab) == ["1 saved dish couldn't be read."]

@@ -1,8 +1,8 @@
 import test_tabs { BrowserTab, TestColor, css, role, wait }
 import ../old_saves { old_dish, old_menu }
 import ../playing {
-  canvas, dollop, dollops, is_balsamic, is_bare, is_beetroot, menu_scores, open_table, play,
-  serve_perfect_at_table_8, six_places,
+  canvas, dollop, dollops, is_balsamic, is_bare, is_beetroot, menu_scores, open_table, plate_tabs,
+  play, save_warning, serve_perfect_at_table_8, six_places,
 }
 import ../rules/critic { Critic }
 
@@ -32,12 +32,12 @@ test "the best plate, and not the last, goes on the menu once and stays there" {
   tab.click("Close")
   tab.click("See the menu")
   tab.click("Seat the next critic")
-  expect not tab.is_visible(role(:dialog)) and tab.texts(role(:tab)) == ["Plate 1"]
+  expect not tab.is_visible(role(:dialog)) and plate_tabs(tab) == "Plate 1"
 
   tab.reload()
   tab.click("Menu")
   wait(200ms)
-  expect tab.texts(css(".dish")) == ["Fillet of beef"] and tab.texts(css("dialog h3 b")) == ["76"]
+  expect tab.texts(css(".dish")) == ["Fillet of beef"] and menu_scores(tab) == "76"
   expect tab.texts(css(".garnish")) == ["with beetroot purée"]
   expect tab.texts(css("blockquote")) == ["“A passable draft.” Ignatius Bitterling"]
   expect is_beetroot(color_in_picture(tab, -100.0, 0.0))
@@ -82,7 +82,7 @@ test "a dish from another tab joins a menu that's open, with its own picture" {
   first.click("See the menu")
   play(second, "AAA")
   wait(200ms)
-  expect first.texts(css("dialog h3 b")) == ["25", "76"]
+  expect menu_scores(first) == "25 76"
   expect is_bare(color_in_picture(first, -100.0, 0.0))
   expect not is_bare(color_in_picture(first, 0.0, -90.0))
 }
@@ -110,9 +110,9 @@ test "a dish that the browser won't save is still shown, with a warning" {
   tab = open_table()
   tab.set_storage_full(true)
   serve_perfect_at_table_8(tab)
-  expect tab.is_visible("Your changes couldn't be saved on this device.")
+  expect tab.is_visible(save_warning)
   tab.click("See the menu")
-  expect tab.texts(css("dialog h3 b")) == ["100"]
+  expect menu_scores(tab) == "100"
 }
 
 test "under the latest dish, the menu goes by score" {

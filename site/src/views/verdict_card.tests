@@ -1,6 +1,6 @@
 import json
 import test_tabs { BrowserTab, css, role, wait }
-import ../playing { menu_scores, open_table, play, progress, resume, start_season }
+import ../playing { menu_scores, open_table, play, progress, resume, start_season, visit }
 import ../rules/helpers { season_of }
 import ../rules/verdict { verdict_on }
 
@@ -36,9 +36,7 @@ test "two seasons from table 8 get their verdicts, and the better stays on the m
   expect progress(tab) == "" and tab.is_visible("Start a season") and tab.is_visible("Next critic")
   expect tab.is_focused(css("#headline"))
 
-  tab.visit("/?table=8")
-  tab.set_frame_rate(10)
-  wait(200ms)
+  visit(tab, "/?table=8")
   tab.click("Start a season")
   play(tab, "AAA AAA AAA AAA AAA")
   tab.click("The verdict")
