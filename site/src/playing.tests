@@ -120,6 +120,16 @@ pub const six_places = [
 // The scores on a menu that's open, from the top down.
 pub fn menu_scores(tab: BrowserTab) -> Text { tab.texts(css(".menu-card h3 b")).join(" ") }
 
+// Reloads the page, and leaves its menu open.
+pub fn scores_after_reload(tab: BrowserTab) -> Text {
+  tab.reload()
+  tab.click("Menu")
+  menu_scores(tab)
+}
+
+// What an open menu says apart from its dishes, such as that one couldn't be read.
+pub fn menu_notes(tab: BrowserTab) -> List<Text> { tab.texts(css(".menu-card .aside")) }
+
 pub fn start_season(table: Int = 8) -> BrowserTab {
   tab = open_table(table: table)
   tab.click("Start a season")

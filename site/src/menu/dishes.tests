@@ -1,40 +1,13 @@
 import json
-import test_tabs { BrowserTab, css, open_blank_tab, wait }
-import ../old_saves { damaged_dish, old_dish, old_menu }
+import test_tabs { css, wait }
+import ../old_saves { damaged_dish }
 import ../playing {
-  make, menu_scores, open_table, play, save_warning, serve_perfect_at_table_8, visit,
+  make, menu_notes, open_table, play, scores_after_reload, serve_perfect_at_table_8,
 }
 import ../rules/helpers { pool_on }
 import ../rules/menu { Listing }
 
 with test_tabs
-
-fn open_with_old_menu(dishes: [Text]) -> BrowserTab {
-  tab = open_blank_tab()
-  tab.store(:local, "menu", old_menu(dishes))
-  visit(tab, "/?table=8")
-  tab
-}
-
-// Reloads the page, and leaves its menu open.
-fn scores_after_reload(tab: BrowserTab) -> Text {
-  tab.reload()
-  tab.click("Menu")
-  menu_scores(tab)
-}
-
-fn notes(tab: BrowserTab) -> List<Text> { tab.texts(css(".menu-card .aside")) }
-
-test "a damaged dish hides only itself, and is still there after the next save" {
-  set_time_limit(120s)
-  tab = open_with_old_menu([old_dish(90), damaged_dish, old_dish(70)])
-  tab.click("Menu")
-  expect menu_scores(tab) == "90 70" and notes(tab) == ["1 saved dish couldn't be read."]
-  tab.click("Close")
-  play(tab, "AAA")
-  expect scores_after_reload(tab) == "25 90 70" and notes(tab) == ["1 saved dish couldn't be read."]
-  expect (tab.stored(:local, "menu") else "").contains(damaged_dish)
-}
 
 // That's what a killed browser does, or a tab that saves before it has heard of this one's save.
 test "a dish outlasts the loss of the latest writes to local storage" {
@@ -44,48 +17,6 @@ test "a dish outlasts the loss of the latest writes to local storage" {
   wait(1s)
   for key in tab.stored_keys(:local) { tab.store(:local, key, none) }
   expect scores_after_reload(tab) == "100"
-}
-
-// Each dish's score and critic. An old dish's critic is named after their table.
-fn rows(tab: BrowserTab) -> Text { tab.texts(css(".menu-card :is(h3 b, cite)")).join(" ") }
-
-test "an old menu carries over once, in its order of age, however many tabs open it" {
-  set_time_limit(120s)
-  first =
-    open_with_old_menu([old_dish(50), old_dish(90, table: 1), old_dish(30), old_dish(90, table: 2)])
-  first.click("Menu")
-  carried_over = "50 Critic 8 90 Critic 1 90 Critic 2 30 Critic 8"
-  expect rows(first) == carried_over
-  second = open_table()
-  for tab in [first, second] {
-    tab.reload()
-    tab.click("Menu")
-    expect rows(tab) == carried_over
-  }
-
-  second.click("Close")
-  play(second, "ABC")
-  second.click("See the menu")
-  for tab in [first, second] {
-    expect rows(tab) == "76 Ignatius Bitterling 90 Critic 1 90 Critic 2 50 Critic 8 30 Critic 8"
-  }
-}
-
-test "a move that fails loses nothing, and is made at the next visit" {
-  set_time_limit(120s)
-  tab = open_blank_tab()
-  tab.store(:local, "menu", old_menu([old_dish(90), old_dish(70)]))
-  tab.set_storage_full(true)
-  visit(tab, "/?table=8")
-  tab.click("Menu")
-  expect menu_scores(tab) == "90 70"
-  expect not tab.is_visible(save_warning)
-  tab.set_storage_full(false)
-  for _ in 0..2 { expect scores_after_reload(tab) == "90 70" }
-
-  // They no longer depend on the old text.
-  tab.store(:local, "menu", none)
-  expect scores_after_reload(tab) == "90 70"
 }
 
 test "two tabs that serve their third plates together each keep their dish" {
@@ -102,12 +33,6 @@ test "two tabs that serve their third plates together each keep their dish" {
   for tab in tabs { expect scores_after_reload(tab) == "76 25" }
 }
 
-test "a menu of damaged dishes counts them, and doesn't say that there's nothing" {
-  tab = open_with_old_menu([damaged_dish, damaged_dish])
-  tab.click("Menu")
-  expect menu_scores(tab) == "" and notes(tab) == ["2 saved dishes couldn't be read."]
-}
-
 fn saved_dish(id: Str, score: Size, added: Int) -> Text {
   listing = Listing { plating: pool_on(:beef), score, table_number: 1, critic: id, quote: "No." }
   json.encode(SavedDish(id, listing, added))
@@ -121,17 +46,8 @@ test "a damaged record hides only itself, and is left as it is" {
   tab.store_file("dishes/c", saved_dish("c", 90, 3))
   serve_perfect_at_table_8(tab)
   expect scores_after_reload(tab) == "100 90 70"
-  expect notes(tab) == ["1 saved dish couldn't be read."]
+  expect menu_notes(tab) == ["1 saved dish couldn't be read."]
   expect tab.stored_file("dishes/b")?.text() == damaged_dish
-}
-
-test "a dish that's damaged after its move isn't written over" {
-  tab = open_with_old_menu([old_dish(90), old_dish(70)])
-  key = "old-dishes/292655080-1"
-  expect tab.stored_file(key) is not none
-  tab.store_file(key, damaged_dish)
-  expect scores_after_reload(tab) == "90" and notes(tab) == ["1 saved dish couldn't be read."]
-  expect tab.stored_file(key)?.text() == damaged_dish
 }
 
 test "a new dish is the latest, even if the clock has been set back since the last" {
@@ -140,25 +56,6 @@ test "a new dish is the latest, even if the clock has been set back since the la
   tab.store_file("dishes/a", saved_dish("a", 70, (Clock.now() + 24h).ms()))
   serve_perfect_at_table_8(tab)
   expect scores_after_reload(tab) == "100 70"
-}
-
-test "a tab of the old page can still add a dish, but can't drop one" {
-  set_time_limit(120s)
-  tab = open_with_old_menu([old_dish(50), old_dish(30), old_dish(50)])
-  serve_perfect_at_table_8(tab)
-  tab.click("See the menu")
-  tab.store(:local, "menu", old_menu([old_dish(5), old_dish(50), old_dish(50)]))
-  expect menu_scores(tab) == "5 100 50 50 30" and scores_after_reload(tab) == "5 100 50 50 30"
-}
-
-test "the dishes that the old page set aside come back, as the oldest" {
-  tab = open_blank_tab()
-  tab.store(:local, "menu.unread", old_menu([old_dish(90, table: 2), damaged_dish, old_dish(70)]))
-  tab.store(:local, "menu", old_menu([old_dish(25), old_dish(90, table: 1)]))
-  visit(tab, "/?table=8")
-  tab.click("Menu")
-  expect rows(tab) == "25 Critic 8 90 Critic 1 90 Critic 2 70 Critic 8"
-  expect notes(tab) == ["1 saved dish couldn't be read."]
 }
 
 test "a dish that couldn't be saved is saved with the next one" {

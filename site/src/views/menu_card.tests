@@ -1,8 +1,8 @@
 import test_tabs { BrowserTab, TestColor, css, role, wait }
 import ../old_saves { old_dish, old_menu }
 import ../playing {
-  canvas, dollop, dollops, is_balsamic, is_bare, is_beetroot, menu_scores, open_table, plate_tabs,
-  play, save_warning, serve_perfect_at_table_8, six_places,
+  canvas, dollop, dollops, is_balsamic, is_bare, is_beetroot, menu_notes, menu_scores, open_table,
+  plate_tabs, play, save_warning, serve_perfect_at_table_8, six_places,
 }
 import ../rules/critic { Critic }
 
@@ -154,5 +154,5 @@ test "a damaged menu doesn't stop the game" {
   tab.store(:local, "menu", `{"listings":[{"score":"high"}]}`)
   tab.reload()
   tab.click("Menu")
-  expect tab.texts(css(".menu-card .aside")) == ["1 saved dish couldn't be read."]
+  expect menu_notes(tab) == ["1 saved dish couldn't be read."]
 }
