@@ -25,7 +25,7 @@ def next_critic_takes_about_a_second_at_most(start):
             serve(tab, PLATE_A, PLATE_A, PLATE_A)
             if is_reloaded and table == 47353:  # The search has no head start.
                 time.sleep(1)
-                tab.call("Page.close")
+                tab.close()
                 tab = resume(browser)
             seconds = time_next_critic(tab, table)
         print(f"It took {seconds:.2f} s {'straight after a reload' if is_reloaded else 'in play'}.")

@@ -1,9 +1,6 @@
-"""What the scripts beside this one share: a real Chromium, with the built page in its tabs."""
+"""Drives a real Chromium, and serves it the built site. It knows nothing of the game."""
 import contextlib, functools, http.server, json, os, shutil, signal, subprocess, tempfile
 import threading, time
-
-SCORES = "[...document.querySelectorAll('.menu-card h3 b')].map(b => +b.textContent)"
-NOTES = "[...document.querySelectorAll('.menu-card .aside')].map(p => p.textContent)"
 
 
 class Browser:
@@ -42,9 +39,9 @@ class Browser:
 
 
 class Tab:
-    """A window on the page. `first` is JavaScript to run before the page's own."""
+    """A window on the site, once `ready` is true. `first` is JavaScript to run before the page's."""
 
-    def __init__(self, browser, first="", address="/?table=8", ready="document.querySelector('#plate')"):
+    def __init__(self, browser, address, ready, first=""):
         target = browser.call("Target.createTarget", url="about:blank", newWindow=True)["targetId"]
         session = browser.call("Target.attachToTarget", targetId=target, flatten=True)["sessionId"]
         self.call = functools.partial(browser.call, session=session)
@@ -72,40 +69,8 @@ class Tab:
         self.until(f"{button}?.disabled === false")
         self.run(f"setTimeout(() => {button}.click(), {max(at - time.time(), 0) * 1000})")
 
-    def make_third_plate(self):
-        for attempt in range(3):
-            if attempt > 0:
-                self.click("Serve")
-                self.click("Plate it again")
-            self.until("document.querySelector('#plate.armed')")
-            for kind in ["mousePressed", "mouseReleased"]:
-                self.call("Input.dispatchMouseEvent", type=kind, x=420, y=160, button="left")
-        self.until("!document.querySelector('.serve').disabled")
-
-    def hold_disk(self):
-        """Holds up every read until `window.done`, with a write that goes on and on."""
-        self.run("""window.held = window.done = false;
-          indexedDB.databases().then(found => found.forEach(({name}) =>
-          indexedDB.open(name).onsuccess = ({target: {result: db}}) => {
-            const store = db.transaction([...db.objectStoreNames], 'readwrite')
-              .objectStore(db.objectStoreNames[0])
-            const hold = () => { store.count().onsuccess = () => { window.held = true; window.done || hold() } }
-            hold()
-          }))""")
-        self.until("window.held")
-
-    def await_saves(self):
-        """The page asks before it's left, for as long as it has anything that isn't on disk."""
-        self.until("dispatchEvent(new Event('beforeunload', {cancelable: true}))")
-
-    def clear_site_data(self):
-        self.await_saves()
-        self.call("Storage.clearDataForOrigin", origin=self.run("origin"), storageTypes="all")
-
-    def read_menu(self):
-        self.click("Menu")
-        self.until(f"document.querySelector('.menu-card') && !{NOTES}.join().includes('Reading')")
-        return self.run(SCORES)
+    def close(self):
+        self.call("Page.close")
 
 
 class Files(http.server.SimpleHTTPRequestHandler):

@@ -5,8 +5,8 @@
 """
 import time
 
-from chromium import Tab, run_checks
-from cooking import PLATE_A, PLATE_B, PLATE_C, serve
+from chromium import run_checks
+from cooking import PLATE_A, PLATE_B, PLATE_C, open_table, read_menu, serve
 
 REFUSE_COPYING = """Clipboard.prototype.write = Clipboard.prototype.writeText =
     () => Promise.reject(new DOMException('', 'NotAllowedError'))
@@ -14,9 +14,9 @@ REFUSE_COPYING = """Clipboard.prototype.write = Clipboard.prototype.writeText =
 
 
 def a_link_that_cant_be_copied_stays_on_show(start):
-    tab = Tab(start(), first=REFUSE_COPYING)
+    tab = open_table(start(), first=REFUSE_COPYING)
     serve(tab, PLATE_A, PLATE_B, PLATE_C)
-    assert tab.read_menu() == [76]
+    assert read_menu(tab) == [76]
     tab.click("Dare a friend")
     message = f"This browser wouldn't copy the link, which is {tab.run('origin')}/?table=8"
     is_on_show = f"document.querySelector('.toast span')?.innerText == {message!r}"

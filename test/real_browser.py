@@ -6,7 +6,11 @@ a slow or refusing disk, and the real time that a long menu takes.
 """
 import json, math, random, time
 
-from chromium import NOTES, SCORES, Tab, run_checks
+from chromium import run_checks
+from cooking import (
+    MENU_NOTES, MENU_SCORES, PLATE_A, SAVE_WARNING, make, open_table, read_menu, serve,
+)
+from disk import REFUSE_STORAGE, hold_disk, release_disk
 
 
 def old_menu(scores):
@@ -27,73 +31,71 @@ def old_menu(scores):
 
 def await_move(browser, count):
     """Takes the old menu away, and returns a tab that shows `count` dishes without it."""
-    tab = Tab(browser, first="localStorage.clear()")
-    tab.read_menu()
-    tab.until(f"{SCORES}.length == {count}")
+    tab = open_table(browser, first="localStorage.clear()")
+    read_menu(tab)
+    tab.until(f"{MENU_SCORES}.length == {count}")
     return tab
 
 
 def a_dish_outlasts_a_killed_browser(start):
     browser = start()
-    tab = Tab(browser)
-    tab.make_third_plate()
-    tab.click("Serve")
+    tab = open_table(browser)
+    serve(tab, PLATE_A, PLATE_A, PLATE_A)
     tab.until("document.querySelector('#outcome')")
     time.sleep(1)
     browser.kill()
-    assert len(Tab(start()).read_menu()) == 1
+    assert read_menu(open_table(start())) == [25]
 
 
 def tabs_that_finish_at_one_instant_each_keep_their_dish(start):
     browser = start()
-    tabs = [Tab(browser, first=old_menu([90, 70])), Tab(browser)]
+    tabs = [open_table(browser, first=old_menu([90, 70])), open_table(browser)]
     for tab in tabs:
-        tab.make_third_plate()
+        serve(tab, PLATE_A, PLATE_A)
+        make(tab, PLATE_A)
     instant = time.time() + 0.5
     for tab in tabs:
         tab.click("Serve", at=instant)
     for tab in tabs:
         tab.click("See the menu")
-        tab.until(f"{SCORES}.length == 4")
-    assert Tab(browser).read_menu() == tabs[0].run(SCORES) == tabs[1].run(SCORES)
+        tab.until(f"{MENU_SCORES}.length == 4")
+    assert read_menu(open_table(browser)) == tabs[0].run(MENU_SCORES) == tabs[1].run(MENU_SCORES)
 
 
 def the_menu_isnt_called_empty_while_its_being_read(start):
     browser = start()
-    assert Tab(browser, first=old_menu([90])).read_menu() == [90]
+    assert read_menu(open_table(browser, first=old_menu([90]))) == [90]
 
     holder = await_move(browser, 1)
-    holder.hold_disk()
-    tab = Tab(browser)
+    hold_disk(holder)
+    tab = open_table(browser)
     tab.click("Menu")
     tab.until("document.querySelector('.menu-card')")
-    assert tab.run(NOTES) == ["Reading the saved dishes…"]
-    holder.run("window.done = true")
-    tab.until(f"{SCORES}.join() == '90' && {NOTES}.length == 0")
+    assert tab.run(MENU_NOTES) == ["Reading the saved dishes…"]
+    release_disk(holder)
+    tab.until(f"{MENU_SCORES}.join() == '90' && {MENU_NOTES}.length == 0")
 
 
 def a_browser_that_refuses_the_records_still_shows_what_it_can(start):
-    refusal = "IDBFactory.prototype.open = () => { throw new DOMException('', 'SecurityError') }"
-    tab = Tab(start(), first=f"{refusal}; {old_menu([90, 70])}")
-    tab.make_third_plate()
-    tab.click("Serve")
-    tab.until("""document.body.innerText.includes("Your changes couldn't be saved")""")
-    assert tab.read_menu()[1:] == [90, 70]
-    assert tab.run(NOTES) == ["This browser wouldn't open the saved dishes."]
+    tab = open_table(start(), first=f"{REFUSE_STORAGE}; {old_menu([90, 70])}")
+    serve(tab, PLATE_A, PLATE_A, PLATE_A)
+    tab.until(f"document.body.innerText.includes({SAVE_WARNING!r})")
+    assert read_menu(tab) == [25, 90, 70]
+    assert tab.run(MENU_NOTES) == ["This browser wouldn't open the saved dishes."]
 
 
 def a_menu_of_200_opens(start):
     browser = start()
     for half in range(2):  # Local storage has room for only about 140.
-        tab = Tab(browser, first=old_menu(range(100)))
-        assert len(tab.read_menu()) == 100 * (half + 1)
+        tab = open_table(browser, first=old_menu(range(100)))
+        assert len(read_menu(tab)) == 100 * (half + 1)
         witness = await_move(browser, 100 * (half + 1))
         for finished in [tab, witness]:
-            finished.call("Page.close")
+            finished.close()
 
     began = time.time()
-    tab = Tab(browser)
-    assert len(tab.read_menu()) == 200
+    tab = open_table(browser)
+    assert len(read_menu(tab)) == 200
     tab.until("""document.querySelector('.newest canvas').getContext('2d')
       .getImageData(310, 310, 1, 1).data[3]""")
     seconds = time.time() - began

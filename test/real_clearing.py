@@ -5,8 +5,11 @@
 """
 import time
 
-from chromium import Tab, run_checks
-from cooking import PLATE_A, PLATE_B, PLATES, resume, serve, shows, start_season
+from chromium import run_checks
+from cooking import (
+    PLATE_A, PLATE_B, PLATE_TABS, open_table, read_menu, resume, serve, shows, start_season,
+)
+from disk import await_saves, clear_site_data
 
 
 def a_season_outlasts_the_clearing_of_the_sites_data(start):
@@ -15,31 +18,31 @@ def a_season_outlasts_the_clearing_of_the_sites_data(start):
     serve(tab, PLATE_A, PLATE_B, PLATE_A)
     tab.click("Next critic")
     serve(tab, PLATE_A)
-    tab.clear_site_data()
+    clear_site_data(tab)
     serve(tab, PLATE_B)
     assert tab.run(shows("Critic 2 of 5"))
-    tab.await_saves()
+    await_saves(tab)
     for either in [tab, resume(browser)]:
         assert either.run(shows("Critic 2 of 5")) and either.run(shows("Total 76"))
-        assert either.run(PLATES) == "Plate 1 2, Plate 2 29, Plate 3"
-        assert either.read_menu() == [76]
+        assert either.run(PLATE_TABS) == "Plate 1 2, Plate 2 29, Plate 3"
+        assert read_menu(either) == [76]
 
 
 def a_tab_where_the_season_is_waiting_saves_it_again(start):
     browser = start()
     tab = start_season(browser)
     serve(tab, PLATE_A, PLATE_B)
-    tab.await_saves()
-    tab.call("Page.close")
-    dared = Tab(browser, address="/?table=10")
+    await_saves(tab)
+    tab.close()
+    dared = open_table(browser, 10)
     dared.until(shows("Your season is waiting."))
-    dared.clear_site_data()
+    clear_site_data(dared)
     serve(dared, PLATE_A)
-    assert dared.run(PLATES) == "Plate 1 62, Plate 2"
+    assert dared.run(PLATE_TABS) == "Plate 1 62, Plate 2"
 
     # This tab asks before it's left in any case, so a second one shows when the season is back.
-    Tab(browser, address="/?table=10").until(shows("Your season is waiting."))
-    assert resume(browser).run(PLATES) == "Plate 1 25, Plate 2 76, Plate 3"
+    open_table(browser, 10).until(shows("Your season is waiting."))
+    assert resume(browser).run(PLATE_TABS) == "Plate 1 25, Plate 2 76, Plate 3"
 
 
 def a_season_that_was_given_up_stays_cleared(start):
@@ -49,12 +52,12 @@ def a_season_that_was_given_up_stays_cleared(start):
     tab.click("Next critic")
     tab.click("Give up the season")
     tab.click("Give up")
-    tab.clear_site_data()
+    clear_site_data(tab)
     serve(tab, PLATE_B)
     time.sleep(1)
     for either in [tab, resume(browser)]:
         assert either.run("document.querySelectorAll('.season-bar p').length") == 0
-        assert either.read_menu() == []
+        assert read_menu(either) == []
 
 
 run_checks(

@@ -6,8 +6,8 @@ change: the size of the browser's font.
 """
 import itertools
 
-from chromium import Tab, run_checks
-from cooking import PLATE_A, PLATE_B, PLATE_C, serve
+from chromium import run_checks
+from cooking import PLATE_A, PLATE_B, PLATE_C, open_table, serve
 
 # Lists the parts that can't be read. A part can be read if its words stay inside it, and if its
 # corners can be seen all at once. One that's larger than the window may show them one at a time.
@@ -32,7 +32,7 @@ ENDING = ".total, #setback, .sheet footer button"
 
 
 def review_at(browser, table, *plates):
-    tab = Tab(browser, address=f"/?table={table}")
+    tab = open_table(browser, table)
     tab.call("Emulation.setEmulatedMedia",
              features=[{"name": "prefers-reduced-motion", "value": "reduce"}])
     serve(tab, *plates)

@@ -5,8 +5,11 @@
 """
 import time
 
-from chromium import NOTES, Tab, run_checks
-from cooking import PLATE_A, PLATE_B, PLATE_C, serve, start_season
+from chromium import Tab, run_checks
+from cooking import (
+    MENU_NOTES, PLATE_A, PLATE_B, PLATE_C, open_page, open_table, read_menu, serve, start_season,
+)
+from disk import await_saves
 
 # Holds up the reading of the season, or of the records under `slow`, until `window.is_released`.
 HOLD = """slow => {
@@ -43,21 +46,21 @@ WATCH = """window.named = new Set(), window.latest = new Set()
 def watch_menu(browser, slow):
     """Opens the menu at once in a new tab. Returns each best season that it named, and the garnish
     of each dish that it called the latest."""
-    tab = Tab(browser, address="/", first=f"({HOLD})({slow!r}); {WATCH}")
+    tab = open_page(browser, first=f"({HOLD})({slow!r}); {WATCH}")
     tab.click("Menu")
     tab.until("document.querySelector('.menu-card') && window.held")
     time.sleep(0.3)
     tab.run("window.is_released = true")
-    tab.until(f"document.querySelector('.best-season') && !{NOTES}.length")
+    tab.until(f"document.querySelector('.best-season') && !{MENU_NOTES}.length")
     time.sleep(0.3)
     seen = tab.run("[[...named], [...latest]]")
-    tab.call("Page.close")
+    tab.close()
     return seen
 
 
 def change_files(browser, code):
     """Runs JavaScript on `files`, the page's store, from a tab that isn't running the page."""
-    tab = Tab(browser, address="/licenses.txt", ready="location.pathname == '/licenses.txt'")
+    tab = Tab(browser, "/licenses.txt", ready="location.pathname == '/licenses.txt'")
     tab.run("""indexedDB.databases().then(([{name}]) =>
       indexedDB.open(name).onsuccess = ({target: {result: db}}) => {
         const files = db.transaction('files', 'readwrite').objectStore('files')
@@ -65,7 +68,7 @@ def change_files(browser, code):
         %s
       })""" % code)
     tab.until("window.done")
-    tab.call("Page.close")
+    tab.close()
 
 
 def copying(source, target):
@@ -80,8 +83,8 @@ def cook_season(browser, sittings):
         serve(tab, *plates)
     tab.click("The verdict")
     tab.click("Leave the verdict")
-    tab.await_saves()
-    tab.call("Page.close")
+    await_saves(tab)
+    tab.close()
 
 
 def the_menu_names_only_what_it_knows(start):
@@ -91,19 +94,19 @@ def the_menu_names_only_what_it_knows(start):
     cook_season(browser, [[PLATE_A] * 3] * 5)
 
     # The latest dish is now from neither season.
-    tab = Tab(browser)
+    tab = open_table(browser)
     serve(tab, PLATE_C, PLATE_C, PLATE_C)
-    tab.await_saves()
-    tab.call("Page.close")
+    await_saves(tab)
+    tab.close()
 
     slow_parts = ["verdicts/", "dishes/", "season"]
     seen = {slow: watch_menu(browser, slow) for slow in slow_parts}
 
-    tab = Tab(browser, address="/", first=REFUSE_VERDICTS)
-    assert len(tab.read_menu()) == 11
+    tab = open_page(browser, first=REFUSE_VERDICTS)
+    assert len(read_menu(tab)) == 11
     time.sleep(0.3)
     if_refused = tab.run("document.querySelector('.best-season')?.textContent")
-    tab.call("Page.close")
+    tab.close()
 
     # Now 115 is the only verdict that's written, as if a crash had kept back the saved season's 237.
     change_files(browser, "files.delete(IDBKeyRange.bound('verdicts/', 'verdicts0'))")

@@ -6,8 +6,12 @@ one instant, and a slow or refusing disk.
 """
 import time
 
-from chromium import Tab, run_checks
-from cooking import PLATE_A, PLATE_B, PLATES, make, resume, serve, shows, start_season
+from chromium import run_checks
+from cooking import (
+    PLATE_A, PLATE_B, PLATE_TABS, SAVE_WARNING, make, open_page, open_table, read_menu, resume,
+    serve, shows, start_season,
+)
+from disk import REFUSE_STORAGE, hold_disk, release_disk
 
 BEATEN = "document.body.innerText.includes('Another tab served first.')"
 
@@ -17,13 +21,13 @@ def a_season_outlasts_a_killed_browser(start):
     tab = start_season(browser)
     for plates, listed in [([PLATE_A, PLATE_B], []), ([PLATE_A], [76])]:
         serve(tab, *plates)
-        served = tab.run(PLATES)
+        served = tab.run(PLATE_TABS)
         time.sleep(1)
         browser.kill()
         browser = start()
         tab = resume(browser)
-        assert tab.run(PLATES) == served and tab.run(shows("Critic 1 of 5"))
-        assert resume(browser).read_menu() == listed
+        assert tab.run(PLATE_TABS) == served and tab.run(shows("Critic 1 of 5"))
+        assert read_menu(resume(browser)) == listed
 
 
 def of_two_plates_at_one_instant_one_counts(start):
@@ -39,35 +43,35 @@ def of_two_plates_at_one_instant_one_counts(start):
             tab.run("document.querySelectorAll('.toast button').forEach(button => button.click())")
             tab.until(f"!{BEATEN}")
             make(tab, plate)
-        tabs[0].hold_disk()
+        hold_disk(tabs[0])
         for tab in tabs:
             tab.click("Serve")
             tab.until("document.querySelector('#score')")
-        tabs[0].run("window.done = true")
+        release_disk(tabs[0])
         deadline = time.time() + 30
         while not any(beaten := [tab.run(BEATEN) for tab in tabs]):
             assert time.time() < deadline, "neither tab was beaten"
         best = 76 if plates[beaten.index(False)] == PLATE_B else 25
         expected = f"Plate 1 25, {count or f'Plate 2 25, Plate 3 {best}, The secret'}"
         for tab in tabs + [resume(browser)]:
-            assert tab.run(PLATES) == expected
+            assert tab.run(PLATE_TABS) == expected
         assert [tab.run(BEATEN) for tab in tabs] == beaten
 
     for tab in tabs + [resume(browser)]:
-        assert tab.read_menu() == [best]
+        assert read_menu(tab) == [best]
 
 
 def two_seasons_that_start_at_one_instant_become_one(start):
     browser = start()
-    tabs = [Tab(browser, address=f"/?table={table}") for table in [8, 10]]
+    tabs = [open_table(browser, table) for table in [8, 10]]
     for tab in tabs:
         tab.until(shows("Start a season"))
-    tabs[0].hold_disk()
+    hold_disk(tabs[0])
     for tab in tabs:
         tab.click("Start a season")
         tab.until(shows("Critic 1 of 5"))
-    tabs[0].run("window.done = true")
-    late = Tab(browser, address="/?table=1")
+    release_disk(tabs[0])
+    late = open_table(browser, 1)
     late.until(shows("Your season is waiting."))
     critic = resume(browser).run("document.querySelector('h2').textContent")
     for tab in tabs:
@@ -79,14 +83,14 @@ def nobody_is_seated_until_the_season_has_been_read(start):
     holder = start_season(browser)
     serve(holder, PLATE_A)
     resume(browser).until(shows("Plate 2"))
-    holder.hold_disk()
-    tab = Tab(browser, address="/")
+    hold_disk(holder)
+    tab = open_page(browser)
     assert tab.run(shows("Laying the table")) and not tab.run(shows("Start a season"))
     assert not tab.run("!!document.querySelector('#plate.armed')")
-    dared = Tab(browser, address="/?table=10")
+    dared = open_table(browser, 10)
     assert dared.run(shows("Table 10")) and not dared.run(shows("Start a season"))
-    holder.run("window.done = true")
-    tab.until(f"{PLATES} == 'Plate 1 25, Plate 2'")
+    release_disk(holder)
+    tab.until(f"{PLATE_TABS} == 'Plate 1 25, Plate 2'")
 
 
 def a_read_that_fails_once_doesnt_end_the_season(start):
@@ -100,22 +104,21 @@ def a_read_that_fails_once_doesnt_end_the_season(start):
         return this.size > 1 ? Promise.reject(new DOMException('', 'NotReadableError')) : read.call(this)
       }""")
     serve(tab, PLATE_A)
-    tab.until(shows("Your changes couldn't be saved on this device."))
+    tab.until(shows(SAVE_WARNING))
     tab.run("Blob.prototype.arrayBuffer = window.read")
     tab.click("Try again")
-    resume(browser).until(f"{PLATES} == 'Plate 1 25, Plate 2'")
+    resume(browser).until(f"{PLATE_TABS} == 'Plate 1 25, Plate 2'")
 
 
 def a_season_is_played_without_storage_or_without_locks(start):
     browser = start()
-    refusal = "IDBFactory.prototype.open = () => { throw new DOMException('', 'SecurityError') }"
-    Tab(browser, first=refusal, address="/").until(shows("Table "))
-    tab = start_season(browser, first=refusal)
+    open_page(browser, first=REFUSE_STORAGE).until(shows("Table "))
+    tab = start_season(browser, first=REFUSE_STORAGE)
     serve(tab, PLATE_B)
-    tab.until(shows("Your changes couldn't be saved on this device."))
+    tab.until(shows(SAVE_WARNING))
 
     serve(start_season(browser, first="delete Navigator.prototype.locks"), PLATE_A)
-    resume(browser).until(f"{PLATES} == 'Plate 1 25, Plate 2'")
+    resume(browser).until(f"{PLATE_TABS} == 'Plate 1 25, Plate 2'")
 
 
 run_checks(
