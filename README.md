@@ -101,10 +101,10 @@ These are only tested:
 - That a swipe's speed sets how hard it's flung, and that the sauce stretches, breaks and lands as described, at any frame rate. A critic's perfect plate is flung with the same physics as yours, but drops scatter at random, so you can't repeat it exactly.
 - The rest of a review's words. Every barb, headline and closing is checked against the plate or score that it's true of, and so are "Slightly", "Far" and the hour on the clock.
 - That the secret is shown only once a sitting is over, and that you plate the dish that the critic ordered. Page tests check both after every event.
-- All that's under "How the menu is saved". test/real_browser.py kills a real Chromium a second after a sitting, has two tabs finish at one instant, and holds up and refuses the reading of the dishes. It also prints how long a menu of 200 dishes takes, which was 1.4 to 1.9 s from opening a new tab.
-- All that's under "How a season is saved". A generated test has three tabs serve, give up, crash and save in any order, and another also loses the saved season at any moment. test/real_season.py kills a real Chromium a second after a plate, has two tabs serve or start at one instant, and holds up and refuses the reading. test/real_clearing.py clears the site's data under a tab that's playing, and test/real_reading.py watches the menu while each saved file is slow to read.
+- All that's under "How the menu is saved". test/saved_menu.py kills a real Chromium a second after a sitting, has two tabs finish at one instant, and holds up and refuses the reading of the dishes. It also prints how long a menu of 200 dishes takes, which was 1.4 to 1.9 s from opening a new tab.
+- All that's under "How a season is saved". A generated test has three tabs serve, give up, crash and save in any order, and another also loses the saved season at any moment. test/saved_season.py kills a real Chromium a second after a plate, has two tabs serve or start at one instant, and holds up and refuses the reading. test/cleared_data.py clears the site's data under a tab that's playing, and test/slow_reading.py watches the menu while each saved file is slow to read.
 - That "Next critic" takes about a second at most. The search runs in a worker while you cook. slow/longest_search.py times the longest of all, which was 0.05 s in play, and 0.8 s straight after a reload.
-- That at any size of window or font, each remark can be read whole, and the total, the line on going backward and the buttons can be reached, by scrolling if need be. test/real_layout.py tries windows from 320 by 240 up, and fonts from 9 to 72 px.
+- That at any size of window or font, each remark can be read whole, and the total, the line on going backward and the buttons can be reached, by scrolling if need be. test/review_layout.py tries windows from 320 by 240 up, and fonts from 9 to 72 px.
 - That at the ordinary font size, in a window of at least 1280 by 600, a review opens with its first remark, its sum, its total, any line on going backward and its buttons in full view. The later remarks scroll, and where there's less room, the whole review does. A season's progress is in the masthead, and takes no room from it.
 - That at the ordinary font size, at 375 by 667, 844 by 390, 915 by 412 and 932 by 430, the plate, the four readings, the sauces, Serve and Wipe are all in view, in or out of a season.
 - All that the page shows and does. Page tests play it by mouse, touch and keys, up to a perfect 100, and read back the reviews, the gauges, the menu and pixels of the canvas.

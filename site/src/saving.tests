@@ -206,7 +206,7 @@ test "the dishes of a season that was never saved stay on the menu after it" {
 
 const beaten = "Another tab served first."
 
-// test/real_season.py has them serve at the very same instant.
+// test/saved_season.py has them serve at the very same instant.
 test "if two tabs serve the same attempt, one plate counts, and the other tab says so" {
   set_time_limit(180s)
   first = start_season()
@@ -302,7 +302,7 @@ test "a yes to giving up doesn't end a season that's since been replaced, or ear
 
 const unreadable = "The saved season couldn't be read."
 
-// test/real_clearing.py has the browser clear all of the site's data.
+// test/cleared_data.py has the browser clear all of the site's data.
 fn lose_season(tab: BrowserTab, is_damaged: Bool) {
   bytes = (tab.stored_file("season") else panic("no season is saved")).body
   tab.store_file("season", if is_damaged { bytes[..bytes.size / 2] } else { none })

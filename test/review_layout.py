@@ -2,7 +2,7 @@
 """Tries a review on the built page in windows of many sizes, and with what a page test can't
 change: the size of the browser's font.
 
-    stet build && SITE=site/tmp/site test/real_layout.py
+    stet build && SITE=site/tmp/site test/review_layout.py
 """
 import itertools
 

@@ -2,7 +2,7 @@
 """Tries a season on the built page with what a page test can't: a killed browser, tabs that act at
 one instant, and a slow or refusing disk.
 
-    stet build && SITE=site/tmp/site test/real_season.py
+    stet build && SITE=site/tmp/site test/saved_season.py
 """
 import time
 

@@ -1,8 +1,8 @@
 #!/usr/bin/env python3
-"""Tries on the built page what a page test can't: a killed browser, tabs that save at one instant,
-a slow or refusing disk, and the real time that a long menu takes.
+"""Tries the menu on the built page with what a page test can't: a killed browser, tabs that save at
+one instant, a slow or refusing disk, and the real time that a long menu takes.
 
-    stet build && SITE=site/tmp/site test/real_browser.py
+    stet build && SITE=site/tmp/site test/saved_menu.py
 """
 import json, math, random, time
 

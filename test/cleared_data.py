@@ -1,7 +1,7 @@
 #!/usr/bin/env python3
 """Has a real browser clear the site's data under a tab that's playing, which a page test can't.
 
-    stet build && SITE=site/tmp/site test/real_clearing.py
+    stet build && SITE=site/tmp/site test/cleared_data.py
 """
 import time
 

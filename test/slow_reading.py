@@ -1,7 +1,7 @@
 #!/usr/bin/env python3
 """Watches all that the menu says while a real browser is slow to read what's saved.
 
-    stet build && SITE=site/tmp/site test/real_reading.py
+    stet build && SITE=site/tmp/site test/slow_reading.py
 """
 import time
 
