@@ -32,6 +32,11 @@ class Browser:
                 assert "result" in reply, reply
                 return reply["result"]
 
+    def quit(self):
+        """Leaves its profile whole on the disk."""
+        self.call("Browser.close")
+        self.process.wait(timeout=30)
+
     def kill(self):
         if self.process.returncode is None:
             os.killpg(self.process.pid, signal.SIGKILL)
@@ -83,16 +88,30 @@ server = http.server.ThreadingHTTPServer(
 threading.Thread(target=server.serve_forever, daemon=True).start()
 
 
-def run_checks(*checks):
-    """Gives each check a function that starts a browser, always on one profile of its own."""
-    for check in checks:
-        with contextlib.ExitStack() as cleanup:
-            profile = cleanup.enter_context(tempfile.TemporaryDirectory(ignore_cleanup_errors=True))
+@contextlib.contextmanager
+def new_profile():
+    """Gives its folder, and a function that starts a browser on it."""
+    with contextlib.ExitStack() as cleanup:
+        folder = cleanup.enter_context(tempfile.TemporaryDirectory(ignore_cleanup_errors=True))
 
-            def start():
-                browser = Browser(profile)
-                cleanup.callback(browser.kill)
-                return browser
+        def start():
+            browser = Browser(folder)
+            cleanup.callback(browser.kill)
+            return browser
 
-            check(start)
-        print("ok:", check.__name__)
+        yield folder, start
+
+
+def run_checks(*checks, prepare=None):
+    """Gives each check a function that starts a browser, always on one profile of its own. That
+    begins empty, or with whatever `prepare` left in the browser that it was given."""
+    with new_profile() as (prepared, start_preparing):
+        if prepare:
+            browser = start_preparing()
+            prepare(browser)
+            browser.quit()
+        for check in checks:
+            with new_profile() as (folder, start):
+                shutil.copytree(prepared, folder, symlinks=True, dirs_exist_ok=True)
+                check(start)
+            print("ok:", check.__name__)

@@ -1,40 +1,17 @@
 #!/usr/bin/env python3
-"""Watches all that the menu says while a real browser is slow to read what's saved.
+"""Watches all that the menu says while a real browser is slow to read what's saved, or refuses to.
 
     stet build && SITE=site/tmp/site test/slow_reading.py
 """
 import time
 
-from chromium import Tab, run_checks
+from chromium import run_checks
 from cooking import (
     MENU_NOTES, PLATE_A, PLATE_B, PLATE_C, open_page, open_table, read_menu, serve, start_season,
 )
-from disk import await_saves
-
-# Holds up the reading of the season, or of the records under `slow`, until `window.is_released`.
-HOLD = """slow => {
-  const release = async () => {
-    window.held = true
-    while (!window.is_released) await new Promise(wake => setTimeout(wake, 20))
-  }
-  const [{arrayBuffer}, {getAll}] = [Blob.prototype, IDBObjectStore.prototype]
-  if (slow == 'season') Blob.prototype.arrayBuffer = function () {
-    return release().then(() => arrayBuffer.call(this))
-  }
-  IDBObjectStore.prototype.getAll = function (keys) {
-    if (keys?.lower == slow) this.transaction.addEventListener('complete', event => {
-      event.stopImmediatePropagation()
-      release().then(() => this.transaction.dispatchEvent(new Event('complete')))
-    }, {capture: true, once: true})
-    return getAll.apply(this, arguments)
-  }
-}"""
-
-REFUSE_VERDICTS = """const {getAll} = IDBObjectStore.prototype
-  IDBObjectStore.prototype.getAll = function (keys) {
-    if (keys?.lower == 'verdicts/') throw new DOMException('', 'SecurityError')
-    return getAll.apply(this, arguments)
-  }"""
+from disk import (
+    REFUSE_VERDICTS, await_saves, copy_file, holding_up, release_reading, remove_records,
+)
 
 WATCH = """window.named = new Set(), window.latest = new Set()
   new MutationObserver(() => {
@@ -44,35 +21,23 @@ WATCH = """window.named = new Set(), window.latest = new Set()
 
 
 def watch_menu(browser, slow):
-    """Opens the menu at once in a new tab. Returns each best season that it named, and the garnish
-    of each dish that it called the latest."""
-    tab = open_page(browser, first=f"({HOLD})({slow!r}); {WATCH}")
+    """Opens the menu at once in a new tab, while `slow` is still being read. Returns each best
+    season that it named, and the garnish of each dish that it called the latest."""
+    tab = open_page(browser, first=f"{holding_up(slow)}; {WATCH}")
     tab.click("Menu")
     tab.until("document.querySelector('.menu-card') && window.held")
     time.sleep(0.3)
-    tab.run("window.is_released = true")
+    release_reading(tab)
     tab.until(f"document.querySelector('.best-season') && !{MENU_NOTES}.length")
     time.sleep(0.3)
-    seen = tab.run("[[...named], [...latest]]")
+    seen = tab.run("({best: [...named], latest: [...latest]})")
+    await_saves(tab)
     tab.close()
     return seen
 
 
-def change_files(browser, code):
-    """Runs JavaScript on `files`, the page's store, from a tab that isn't running the page."""
-    tab = Tab(browser, "/licenses.txt", ready="location.pathname == '/licenses.txt'")
-    tab.run("""indexedDB.databases().then(([{name}]) =>
-      indexedDB.open(name).onsuccess = ({target: {result: db}}) => {
-        const files = db.transaction('files', 'readwrite').objectStore('files')
-        files.transaction.oncomplete = () => { db.close(); window.done = true }
-        %s
-      })""" % code)
-    tab.until("window.done")
-    tab.close()
-
-
-def copying(source, target):
-    return f"files.get({source!r}).onsuccess = e => files.put({{...e.target.result, key: {target!r}}})"
+def expect_only_the_truth(seen):
+    assert seen == {"best": [237], "latest": ["with saffron cream"]}, seen
 
 
 def cook_season(browser, sittings):
@@ -87,35 +52,60 @@ def cook_season(browser, sittings):
     tab.close()
 
 
-def the_menu_names_only_what_it_knows(start):
-    browser = start()
+def cook_two_seasons_and_a_dish(browser):
+    """The first season makes 237, and the one that's left saved makes 115. The latest dish is from
+    neither, and is the only one with saffron cream."""
     cook_season(browser, [[PLATE_A, PLATE_B, PLATE_A]] * 4 + [[PLATE_A] * 3])
-    change_files(browser, copying("season", "the first season"))
+    copy_file(browser, "season", "the first season")
     cook_season(browser, [[PLATE_A] * 3] * 5)
-
-    # The latest dish is now from neither season.
     tab = open_table(browser)
     serve(tab, PLATE_C, PLATE_C, PLATE_C)
     await_saves(tab)
     tab.close()
 
-    slow_parts = ["verdicts/", "dishes/", "season"]
-    seen = {slow: watch_menu(browser, slow) for slow in slow_parts}
 
-    tab = open_page(browser, first=REFUSE_VERDICTS)
+def the_menu_waits_for_slow_verdicts(start):
+    expect_only_the_truth(watch_menu(start(), slow="verdicts/"))
+
+
+def the_menu_waits_for_slow_dishes(start):
+    expect_only_the_truth(watch_menu(start(), slow="dishes/"))
+
+
+def the_menu_waits_for_a_slow_season(start):
+    expect_only_the_truth(watch_menu(start(), slow="season"))
+
+
+def no_best_season_is_named_if_the_verdicts_are_refused(start):
+    tab = open_page(start(), first=REFUSE_VERDICTS)
     assert len(read_menu(tab)) == 11
     time.sleep(0.3)
-    if_refused = tab.run("document.querySelector('.best-season')?.textContent")
-    tab.close()
-
-    # Now 115 is the only verdict that's written, as if a crash had kept back the saved season's 237.
-    change_files(browser, "files.delete(IDBKeyRange.bound('verdicts/', 'verdicts0'))")
-    assert watch_menu(browser, "season")[0] == [115]
-    change_files(browser, copying("the first season", "season"))
-    seen["season, after a crash"] = watch_menu(browser, "season")
-
-    assert all(it == [[237], ["with saffron cream"]] for it in seen.values()), (seen, if_refused)
-    assert if_refused is None
+    assert tab.run("document.querySelector('.best-season')?.textContent") is None
 
 
-run_checks(the_menu_names_only_what_it_knows)
+def with_no_verdict_written_the_saved_season_is_the_best(start):
+    browser = start()
+    remove_records(browser, "verdicts")
+    seen = watch_menu(browser, slow="season")
+    assert seen["best"] == [115], seen
+
+
+def a_worse_season_isnt_named_while_a_better_one_is_being_read(start):
+    # Opening the page writes the verdict of 115. Then the season of 237 is put back without its
+    # verdict, as if a crash had kept that from being written.
+    browser = start()
+    remove_records(browser, "verdicts")
+    watch_menu(browser, slow="season")
+    copy_file(browser, "the first season", "season")
+    expect_only_the_truth(watch_menu(browser, slow="season"))
+
+
+run_checks(
+    the_menu_waits_for_slow_verdicts,
+    the_menu_waits_for_slow_dishes,
+    the_menu_waits_for_a_slow_season,
+    no_best_season_is_named_if_the_verdicts_are_refused,
+    with_no_verdict_written_the_saved_season_is_the_best,
+    a_worse_season_isnt_named_while_a_better_one_is_being_read,
+    prepare=cook_two_seasons_and_a_dish,
+)
