@@ -19,7 +19,7 @@ pub data Readings {
   space: Size,
   // How many small drops lie by themselves.
   spots: Size,
-  // The length of the longest unbroken strand, in millimeters.
+  // The length of the longest unbroken stretch of sauce, in millimeters.
   sweep: Size,
 }
 

@@ -1,4 +1,5 @@
-// How the beads that have come down settle into strokes and drops.
+// How the beads that have come down spread into dabs. unbroken.stet decides which of those make one
+// stroke.
 import math { pi }
 import random { Rng }
 import ./dish { Morsel }
@@ -6,9 +7,7 @@ import ./flick { Flick }
 import ./plating { Dab, Radius, Splash, Stroke }
 import ./sauce { Sauce }
 import ./strand { Bead, Strand }
-
-// Beads that end up this far apart have parted, as when they slide off opposite sides of the food.
-const longest_band = 18.0
+import ./unbroken { strokes_along }
 
 // Anything thinner could slip between the critic's millimeters, and be seen but not measured.
 const least_radius = 1.2
@@ -29,22 +28,7 @@ pub fn splash_of(strand: Strand) -> Splash {
 }
 
 pub fn strokes_of(beads: [Bead]) -> List<Stroke> {
-  dabs = beads.map(bead => Dab { at: bead.at, radius: pooled_radius(bead, beads) })
-  var strokes = List<Stroke>(), start = 0
-  for i in 0..dabs.size {
-    if i + 1 == dabs.size or not is_unbroken(dabs[i], dabs[i + 1], beads[i].is_joined) {
-      strokes.push(Stroke { dabs: dabs[start..=i] })
-      start = i + 1
-    }
-  }
-
-  strokes
-}
-
-// Pieces that snapped in the air run together again if they land touching.
-fn is_unbroken(dab: Dab, next: Dab, is_joined: Bool) -> Bool {
-  gap = dab.at.distance_to(next.at)
-  gap < dab.radius + next.radius or (is_joined and gap < longest_band)
+  strokes_along(beads, beads.map(bead => Dab { at: bead.at, radius: pooled_radius(bead, beads) }))
 }
 
 // A bead spreads until its disc has room for the sauce of every bead in it. So a strand that's

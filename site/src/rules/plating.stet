@@ -12,7 +12,7 @@ pub type Radius = F64 where 0.0 < it <= 100.0
 // A disc of sauce.
 pub data Dab is Json { at: Point, radius: Radius }
 
-// An unbroken piece of sauce: its dabs, and a tapering band from each one to the next.
+// Sauce that landed in one piece: its dabs, and a tapering band from each one to the next.
 pub data Stroke is Json { dabs: List<Dab> }
 
 // All that one spoonful left behind.

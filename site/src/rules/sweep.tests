@@ -2,9 +2,9 @@ import math { tau }
 import ./critic { order_at }
 import ./grid { Grid }
 import ./helpers { beetroot_ribbon }
-import ./plating { Splash }
+import ./plating { Splash, Stroke }
 import ./point { point, polar }
-import ./dish { Dish }
+import ./dish { Dish, is_china }
 
 fn longest(plating: Plating) -> F64 { sweeps(plating).map(sweep => sweep.length()).max() else 0.0 }
 
