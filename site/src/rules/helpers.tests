@@ -1,4 +1,5 @@
 import random
+import ./aspect { Readings }
 import ./critic { Critic, TableNumber }
 import ./dish { Dish }
 import ./flick { Flick }
@@ -8,6 +9,7 @@ import ./point { Point, point }
 import ./sauce { Sauce }
 import ./season { Season }
 import ./sitting { Docket }
+import ./survey { survey }
 
 // For a test that doesn't tell plates apart.
 pub const docket = Docket { id: "a", time: 1 }
@@ -16,6 +18,19 @@ pub const docket = Docket { id: "a", time: 1 }
 pub fn pool_on(dish: Dish, radius: F64 = 20.0) -> Plating {
   stroke = Stroke { dabs: [Dab { at: point(0.0, -90.0), radius }] }
   Plating { dish, splashes: [Splash { sauce: :beetroot, strokes: [stroke] }] }
+}
+
+pub fn stroke_through(radius: F64, places: [(F64, F64)]) -> Stroke {
+  Stroke { dabs: places.map(((x, y)) => Dab { at: point(x, y), radius }) }
+}
+
+pub fn drop(x: F64, y: F64, radius: F64) -> Stroke { stroke_through(radius, [(x, y)]) }
+
+// The plate's area is 61,575 mm², and the three ravioli cover 6,871 of that. They're centered on
+// (-32, -24), (34, -12) and (-8, 40), and each has a radius of 27.
+pub fn measure(strokes: List<Stroke>) -> Readings? {
+  plating = Plating { dish: :ravioli, splashes: [Splash { sauce: :chili, strokes }] }
+  survey(plating).map(found => found.readings())
 }
 
 // A straight, gentle swipe.

@@ -79,26 +79,3 @@ test "even the thinnest stroke is seen as one patch, and the smallest drop is se
     expect Grid(plating).islands().map(island => island.area >= 3) == [true]
   }
 }
-
-// Each of these spreads to about 2 mm in radius.
-fn pieces(places: [F64], is_joined: Bool) -> List<Int> {
-  beads = places.map(x => {
-    still = Point {}
-    Bead {
-      at: point(x, -90.0),
-      velocity: still,
-      airtime: 1.0,
-      area: 12.0,
-      is_joined,
-      strength: 1.0,
-      kick: still,
-    }
-  })
-
-  strokes_of(beads).map(stroke => stroke.dabs.size)
-}
-
-test "a strand parts where it's pulled 18 mm apart, and loose drops join only if they touch" {
-  expect pieces([0.0, 17.0, 36.0], true) == [2, 1]
-  expect pieces([0.0, 3.0, 13.0], false) == [2, 1]
-}

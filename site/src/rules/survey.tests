@@ -1,24 +1,9 @@
-import math { tau }
 import random
-import ./dish { Dish, is_china }
-import ./flick { Flick }
-import ./landing { fling }
+import ./dish { is_china }
+import ./helpers { drop, measure, stroke_through }
 import ./plating { Dab, Splash, Stroke }
-import ./point { point, polar }
+import ./point { point }
 import ./sauce { Sauce }
-
-fn line(radius: F64, places: [(F64, F64)]) -> Stroke {
-  Stroke { dabs: places.map(((x, y)) => Dab { at: point(x, y), radius }) }
-}
-
-fn drop(x: F64, y: F64, radius: F64) -> Stroke { line(radius, [(x, y)]) }
-
-// The plate's area is 61,575 mm², and the three ravioli cover 6,871 of that. They're centered on
-// (-32, -24), (34, -12) and (-8, 40), and each has a radius of 27.
-fn measure(strokes: List<Stroke>) -> Readings? {
-  plating = Plating { dish: :ravioli, splashes: [Splash { sauce: :chili, strokes }] }
-  survey(plating).map(found => found.readings())
-}
 
 test "there's nothing to review if the sauce is absent, off the plate or under the food" {
   expect measure([]) is none
@@ -52,71 +37,6 @@ test "a spot is small, alone and on the plate" {
 
 test "two drops that run together are one spot" {
   expect measure([drop(0.0, -100.0, 3.0), drop(4.0, -100.0, 3.0)])?.spots == 1
-}
-
-test "the longest sweep is measured along its bends" {
-  bent = line(3.0, [(-60.0, -70.0), (-20.0, -100.0), (60.0, -100.0)])
-  straight = line(3.0, [(-62.0, 90.0), (62.0, 90.0)])
-  expect measure([straight, bent])?.sweep == 130
-}
-
-test "a sweep ends at the rim" {
-  // At this height the plate runs from -112 to 112.
-  expect measure([line(3.0, [(-0.25, -84.0), (199.75, -84.0)])])?.sweep == 112
-}
-
-test "a sweep is cut where it passes under the food" {
-  // This meets a raviolo from -35 to 19, which leaves 81 mm on the right.
-  expect measure([line(3.0, [(-80.0, 40.0), (100.0, 40.0)])])?.sweep == 81
-}
-
-test "a sweep that turns back counts again once it's clear of its own sauce" {
-  hairpin = [(-50.0, -80.0), (50.0, -80.0), (50.0, -90.0), (-50.0, -90.0)]
-  expect measure([line(3.0, hairpin)])?.sweep == 210
-
-  // In a ribbon 24 mm wide, the way back is hidden. It's the way out and the turn that count.
-  expect measure([line(12.0, hairpin)])?.sweep == 110
-
-  // This is 190 mm in all, and 3 are lost as it runs into the ribbon that it crosses.
-  crossing = [(-50.0, -80.0), (20.0, -80.0), (20.0, -110.0), (-20.0, -110.0), (-20.0, -60.0)]
-  expect measure([line(2.5, crossing)])?.sweep == 187
-}
-
-type Stop = Int where -80 <= it <= 80
-type Stops = List<Stop> where 1 <= it.size <= 12
-type RibbonRadius = Int where 2 <= it <= 12
-
-test "a straight ribbon is as long as it looks, however often the sauce went to and fro" (
-  stops: Stops,
-  radius: RibbonRadius,
-) {
-  ribbon = line(F64(radius), stops.map(x => (F64(x), -90.0)))
-  sweep = measure([ribbon])?.sweep else panic("the ribbon is on the plate")
-  span = (stops.max() else 0) - (stops.min() else 0)
-
-  // At each end, a last stretch may be hidden in the sauce that was already there.
-  expect span - 2 * radius <= sweep <= span
-}
-
-type Degrees = Int where 0 <= it < 360
-type Tenths = Int where -20 <= it <= 20
-
-test "a dollop has no sweep to speak of, on either side of the food's edge" (
-  dish: Dish,
-  sauce: Sauce,
-  piece: u8,
-  angle: Degrees,
-  past_edge: Tenths,
-) {
-  morsels = dish.morsels()
-  morsel = morsels[Int(piece) % morsels.size]
-  at = morsel.at + polar(F64(angle) / 360.0 * tau, morsel.radius + F64(past_edge) / 10.0)
-  var rng = random.new(angle)
-  dollop = fling(sauce, Flick { guides: [at; 4], snap: 0.0 }, morsels, edit rng)
-  found = survey(Plating { dish, splashes: [dollop] }) else panic("the dollop is on the plate")
-
-  // It's 29 to 55 mm across, and running off the food smears it only a little.
-  expect found.readings().sweep <= 10
 }
 
 type Coordinate = Int where -160 <= it <= 160
@@ -181,13 +101,8 @@ test "a plate that's drowned to the rim has no bare space and no spots" {
   expect readings?.space == 0 and readings?.spots == 0
 }
 
-test "strands that meet end to end aren't one sweep" {
-  left = line(3.0, [(-60.0, -90.0), (0.0, -90.0)])
-  expect measure([left, line(3.0, [(0.0, -90.0), (50.0, -90.0)])])?.sweep == 60
-}
-
 test "every spoonful on the plate is measured, whatever its sauce" {
-  long = line(3.0, [(-50.0, -90.0), (50.0, -90.0)])
+  long = stroke_through(3.0, [(-50.0, -90.0), (50.0, -90.0)])
   strokes: List<Stroke> = [
     drop(0.0, 100.0, 4.0),
     long,

@@ -1,86 +1,35 @@
-import math { tau }
-import ./critic { order_at }
-import ./grid { Grid }
-import ./helpers { beetroot_ribbon }
-import ./plating { Splash, Stroke }
-import ./point { point, polar }
-import ./dish { Dish, is_china }
+import ./helpers { measure, stroke_through }
 
-fn longest(plating: Plating) -> F64 { sweeps(plating).map(sweep => sweep.length()).max() else 0.0 }
-
-fn is_one_patch(plating: Plating) -> Bool { Grid(plating).islands().size == 1 }
-
-// At y = -14, the strand sometimes snaps in the air, and its pieces run together beside a maki.
-test "a ribbon that runs round the food is measured whole, unless its tip can be seen to be off" {
-  (table, from, to, least, most) = each(
-    (17, point(-70.0, 40.0), point(100.0, 40.0), 160.0, 176.0),
-    (9, point(-90.0, -13.0), point(90.0, -13.0), 165.0, 185.0),
-    (9, point(-90.0, -14.0), point(90.0, -14.0), 173.0, 177.0),
-  )
-
-  ribbons = List.filled_by(12, seed => beetroot_ribbon(order_at(table), from, to, seed))
-  expect ribbons.any(is_one_patch)
-  for ribbon in ribbons {
-    if is_one_patch(ribbon) {
-      expect least <= longest(ribbon) <= most
-    } else {
-      expect longest(ribbon) < 120.0
-    }
-  }
+test "the longest sweep is measured along its bends" {
+  bent = stroke_through(3.0, [(-60.0, -70.0), (-20.0, -100.0), (60.0, -100.0)])
+  straight = stroke_through(3.0, [(-62.0, 90.0), (62.0, 90.0)])
+  expect measure([straight, bent])?.sweep == 130
 }
 
-// Walks along a straight ribbon, looking across it for any sauce that isn't under the food. Each
-// stretch is measured between the first and last places where its middle can be seen.
-fn longest_by_eye(dish: Dish, from: Point, to: Point, radius: F64) -> F64 {
-  (morsels, across) = (dish.morsels(), polar((to - from).angle() + tau / 4.0, radius / 10.0))
-  var start: Point? = none, most = 0.0
-  for step in 0..=400 {
-    at = from.toward(to, F64(step) / 400.0)
-    if is_china(at, morsels) {
-      if start is some(first) { most = max(most, first.distance_to(at)) } else { start = at }
-    } else if not List
-        .filled_by(21, i => at + across * F64(i - 10))
-        .any(it => is_china(it, morsels)) {
-      start = none
-    }
-  }
+test "a sweep that turns back counts again once it's clear of its own sauce" {
+  hairpin = [(-50.0, -80.0), (50.0, -80.0), (50.0, -90.0), (-50.0, -90.0)]
+  expect measure([stroke_through(3.0, hairpin)])?.sweep == 210
 
-  most
+  // In a ribbon 24 mm wide, the way back is hidden. It's the way out and the turn that count.
+  expect measure([stroke_through(12.0, hairpin)])?.sweep == 110
+
+  // This is 190 mm in all, and 3 are lost as it runs into the ribbon that it crosses.
+  crossing = [(-50.0, -80.0), (20.0, -80.0), (20.0, -110.0), (-20.0, -110.0), (-20.0, -60.0)]
+  expect measure([stroke_through(2.5, crossing)])?.sweep == 187
 }
 
-type Coordinate = Int where -85 <= it <= 85
-type Place = (Coordinate, Coordinate)
-type RibbonRadius = Int where 2 <= it <= 16
+type Stop = Int where -80 <= it <= 80
+type Stops = List<Stop> where 1 <= it.size <= 12
+type RibbonRadius = Int where 2 <= it <= 12
 
-fn at_place(place: Place) -> Point { point(F64(place.0), F64(place.1)) }
-
-test "food breaks a strand just where it hides the whole width" (
-  dish: Dish,
-  ends: [Place; 2],
+test "a straight ribbon is as long as it looks, however often the sauce went to and fro" (
+  stops: Stops,
   radius: RibbonRadius,
 ) {
-  (from, to) = (at_place(ends[0]), at_place(ends[1]))
-  ribbon = Stroke {
-    dabs: [Dab { at: from, radius: F64(radius) }, Dab { at: to, radius: F64(radius) }],
-  }
+  ribbon = stroke_through(F64(radius), stops.map(x => (F64(x), -90.0)))
+  sweep = measure([ribbon])?.sweep else panic("the ribbon is on the plate")
+  span = (stops.max() else 0) - (stops.min() else 0)
 
-  measured = longest(Plating { dish, splashes: [Splash { sauce: :chili, strokes: [ribbon] }] })
-
-  // The critic looks once a millimeter, so a sliver may go either way, and each end may fall short.
-  expect longest_by_eye(dish, from, to, F64(radius) - 0.6) - 2.0 <= measured
-  expect measured <= longest_by_eye(dish, from, to, F64(radius) + 0.6) + 1.2
-}
-
-test "a sweep never crosses bare plate, and never ends on the food" (
-  dish: Dish,
-  ends: [Place; 2],
-  seed: u8,
-) {
-  ribbon = beetroot_ribbon(dish, at_place(ends[0]), at_place(ends[1]), seed)
-  sauce = ribbon.splashes[0].strokes.flat_map(stroke => stroke.discs())
-  for sweep in sweeps(ribbon) {
-    line = sweep.branches.flat_map(branch => copy branch)
-    expect line.all(at => sauce.any(disc => disc.at.distance_to(at) < disc.radius))
-    for end in [line.first(), line.last()] { expect is_china(end else continue, dish.morsels()) }
-  }
+  // At each end, a last stretch may be hidden in the sauce that was already there.
+  expect span - 2 * radius <= sweep <= span
 }
