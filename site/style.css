@@ -5,14 +5,29 @@
 :root {
   color-scheme: light;
   --font-heading: "Iowan Old Style", "Palatino Linotype", Palatino, Georgia, "Liberation Serif", serif;
+
+  /* The dining room and the menu: ink, pen and pencil on paper. */
   --cream: #f8f1e1;
-  --gold: #e8c477;
   --ink: #2a2019;
   --faded-ink: #6d5d4c;
   --rule: #dccdb0;
   --red-pen: #b3202c;
-  --blue-pencil: #1450d2;
+  --pale-red-pen: #c9575e;
   --green-pen: #2c6e3f;
+  --blue-pencil: #1450d2;
+  --pencil-wash: rgb(20 80 210 / 0.08);
+  --faint-pencil-wash: rgb(20 80 210 / 0.05);
+
+  /* The masthead, the kitchen and the verdict: light words on a dark ground, with brass trim. */
+  --bottle-green: #12211d;
+  --sheer-bottle-green: rgb(18 33 29 / 0.94);
+  --linen: #d8c8ae;
+  --faded-linen: #c4b195;
+  --pale-pencil: #b9d0ff;
+  --gold: #e8c477;
+  --gold-glow: #e8c477aa;
+  --brass: #c39a4a;
+  --dark-brass: #6d5020;
 }
 
 body { background: var(--cream); }
@@ -36,7 +51,7 @@ body { background: var(--cream); }
   gap: 0.25rem;
   min-height: 3.25rem;
   padding: 0 0.75rem 0 1.25rem;
-  background: #12211d;
+  background: var(--bottle-green);
   color: var(--cream);
 }
 .masthead h1 { margin: 0 auto 0 0; font-size: 1.5rem; font-weight: 600; white-space: nowrap; }

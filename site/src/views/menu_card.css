@@ -5,7 +5,7 @@
   border-radius: 0.25rem;
   background: var(--cream);
   color: var(--ink);
-  border: 6px double #c39a4a;
+  border: 6px double var(--brass);
   box-shadow: 0 0 0 0.4rem var(--cream), 0 1rem 3rem rgb(0 0 0 / 0.5);
   font-family: var(--font-heading);
 }

@@ -35,7 +35,9 @@ small:last-child { justify-self: end; }
 .track > * { position: absolute; }
 
 .zone { height: 100%; border-radius: 1rem; }
-.wrong { background: repeating-linear-gradient(-45deg, #c9575e 0 2px, #eccdbf 2px 5px); }
+.wrong {
+  background: repeating-linear-gradient(-45deg, var(--pale-red-pen) 0 2px, #eccdbf 2px 5px);
+}
 .wanted {
   top: -0.25rem;
   height: 1.1rem;

@@ -40,9 +40,9 @@ li:nth-child(4) { animation-delay: 1.05s; }
   text-align: start;
 }
 .remark:focus-visible { outline-offset: -2px; }
-.remark:hover { background: rgb(20 80 210 / 0.05); }
+.remark:hover { background: var(--faint-pencil-wash); }
 .remark[aria-pressed="true"] {
-  background: rgb(20 80 210 / 0.08);
+  background: var(--pencil-wash);
   box-shadow: inset 3px 0 var(--blue-pencil);
 }
 .remark[aria-pressed="true"] .aspect { color: var(--blue-pencil); }

@@ -8,9 +8,9 @@
 
 p { margin: 0; white-space: nowrap; }
 #progress { color: var(--gold); font: italic 600 1.15rem var(--font-heading); }
-#season-total { color: #d8c8ae; font-size: 0.85rem; }
+#season-total { color: var(--linen); font-size: 0.85rem; }
 #season-total b { color: var(--cream); font: 700 1.25rem / 1 var(--font-heading); }
-.aside { color: #d8c8ae; font: italic 0.95rem / 1.1 var(--font-heading); white-space: normal; }
+.aside { color: var(--linen); font: italic 0.95rem / 1.1 var(--font-heading); white-space: normal; }
 
 /* Each sitting is a little plate, which gets its score when the critic has finished. */
 ol { display: flex; gap: 0.25rem; margin: 0; padding: 0; list-style: none; }
@@ -29,7 +29,7 @@ li {
 .finished { border: 0; background: var(--cream); color: var(--ink); }
 
 .start { flex: none; background: var(--gold); color: var(--ink); font-weight: 700; }
-.give-up { color: #d8c8ae; font-size: 0.8rem; }
+.give-up { color: var(--linen); font-size: 0.8rem; }
 .give-up:not(:hover) { background: none; }
 
 @media (max-width: 56rem), (max-width: 60rem) and (max-height: 32rem) {

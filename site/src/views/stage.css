@@ -16,9 +16,9 @@ canvas:focus-visible { outline: 2px solid var(--gold); outline-offset: -3px; }
   max-width: 94%;
   margin: 0;
   padding: 0.5rem 1.2rem 0.6rem;
-  border: 1px solid #c39a4a;
+  border: 1px solid var(--brass);
   border-radius: 0.5rem;
-  background: rgb(18 33 29 / 0.94);
+  background: var(--sheer-bottle-green);
   color: var(--cream);
   font-size: 0.85rem;
   text-align: center;

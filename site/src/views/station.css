@@ -6,7 +6,7 @@
   gap: 0.5rem 1.5rem;
   min-height: 7.3rem;
   padding: 0.6rem 1.25rem;
-  border-top: 2px solid #6d5020;
+  border-top: 2px solid var(--dark-brass);
   background: linear-gradient(#33241a, #21170f);
   color: var(--cream);
 }
@@ -21,8 +21,8 @@
   margin: 0;
 }
 .readings div { display: block; text-align: center; white-space: nowrap; }
-dt { color: #c4b195; font-size: 0.7rem; line-height: 1.2; }
-dd { margin: 0; color: #b9d0ff; font-size: 1rem; font-weight: 700; line-height: 1.2; }
+dt { color: var(--faded-linen); font-size: 0.7rem; line-height: 1.2; }
+dd { margin: 0; color: var(--pale-pencil); font-size: 1rem; font-weight: 700; line-height: 1.2; }
 
 .pots { display: flex; gap: 0.25rem; }
 
@@ -46,7 +46,7 @@ dd { margin: 0; color: #b9d0ff; font-size: 1rem; font-weight: 700; line-height: 
 }
 .pot:hover svg { scale: 1.06; }
 .pot span { text-transform: capitalize; }
-.pot small { color: #c4b195; font: italic 0.8rem var(--font-heading); }
+.pot small { color: var(--faded-linen); font: italic 0.8rem var(--font-heading); }
 .pot[aria-pressed="true"] { background: none; color: var(--gold); font-weight: 600; }
 .pot[aria-pressed="true"] svg { box-shadow: 0 0 0 2px #2a1d14, 0 0 0 4px var(--gold); }
 .glint { fill: none; stroke: rgb(255 255 255 / 0.6); stroke-width: 1.6; stroke-linecap: round; }
@@ -62,8 +62,8 @@ dd { margin: 0; color: #b9d0ff; font-size: 1rem; font-weight: 700; line-height: 
 }
 
 .caption { flex: 1; margin: 0; font: italic 1.2rem / 1.35 var(--font-heading); text-align: center; }
-.caption b { display: block; color: #b9d0ff; font-weight: 400; }
-.caption small { color: #c4b195; font: 0.8rem var(--font-sans); }
+.caption b { display: block; color: var(--pale-pencil); font-weight: 400; }
+.caption small { color: var(--faded-linen); font: 0.8rem var(--font-sans); }
 
 .spoonfuls {
   display: grid;
@@ -71,7 +71,7 @@ dd { margin: 0; color: #b9d0ff; font-size: 1rem; font-weight: 700; line-height: 
   min-width: 6.6rem;
   margin: 0;
   font-size: 0.8rem;
-  color: #d8c8ae;
+  color: var(--linen);
 }
 .pips { display: flex; gap: 0.3rem; }
 .pips i {
@@ -108,5 +108,5 @@ dd { margin: 0; color: #b9d0ff; font-size: 1rem; font-weight: 700; line-height: 
 }
 
 @media (max-width: 60rem) and (max-height: 32rem) and (orientation: landscape) {
-  .station { border-top: 0; border-left: 2px solid #6d5020; }
+  .station { border-top: 0; border-left: 2px solid var(--dark-brass); }
 }

@@ -2,10 +2,10 @@
   width: min(58rem, 100vw - 2rem);
   max-width: none;
   padding: 1.1rem clamp(0.75rem, 4vw, 2.5rem);
-  border: 6px double #c39a4a;
+  border: 6px double var(--brass);
   border-radius: 0.25rem;
-  background: radial-gradient(ellipse at 50% 20%, #2a4d43, #12211d 75%);
-  box-shadow: 0 0 0 0.4rem #12211d, 0 1rem 3rem rgb(0 0 0 / 0.6);
+  background: radial-gradient(ellipse at 50% 20%, #2a4d43, var(--bottle-green) 75%);
+  box-shadow: 0 0 0 0.4rem var(--bottle-green), 0 1rem 3rem rgb(0 0 0 / 0.6);
   color: var(--cream);
   font-family: var(--font-heading);
   text-align: center;
@@ -16,7 +16,7 @@
 hgroup { display: block; outline: none; }
 hgroup p, .losses h3 {
   margin: 0;
-  color: #d8c8ae;
+  color: var(--linen);
   font: 0.75rem var(--font-heading);
   letter-spacing: 0.3em;
   text-transform: uppercase;
@@ -42,10 +42,10 @@ li { margin: 0; }
 .courses :global(canvas) { max-width: max(20vh, 5rem); margin-inline: auto; }
 .courses b { color: var(--gold); font-size: 1.5rem; }
 cite { color: inherit; font-size: 0.95rem; }
-small { color: #c4b195; font-size: 0.8rem; }
+small { color: var(--faded-linen); font-size: 0.8rem; }
 
 #season-sum {
-  border-top: 3px double #c39a4a;
+  border-top: 3px double var(--brass);
   padding-top: 0.4rem;
   font-size: clamp(0.95rem, 4.2vw, 1.5rem);
   line-height: 1;
@@ -62,17 +62,25 @@ small { color: #c4b195; font-size: 0.8rem; }
 }
 .award { font-size: 3.2rem; line-height: 1; }
 .award h3 { margin: 0.2rem 0; font: italic 600 1.15rem / 1.2 var(--font-heading); }
-.outcome p { margin: 0; color: #d8c8ae; font-size: 1rem; }
+.outcome p { margin: 0; color: var(--linen); font-size: 1rem; }
 
 .stars { display: inline-flex; vertical-align: middle; }
 .stars svg { width: 1em; height: 1em; fill: none; stroke: #8d7f62; stroke-linejoin: round; }
 .stars .earned { fill: #f0be45; stroke: #b88a25; }
-.award .earned { filter: drop-shadow(0 0 0.6rem #e8c477aa); animation: shine 0.6s 1.5s backwards; }
+.award .earned {
+  filter: drop-shadow(0 0 0.6rem var(--gold-glow));
+  animation: shine 0.6s 1.5s backwards;
+}
 .award .earned:nth-child(2) { animation-delay: 1.8s; }
 .award .earned:nth-child(3) { animation-delay: 2.1s; }
 
 .losses li { display: grid; grid-template-columns: 1fr auto; text-align: start; line-height: 1.5; }
-.losses i { grid-column: 1 / -1; height: 0.25rem; border-radius: 1rem; background: #c9575e; }
+.losses i {
+  grid-column: 1 / -1;
+  height: 0.25rem;
+  border-radius: 1rem;
+  background: var(--pale-red-pen);
+}
 
 footer { justify-content: center; font-family: var(--font-sans); }
 .leave { min-height: 2.75rem; background: var(--gold); color: var(--ink); font-weight: 700; }
