@@ -42,10 +42,3 @@ hgroup p { margin: 0; color: var(--faded-ink); font: 0.95rem var(--font-heading)
   padding: 0.9rem 1.5rem 0;
   overflow-y: auto;
 }
-
-@media (max-width: 56rem), (max-width: 60rem) and (max-height: 32rem) {
-  .dining-room { container-type: normal; }
-  header, .sheet { padding-inline: 1rem; }
-  .sheet { overflow-y: visible; }
-  .dining-room :global([role="tablist"]) { margin-inline: 1rem; }
-}

@@ -18,7 +18,3 @@ p { flex: 1 1 8rem; margin: 0; font: 1.05rem / 1.2 var(--font-heading); }
 
 button { min-height: 2.75rem; padding-inline: 0.9rem; }
 button:not(.primary, :hover) { background: #e9dcc1; }
-
-@media (max-width: 56rem), (max-width: 60rem) and (max-height: 32rem) {
-  footer { position: static; }
-}

@@ -12,7 +12,3 @@ svg {
 .brow { stroke: var(--ink); stroke-width: 2.4; }
 .mouth { stroke: #6e1c1c; stroke-width: 2.2; }
 .frames { stroke: #8a6414; stroke-width: 1.3; }
-
-@media (max-width: 56rem), (max-width: 60rem) and (max-height: 32rem) {
-  svg { width: 4.25rem; height: 4.25rem; }
-}

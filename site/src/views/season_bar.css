@@ -31,27 +31,3 @@ li {
 .start { flex: none; background: var(--gold); color: var(--ink); font-weight: 700; }
 .give-up { color: var(--linen); font-size: 0.8rem; }
 .give-up:not(:hover) { background: none; }
-
-@media (max-width: 56rem), (max-width: 60rem) and (max-height: 32rem) {
-  .season-bar { gap: 0.5rem; }
-  #progress { font-size: 1rem; }
-  #season-total { display: grid; justify-items: center; font-size: 0.7rem; line-height: 1.1; }
-  #season-total b { font-size: 1.05rem; }
-  ol { gap: 0.15rem; }
-  li { width: 1.6rem; height: 1.6rem; font-size: 0.72rem; }
-  .give-up { width: 4.2rem; padding: 0; font-size: 0.7rem; line-height: 1.15; white-space: normal; }
-}
-
-/* On an upright phone, it's the masthead's second row. */
-@media (max-width: 46rem) {
-  .season-bar {
-    flex-basis: 100%;
-    justify-content: center;
-    order: 1;
-    gap: 0.25rem min(2.5vw, 1rem);
-    margin: 0;
-    padding-right: 0.5rem;
-  }
-  .season-bar:empty { display: none; }
-  li { width: min(1.6rem, 7vw); height: min(1.6rem, 7vw); }
-}

@@ -83,30 +83,12 @@ dd { margin: 0; color: var(--pale-pencil); font-size: 1rem; font-weight: 700; li
 }
 .pips .spent { background: #58452f; }
 
-/* Beside the dining room in a small window, the station has to fit in less width. */
-@media (56rem < width < 76rem) and (height > 32rem), (60rem < width < 76rem) {
+/* Beside the dining room in a small window, the station has to fit in less width. On a phone it has
+   room again, and style.css spreads it back out. */
+@media (width < 76rem) {
   .station { flex-wrap: nowrap; gap: 0.5rem; padding-inline: 0.6rem; }
   .pots { gap: 0; }
   .pot { width: 3.9rem; font-size: 0.8rem; }
   .actions { display: grid; grid-template-columns: auto auto; gap: 0.4rem; }
   .spoonfuls { grid-column: span 2; grid-auto-flow: column; align-items: center; }
-}
-
-@media (max-width: 56rem), (max-width: 60rem) and (max-height: 32rem) {
-  .station {
-    align-content: space-evenly;
-    justify-content: center;
-    gap: 0.3rem;
-    min-height: 4.5rem;
-    padding: 0.4rem 0.75rem;
-  }
-  .caption { font-size: 1rem; }
-  .readings { display: grid; }
-  .pots { flex-basis: 100%; justify-content: center; min-width: 0; }
-  .pot { flex: 0 1 4.4rem; min-width: 0; }
-  .actions { flex-wrap: wrap; justify-content: center; }
-}
-
-@media (max-width: 60rem) and (max-height: 32rem) and (orientation: landscape) {
-  .station { border-top: 0; border-left: 2px solid var(--dark-brass); }
 }
