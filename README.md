@@ -1,173 +1,164 @@
 # Sauce for the Critic
 
-Fling sauce at a plate from across the kitchen, and have a fussy critic measure what landed. You get three plates to learn that critic's tastes, and the best goes on your menu. Cook a season of five critics for the stars.
+This is a game for the browser, in which you fling sauce at a plate from across the kitchen. A fussy critic measures what landed, and writes a cutting review. You get three plates to learn that critic's tastes, and the best goes on your menu. A critic's visit is called a sitting, and a season is five sittings, for up to three stars.
 
-It's a web page written in Stet, drawn on a 2D canvas. Stet's pages are experimental, and this one has been tried only in Chromium.
+## Running it
 
-    stet run --watch    # serves it at http://127.0.0.1:8080, and needs Node 22.15 or later
-    stet test           # the page's tests need Chromium, and --scripts needs Python too
-    stet prove
+The game is a web page written in Stet, and drawn on a 2D canvas. Stet's pages are experimental, and this one has been tried only in Chromium. With Stet and Node 22.15 or later installed, this command serves it at http://127.0.0.1:8080.
 
-## How to play
+    stet run --watch
 
-1. **Fling.** Choose a sauce, swipe across the plate and let go. A slow swipe lays a ribbon, a fast one spatters, and a tap drops a dollop. A plate gets six spoonfuls, and wiping it is free.
-2. **Serve.** Choose any remark in the review, and what it measured is drawn on the plate in blue. A sweep has a bar across each end, and one of 0 mm isn't drawn.
-3. **Learn.** Your notes strike out what the critic has refused, and follow the next plate as you make it. At the end, "The secret" shows what they wanted.
+## Playing a sitting
 
-From the menu you can save a dish as a picture, or copy a link that seats the same critic for a friend. The game can also be played by keyboard, and `?` lists the keys.
+Choose a sauce, swipe across the plate and let go. A slow swipe lays a ribbon, a fast one spatters, and a tap drops a dollop. Then serve the plate, and read the review. Your notes strike out what the critic has refused, and follow the next plate as you make it. You can also play by keyboard, where `?` lists the keys.
+
+This example uses the keys, so that it comes out the same every time. Open http://127.0.0.1:8080/?table=8, where Ignatius Bitterling has ordered the beef, and press Tab until the plate has a gold outline. Let the sauce land before you serve it.
+
+1. Press `3` for balsamic glaze, Enter twice to drop a dollop, and `s` to serve. The first remark begins "90 mm off center, toward 9 o'clock.", and the score is 25.
+2. Choose "Plate it again". Press `1` for beetroot, and Enter twice. To balance that, press Right 18 times, `3`, and Enter twice. Press `s`, and the score is 65.
+3. Choose "Plate it again", and press Enter twice and then `s`. The score is 25 again, and the review says "You've gone backward on balance, from 40 marks to 0."
+
+The sitting is now over, and the page says "Plate 2 goes on the menu." Choose "The secret" to see what the critic wanted, which includes a balance of "28 to 42 mm, for 40 marks".
+
+## What's proved, and what's only tested
+
+    stet prove             # proves the claims
+    stet test --scripts    # runs the tests, which need Chromium and Python
+
+The proofs cover the judging and the bookkeeping, for every critic and every plate. They show that a review is true to the plate's four readings and adds up, that a critic's tastes stay fixed, that the best plate is the one chosen for the menu, and that a season keeps its plates and its sums. **In the rules below, the words in bold are proved.** The rest is only tested, and so are these four things, even where a rule is in bold:
+
+- Flinging and measuring are only tested. The proofs start from a plate's four readings, and don't say that those are right for its shapes. The tests use plates worked out by hand, generated ribbons and dollops, and slower ways of measuring. They also try the physics at different frame rates.
+- What the page shows is only tested, as is whether a button works when it should. Page tests play by mouse, touch and keys, up to a perfect 100, and read back the reviews, the gauges, the menu and the canvas.
+- Saving is only tested. That includes reading back, finding what's on the menu already, tabs taking turns, and the age that a dish or a verdict is given. Generated tests have three tabs serve, give up, crash, save and lose the season in any order. The scripts in test/ kill a real browser, race its tabs, and make its storage slow, refusing or empty.
+- The proofs are about code that finishes. Measuring a plate is proved to end, but not to be free of panics. It isn't proved that inventing a critic ends, that their taste fits the gauges, or that a season can always find five critics, so slow/every_table.stet tries all 99,999 tables.
+
+As it runs, the page checks that a critic's four marks are worth 100 in all, that a drop's radius is above 0 and at most 100 mm, and that each saved dish, season and verdict is well formed. Nothing checks how the sounds sound, and a saved picture is checked only for its name and size.
+
+## The rules
+
+### A sitting
+
+- **A plate gets six spoonfuls, and flinging more never moves sauce that has landed.** Wiping the plate is free, and can't be undone.
+- A swipe's speed sets how hard it's flung. The keys have two strengths, where a pointer has all those between.
+- You plate the dish that the critic ordered. **What's served is exactly the sauce that has landed, with none still in the air, and the review that opens is of that plate.**
+- **A sitting has one critic, who judges all its plates by one taste, and stays until they've finished.** The one exception is when a tab catches up with a saved season. The page never goes back to an earlier state of the game.
+- **A critic finishes after three plates in all, or after one that scores 100. Until then each review demands another, and a plate is refused only if no patch of at least 3 mm² was found on it.**
+- **Each critic has a secret plate, of at most six spoonfuls, that they'd give 100.** It's shown only once they've finished.
+- **Your notes take in every complaint so far, and never rule out a reading that the critic likes.**
+
+### Measuring
 
 | The critic measures | Which is | Earns nothing if it's out by |
 |-|-|-|
 | Balance | how far the sauce's center of weight is from the middle of the 280 mm plate | 40 mm |
 | Empty space | the percentage of the plate that has neither food nor sauce on it | 8 |
 | Stray spots | the number of separate patches of sauce from 3 to 150 mm² | 15 |
-| Longest sweep | the longest unbroken strand from one spoonful, along its curve, but not where it turns back through its own sauce | 100 mm |
+| Longest sweep | the longest unbroken line from one spoonful, along its curve, but not where it turns back through its own sauce | 100 mm |
 
-A smaller miss costs its share of the marks, rounded up. Sauce that's off the plate or under the food doesn't count. A speck of under 3 mm² isn't a spot, and doesn't affect the balance.
-
-Food breaks a strand only where it hides the strand's whole width, and a strand that ends under the food is measured as far as the food's edge. One that comes apart as it runs off the food is still unbroken if its own sauce fills the line between the two ends, but not if the pieces only graze each other. The notes and the secret plates go by the same rule.
-
-## Going backward
-
-On a sitting's second and third plates, each mark is compared with the same mark on the plate just before. If any has fallen, even though the total rose, the review gains one line, such as "You've gone backward on balance, from 40 marks to 2."
-
-- It names the mark that fell by the most, and of equal falls, the earliest in the table above.
-- A critic's first plate has no line, even in a season.
-- It belongs to that plate's review, so it's the same on going back to that plate, or on resuming a season.
-- It stands in red just under the total. It isn't above them, since the largest fault is mentioned first, and that may not be the mark that fell.
-
-## A season
-
-A season is five critics who disagree, and then a verdict. There's one at a time, and all tabs share it.
-
-- **Starting.** "Start a season" is offered before a sitting's first plate, and that critic opens it. It's also offered once a sitting is over, with a random first critic.
-- **Who comes.** Each later critic is at the next table up, going round from 99,999 to 1, who orders a dish that the season hasn't had, and would give under 50 to the previous critic's secret plate.
-- **The verdict** adds up the five best scores, and lists the marks that each measurement cost. It gives one star from 400, two from 450 and three from 480. Leaving it ends the season. The menu shows the best season, which is the earlier of equals, and can reopen its verdict. It names none until the saved verdicts and the saved season have been read, or if the browser won't open the verdicts.
-- **Resuming.** Opening the page resumes the season, at the seated critic's latest review or their empty plate.
-- **A lone sitting** is any other, and a dare link always opens one. A season never interrupts or counts it. While a season is under way, its "Next critic" returns to that season.
-- **Giving up** asks first, and ends the season with no verdict. Its dishes stay on the menu, and its critic stays as a lone sitting.
-
-## The rules, and what's proved
-
-These rules are proved for every critic and every plate, apart from the parts that say otherwise. Three things are only tested in all of them:
-
-- **Measuring.** The proofs start from a plate's four readings, and don't say that those are right for its shapes.
-- **Showing.** No proof says what the page draws, or that a button works when it should.
-- **Saving.** No proof covers writing to the browser or reading back, tabs taking turns to save, or the age that a dish or a verdict is given.
+- A smaller miss costs its share of the marks, rounded up. The notes and the secret plates are measured in the same way as a served plate.
+- Sauce that's off the plate or under the food doesn't count, and a speck of under 3 mm² doesn't affect the balance.
+- **No sauce that's found is left out of the patches or counted twice, and exactly those of a spot's size are counted as spots.** Finding where one patch ends is only tested.
+- Food breaks a line only where it hides the line's whole width, and a line that ends under the food is measured as far as the food's edge. One that comes apart as it runs off the food is still unbroken if its own sauce fills the way between the two ends. Pieces that only graze each other are two lines.
 
 ### A review
 
-- **Every complaint points to something measured.** A review has one remark for each of the four measurements, which begins with its reading. It's a complaint exactly when that's outside what the critic likes. A complaint always costs marks, and nothing else does. Its advice, such as "fewer spots", points toward what the critic likes, and its barb comes from the list for that fault.
-- **The largest fault is mentioned first.** Remarks are in order of the marks that they cost, and equal ones in the order of the table above.
-- **The score is exactly the sum of the listed whole-number marks,** and is from 0 to 100.
-- **Going backward is noticed exactly when a mark has fallen** since the plate just before, and never on a critic's first plate. The largest fall is chosen, or the earliest of equals, and the line ends with the two numbers that those reviews list for it. So a lower score is always noticed, and the same readings never are. The line's other words, including the measurement's name, are only tested.
-- **The critic plays fair.** Moving a reading toward what they like, without overshooting, never lowers its mark, whatever the other three do. If no reading moves away or overshoots, the score doesn't fall either.
-- **Your notes never rule out a reading that the critic likes,** and take in every complaint so far. Their wording is only tested.
-- **Each critic has a plate of at most six spoonfuls that they'd give 100.** That a player could fling one as good isn't proved.
-- **A stray spot is a patch of 3 to 150 mm².** Of the patches that are found, exactly those are counted, and no sauce that's found is left out of the patches or counted twice. Finding where one patch ends and the next begins is only tested.
-
-### A sitting
-
-- **A plate gets six spoonfuls,** and flinging more never moves sauce that has landed.
-- **The whole plate is reviewed.** What's served is exactly the sauce that has landed, with none still in the air, and the review that opens is of that plate.
-- **A critic's preferences stay fixed.** A sitting has one critic, who judges all its plates by one taste.
-- **A critic stays until they've finished.** In a season, though, a tab may change to the sitting that's saved. That the page never goes back to an earlier state of the game is only tested.
-- **There are three plates at most.** The critic refuses one only if no patch of at least 3 mm² was found on it, or if they've had three or a perfect one. A review demands another exactly when another is allowed.
+- **A review has one remark for each measurement, which begins with its reading. It's a complaint exactly when that's outside what the critic likes. Its advice points toward what they like, and its barb comes from the list for that fault.**
+- **A complaint always costs marks, and nothing else does. The remark that cost the most comes first, and equal ones are in the order of the table above.**
+- **The score is exactly the sum of the listed whole-number marks, and is from 0 to 100.**
+- **Moving a reading toward what the critic likes, without overshooting, never lowers its mark, whatever the other three do. If no reading moves away or overshoots, the score doesn't fall either.**
+- **A review has a line on going backward exactly when a mark has fallen since that critic's plate just before, even if the total rose, so a first plate has none. It's about the largest fall, or the earliest in the table of equal ones, and ends with the two marks that those reviews list.** The line belongs to its plate's review, so it's the same whenever that's reopened. It stands in red under the total, since the mark that fell may not be the largest fault.
+- The rest of a review's words are true of its plate or score. The tests check every barb, headline and closing, and also "Slightly", "Far" and the hour on the clock.
+- Choosing a remark draws what it measured on the plate, in blue. A sweep has a bar across each end, and one of 0 mm isn't drawn.
 
 ### The menu
 
-- **The best plate goes on the menu.** It's the sitting's earliest plate with the top score. It's listed with that score, that critic's name and the headline of its own review.
-- **Each finished sitting gives one dish.** A lone sitting sends it to the menu once, as it ends. A season sends its dishes each time that it's saved or read back, and a dish is picked to be added exactly when no plate of its sitting is on the menu already. Finding what's on the menu, and adding only what's picked, are only tested.
-- **Sorting the menu drops no dish, and repeats none.** The latest is on top, and the others go by score, highest first, with the newer of equals first.
+- **A sitting's dish is its earliest plate with the top score. It's listed with that score, that critic's name and the headline of its own review.**
+- **A lone sitting sends its dish to the menu once, as it ends. A season sends its dishes each time that it's saved or read back, and one is picked to be added exactly when no plate of its sitting is on the menu already.** So resuming adds any dish that a crash kept back, and two tabs that finish a sitting with the same best plate list it once.
+- **The latest dish is on top, and the others go by score, highest first, with the newer of equals first. Sorting drops no dish, and repeats none.** The menu has no limit.
+- **Of the verdicts that are compared, the best season has the highest total, and is the earliest of equals.** The menu shows it, and can reopen its verdict. It names none until the saved verdicts and the saved season have been read, or if the browser refuses to open the verdicts.
+- It says "Nothing yet" only if it has been read, and has no dish, sound or damaged. Otherwise it says that it's still reading, or that the browser refused.
+- You can save a dish as a picture, or copy a dare link, which seats the same critic for a friend. If the browser won't copy it, the link is shown until you dismiss it.
 
 ### A season
 
-- **Its critics disagree.** Each orders a dish that the season hasn't had, and would give under 50 to the previous critic's secret plate. The search for the next critic skips nobody who could have come. That the page seats the one that it found is only tested.
-- **Its total is exactly the sum of each sitting's best score, and with the marks lost it makes 500.** The losses are listed largest first, and equal ones in the order of the table above. How they divide among the four measurements is only tested.
-- **The stars begin at 400, 450 and 480.** The best season has the highest total, and is the earliest of equals. Which verdicts are compared, and waiting until they've been read, are only tested.
-- **Playing only moves it forward.** It never changes a critic, takes back a plate or serves a fourth.
-- **Catching up with another tab loses nothing that's saved.** A tab takes on every critic and plate of a saved season that's under way, unless it had seen them all and has begun another season. Plates are told apart by a random id. A season that's saved as ended stays ended. This doesn't protect a plate that isn't saved yet.
-- **Losing the saved copy neither ends a tab's season nor brings one back.** One that's under way keeps all its critics and plates, and counts as unsaved. That it's then saved again is only tested.
-- **A lone sitting never counts toward a season,** and is never interrupted by one.
-- **A tab starts no season while it knows of one under way.** Giving up takes a yes, and leaves the same critic and plates.
+Starting and playing:
 
-### What isn't proved
+- There's one season at a time, which all tabs share. **A tab starts none while it knows of one under way.** "Start a season" is offered before a sitting's first plate, when that critic opens it, and once a sitting is over, when a random one does.
+- **Each later critic orders a dish that the season hasn't had, and would give under 50 to the previous critic's secret plate. The search finds the next such table up, going round from 99,999 to 1, and skips nobody.** The page seats the one that it found, in about a second at most.
+- **Playing a season never changes a critic, takes back a plate or serves a fourth.**
+- Any other sitting is a lone one, and a dare link always opens one. **A lone sitting never counts toward a season, and is never interrupted by one.** While a season is under way, its "Next critic" returns to that season.
 
-The proofs are about code that finishes. Measuring a plate is proved to come to an end, but not to be free of panics. It isn't proved that inventing a critic ends, that their taste fits the gauges, or that a season can always find five critics. So slow/every_table.stet tries all 99,999 tables, as native code. The gate doesn't run it, so run it after changing the physics, the measuring or a gauge.
+Ending:
 
-These are only tested:
+- **The verdict's total is exactly the sum of each sitting's best score, and with the marks lost it makes 500. It gives one star from 400, two from 450 and three from 480.**
+- The verdict lists the marks that each measurement cost. **The largest loss is first, and equal ones are in the order of the table above.**
+- Leaving the verdict, by its button or by Escape, ends the season, even if it was opened from the menu. A click outside it does nothing.
+- Until its last plate, a season can be given up, and then has no verdict. **Giving up takes a yes.**
+- **Ending a season in either way leaves the same critic and plates at the table.** They become a lone sitting, in every tab that was playing it, and the season's dishes stay on the menu.
 
-- That the measurements are right for the shapes. The tests use plates worked out by hand, and compare empty space, spots and balance with slower ways of finding them. The sweep is tried on generated ribbons that go to and fro or run past the food, and on dollops at the food's edge. Its bars are tried on generated lines. The figures in the table's last column are tested too.
-- That a swipe's speed sets how hard it's flung, and that the sauce stretches, breaks and lands as described, at any frame rate. A critic's perfect plate is flung with the same physics as yours, but drops scatter at random, so you can't repeat it exactly.
-- The rest of a review's words. Every barb, headline and closing is checked against the plate or score that it's true of, and so are "Slightly", "Far" and the hour on the clock.
-- That the secret is shown only once a sitting is over, and that you plate the dish that the critic ordered. Page tests check both after every event.
-- All that's under "How the menu is saved". test/saved_menu.py kills a real Chromium a second after a sitting, has two tabs finish at one instant, and holds up and refuses the reading of the dishes. It also prints how long a menu of 200 dishes takes, which was 1.4 to 1.9 s from opening a new tab.
-- All that's under "How a season is saved". A generated test has three tabs serve, give up, crash and save in any order, and another also loses the saved season at any moment. test/saved_season.py kills a real Chromium a second after a plate, has two tabs serve or start at one instant, and holds up and refuses the reading. test/cleared_data.py clears the site's data under a tab that's playing, and test/slow_reading.py watches the menu while each saved file is slow to read.
-- That "Next critic" takes about a second at most. The search runs in a worker while you cook. slow/longest_search.py times the longest of all, which was 0.05 s in play, and 0.8 s straight after a reload.
-- That at any size of window or font, each remark can be read whole, and the total, the line on going backward and the buttons can be reached, by scrolling if need be. test/review_layout.py tries windows from 320 by 240 up, and fonts from 9 to 72 px.
-- That at the ordinary font size, in a window of at least 1280 by 600, a review opens with its first remark, its sum, its total, any line on going backward and its buttons in full view. The later remarks scroll, and where there's less room, the whole review does. A season's progress is in the masthead, and takes no room from it.
-- That at the ordinary font size, at 375 by 667, 844 by 390, 915 by 412 and 932 by 430, the plate, the four readings, the sauces, Serve and Wipe are all in view, in or out of a season.
-- All that the page shows and does. Page tests play it by mouse, touch and keys, up to a perfect 100, and read back the reviews, the gauges, the menu and pixels of the canvas.
+Resuming, and other tabs:
 
-These are checked as the page runs: that a critic's four marks are worth 100 in all, that a drop's radius is above 0 and at most 100 mm, and that each saved dish, season and verdict is well formed.
+- Each change shows at once, and is saved a moment later. Opening the page resumes the season, at the seated critic's latest review or their empty plate. Until the saved season has been read, no season is offered, and only a dare link seats anybody.
+- Tabs take turns to save, so the first plate to be saved is the one that counts, and another that was served in its place is gone. If two tabs start a season at once, the later joins the other's.
+- **A tab that catches up takes on every critic and plate of a saved season that's under way, unless it had seen them all and has begun another season. A season that's saved as ended stays ended.** Plates are told apart by a random id.
+- Catching up opens the latest review. If the tab lost a plate by it, or had sauce on the plate, it says "Another tab served first." It keeps that sauce if the critic will take another plate.
 
-Nothing checks how the sounds sound, and the saved picture is checked only for its name and size.
+When saving goes wrong:
+
+- If saving fails, play goes on with a warning that has "Try again", and each later change tries too.
+- **If the saved season is damaged or removed, that neither ends a tab's season nor brings one back. One that's under way keeps all its critics and plates, and counts as unsaved.** The tab saves it again, with its dishes, as soon as it notices, which is by its next plate at the latest. That includes a tab where the season is waiting. A sound saved season still comes first.
+- A tab doesn't save again a season that it had saved or found as ended, and if another tab does, it ends that copy.
+- A damaged season that no open tab can mend is left where it is, and is mentioned on each visit, until a new one takes its place. The page says the same if the browser refuses its storage.
+
+### What the browser keeps
+
+- A season is one file, with its tables, its plates and a checksum. Its reviews are worked out again on resuming.
+- Each dish is a record of its own, under the id of its plate, and so is each verdict that was the best so far. A record is written once, and is never changed or removed, so tabs don't write over each other, and it outlasts a killed browser. A season's dish is written after the plate that ends its sitting.
+- A damaged record is left where it is, and the menu counts it, as in "1 saved dish couldn't be read." If it's the best verdict, the next best is shown.
+- A dish that can't be saved is shown with a warning, and is tried again along with the next one.
+- A reload doesn't resume a lone sitting. The browser asks first if that would lose any sauce, a lone sitting's plates, or anything that hasn't been saved.
+- Earlier versions saved the whole menu as one text, under "menu", and put a damaged one under "menu.unread". Each visit copies the readable dishes that haven't been copied yet, including any that an old tab has added since, and leaves both texts as they are. A text that's no longer JSON is cut where each dish begins, and each piece that can't be read counts as one dish.
+- If that copying fails, those dishes are still shown, and the next visit tries again. There's no warning, since nothing is lost, though the browser still asks before leaving.
+
+### The layout
+
+The sizes here are for the ordinary font size of 16 px.
+
+- The dining room is beside the kitchen, except on a phone, where it's underneath, and the four readings are repeated with the sauces. A phone is any window up to 896 wide, or up to 960 by 512. If it's on its side, and at most 512 tall, the sauces are beside the plate.
+- At 375 by 667, 844 by 390, 915 by 412 and 932 by 430, the plate, the four readings, the sauces, Serve and Wipe are all in view, in or out of a season.
+- In a window of at least 1280 by 600, a review opens with its first remark, its sum, its total, any line on going backward and its buttons in full view. The later remarks scroll. A season's progress is in the masthead, and takes no room from it.
+- Where there's less room, the whole review scrolls, and every part of it can be read whole. That's tried in windows from 320 by 240 up, and with fonts from 9 to 72 px.
 
 ## Limits
 
-- A strand counts toward the sweep only where its middle line is on the plate. So a ribbon along the rim may have no sweep, though some of it shows.
+- Sauce counts toward the sweep only where its middle line is on the plate. So a ribbon along the rim may have no sweep, though some of it shows.
+- A dollop on the middle of a piece of food runs off round it, and can smear into a sweep of several centimeters.
 - Balance goes by the area that's covered, so heaped sauce weighs no more.
+- A secret plate is flung with the same physics as yours, but drops scatter at random, so you can't repeat it exactly. It isn't proved that a player could fling one as good.
 - On a phone, you may have to scroll to the line on going backward.
 - A dare link can show the secret of a season's critic, since it seats that critic in a lone sitting.
-
-## Choices where the brief was silent
-
-- "Up to three times" means three plates in all. A plate that scores 100 ends the sitting early.
-- The largest fault is the one that cost the most marks. Equal faults go in the order of the table above.
-- Of two plates with the same score, the earlier goes on the menu.
-- The menu is kept in the browser, and has no limit.
-- A critic's taste comes from measuring their perfect plate, so a change to the physics or the measuring can change the taste that an old link seats.
-- The keys have two strengths of fling, where a pointer has all those between.
-- A reload doesn't resume a lone sitting. The browser asks first if that would lose any sauce, a lone sitting's plates, or anything that hasn't been saved.
-- Wipe can't be undone.
-- A window that's wider than it's tall, and at most 960 by 512, is laid out as a phone on its side. That takes in 915 by 412 and 932 by 430.
-- Once a season has its last plate, it can't be given up. It's under way until its verdict is left, by the button or by Escape, and even if it was opened from the menu. Its last critic then stays, as a lone sitting that's over.
-- A tab that catches up opens the latest review. If it had sauce on the plate, it says "Another tab served first.", and keeps that sauce if the critic will take another plate. A plate that was served and lost is gone.
-- If two tabs start a season at once, the later one joins the other's.
-- When a season ends, its critic stays in every tab that was playing it. If two of them finish that sitting with the same best plate, it goes on the menu once.
-
-## How the menu is saved
-
-Each dish is a record of its own, which is written once, and never changed or removed. So tabs don't write over each other, and a dish outlasts a killed browser.
-
-- A damaged dish is left where it is, and the menu counts it, as in "1 saved dish couldn't be read."
-- The menu says "Nothing yet" only if it has been read, and has no dish, sound or damaged. Otherwise it says that it's still reading, or that the browser refused.
-- A dish that can't be saved is shown with a warning, and is tried again along with the next one.
-- Earlier versions saved the whole menu as one text, under "menu", and put a damaged one under "menu.unread". Each visit copies the readable dishes that haven't been copied yet, and leaves both texts as they are. That includes a dish that an old tab has added since. A text that's no longer JSON is cut where each dish begins, and each piece that can't be read counts as one dish.
-- If the copying fails, those dishes are still shown, and the next visit tries again. There's no warning, since nothing is lost, though the browser still asks before leaving.
-
-## How a season is saved
-
-The season is one file in the browser, with its tables, its plates and a checksum. The reviews are worked out again on resuming, so a change to the physics or the measuring can change a saved season's scores, or make it unreadable. Dishes and verdicts that are already on the menu keep their scores.
-
-- Each change shows at once, and is on disk a moment later. A tab takes a lock, reads the file, and writes only if it loses nothing that's there. So the first plate to be saved is the one that counts.
-- A browser has locks only on https or localhost. Elsewhere a season still works, but of two tabs that save within a few milliseconds, the later can replace the earlier's plate, and both may list a dish.
-- Without a dare link, nobody is seated until the file has been read. No season is offered until then.
-- A season's dish is written after the plate that ends its sitting, under the id of its best plate. Resuming writes any that a crash kept back, and never a second for the same sitting, even if another of its plates is now the best.
-- A verdict that's the best so far is a record of its own, like a dish. A damaged one is counted on the menu, and the next best is shown.
-- If saving fails, the warning has "Try again", and each later change tries too.
-- If the saved season is damaged or removed, an open tab that has it under way saves it again, with its dishes, as soon as it notices. That's by its next plate at the latest, and includes a tab where the season is waiting. A sound saved season still comes first.
-- A tab doesn't save again a season that it had saved or found as ended, and if another tab does, it ends that copy. But a tab that has slept through later plates or the ending, with no other tab open, can put back only what it knew.
-- A damaged season that no open tab can mend is left where it is, and is mentioned on each visit, until a new one takes its place. The page says the same if the browser refuses its storage.
+- A tab that has slept through later plates or the ending of a lost season, with no other tab open, can put back only what it knew.
+- Tabs take turns by a lock, which a browser has only on https or localhost. Elsewhere a season still works, but of two tabs that save within a few milliseconds, the later can replace the earlier's plate, and both may list a dish.
+- A critic's taste comes from measuring their secret plate. So a change to the physics or the measuring can change the taste that an old link seats, and can change a saved season's scores or make it unreadable. Dishes and verdicts that are already on the menu keep their scores.
 
 ## The code
 
-In site/src, rules/ has the physics, the measuring and the judging, with no vars or views. paint/ draws on the canvas, views/ has the markup, house.stet has the sitting, the season and the menu, saving.stet keeps the season in the browser, and game.stet has the rest of the state. rules/review.stet, rules/sitting.stet and rules/season.stet are the places to start.
+| Where | What it has |
+|-|-|
+| site/src/rules/ | The physics, the measuring and the judging, with no vars or views. Start with review.stet, sitting.stet and season.stet. |
+| site/src/house.stet | Who is at the table. lookahead.stet finds a season's next critic, and saving.stet keeps the season in the browser. |
+| site/src/menu/ | The saved dishes and verdicts. |
+| site/src/game.stet | The plate in the making, and all that a player can do. |
+| site/src/paint/ and views/ | The drawing on the canvas, and the markup. |
+| site/style.css | The named colors, and all of the phone's layout. |
+| site/src/playing.tests | The page tests' helpers. Their stock plates A, B and C are in rules/helpers.tests. |
+| test/ | Scripts that check the built page. They share chromium.py, cooking.py and disk.py. |
+| slow/ | Two checks that `stet test` doesn't run, each of which begins with its command. Run every_table.stet after changing the physics, the measuring or a gauge. longest_search.py times the slowest "Next critic". |
 
 The page uses Stet's look, icons, dialog, tabs, toasts, tooltips and shortcuts. It leaves these parts:
 
 - extra/data_table, since a review is four sentences in an order that mustn't be sorted, the marks lost are the same, and the menu is a set of pictures.
-- `row_height` for the long menu, since it doesn't work in a grid of several columns. Every dish is listed, and its picture is painted when it's scrolled to.
+- `row_height` for the long menu, since it doesn't work in a grid of several columns. Every dish is listed, and its picture is painted when it's scrolled to. A menu of 200 opens in about 1.5 s from a new tab.
 - `storage.records` for the season, since the later of two tabs' saves wins there, and here the earlier has to.
 - extra/gestures, which pans and zooms, where a flick needs the whole path of a swipe and its timing.
 - extra/undo, since sauce can't be unflung. You wipe the plate instead.

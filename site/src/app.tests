@@ -1,8 +1,37 @@
 import test_tabs { BoundingBox, BrowserTab, css, open_blank_tab, wait }
-import ./playing { dollop, dollops, is_inside, make, open_page, open_table, play, resume, visit }
+import ./playing {
+  canvas, dollop, dollops, is_inside, make, open_page, open_table, plate_tabs, play, resume, visit,
+}
 import ./rules/helpers { recipe }
 
 with test_tabs
+
+// Presses each key, and lets the sauce land before serving it.
+fn cook_by_keys(tab: BrowserTab, keys: Str) {
+  for key in keys.words() { tab.press(key) }
+  wait(1500ms)
+  tab.press("s")
+}
+
+test "the README's example plays as it's written" {
+  set_time_limit(120s)
+  tab = open_table()
+  expect tab.texts(css("h2")) == ["Ignatius Bitterling"]
+  for _ in 0..5 { tab.press("tab") }
+  expect tab.is_focused(css(canvas))
+
+  cook_by_keys(tab, "3 enter enter")
+  expect tab.texts(css(".finding"))[0] == "90 mm off center, toward 9 o'clock."
+  tab.click("Plate it again")
+  cook_by_keys(tab, "1 enter enter {"right ".repeat(18)} 3 enter enter")
+  tab.click("Plate it again")
+  cook_by_keys(tab, "enter enter")
+  expect plate_tabs(tab) == "Plate 1 25, Plate 2 65, Plate 3 25, The secret"
+  expect tab.is_visible("You've gone backward on balance, from 40 marks to 0.")
+  expect tab.is_visible("Plate 2 goes on the menu.")
+  tab.click("The secret")
+  expect tab.is_visible("28 to 42 mm, for 40 marks")
+}
 
 test "every screen fits a small phone" {
   set_time_limit(120s)
