@@ -158,7 +158,7 @@ The sizes here are for the ordinary font size of 16 px.
 The page uses Stet's look, icons, dialog, tabs, toasts, tooltips and shortcuts. It leaves these parts:
 
 - extra/data_table, since a review is four sentences in an order that mustn't be sorted, the marks lost are the same, and the menu is a set of pictures.
-- `row_height` for the long menu, since it doesn't work in a grid of several columns. Every dish is listed, and its picture is painted when it's scrolled to. A menu of 200 opens in about 1.5 s from a new tab.
+- `row_height` for the long menu, since it doesn't work in a grid of several columns. Every dish is listed, and its picture is painted when it's scrolled to. A menu of 200 opens in 1 to 2 s from a new tab.
 - `storage.records` for the season, since the later of two tabs' saves wins there, and here the earlier has to.
 - extra/gestures, which pans and zooms, where a flick needs the whole path of a swipe and its timing.
 - extra/undo, since sauce can't be unflung. You wipe the plate instead.
